@@ -1,0 +1,47 @@
+// What the editor passes in: a figure, and a show for it to perform. Positions and air are whole
+// numbers, in units that the caller chooses.
+
+// One axis of the figure, and its physical limits.
+pub data Joint {
+  lowest: Int,
+  highest: Int,
+  // The farthest that the joint can travel in one frame.
+  max_speed: Int,
+  // The air that one unit of travel takes. It's 0 for an electric joint.
+  air_per_unit: Int,
+}
+
+// The positions of one joint from `lowest` to `highest`, inclusive.
+pub data Zone { joint: Int, lowest: Int, highest: Int }
+
+// A forbidden combination of poses, which occurs when all its zones are occupied in the same frame.
+pub data Combination { zones: List<Zone> }
+
+pub data Figure {
+  joints: List<Joint>,
+  forbidden: List<Combination> = [],
+  // The air that the supply can deliver in one frame, to all the joints together.
+  air_capacity: Int,
+}
+
+// Where one joint is at one frame, and how far a repair may depart from that.
+pub data Pose {
+  frame: Int,
+  position: Int,
+  // A pose that's locked to speech or music keeps its frame, whatever `max_advance` says.
+  is_locked: Bool = false,
+  // How many frames earlier the pose may come.
+  max_advance: Int = 0,
+  // How far the position may shift to make a movement smaller.
+  max_reduction: Int = 0,
+}
+
+pub data Show {
+  // Frames are numbered from 0 to `frame_count - 1`.
+  frame_count: Int,
+  // The poses of each of the figure's joints, in order of frame.
+  tracks: List<List<Pose>>,
+}
+
+// The pose `tracks[joint][index]` of a show.
+pub data PoseId { joint: Int, index: Int }

@@ -1,0 +1,21 @@
+// Short ways to write a figure and a show.
+
+import /core/show { Combination, Figure, Joint, Pose, Show, Zone }
+
+// Each joint goes from -100 to 100 at up to 10 a frame, and takes one unit of air for each unit of
+// travel.
+pub fn figure_of(joint_count: Size, air_capacity: Int = 1000, forbidden: [Zone] = []) -> Figure {
+  joint = Joint { lowest: -100, highest: 100, max_speed: 10, air_per_unit: 1 }
+  Figure {
+    joints: List.filled(joint_count, joint),
+    forbidden: if forbidden.is_empty() { [] } else { [Combination { zones: forbidden }] },
+    air_capacity,
+  }
+}
+
+pub fn show_of(take tracks: List<List<Pose>>) -> Show { Show { frame_count: 100, tracks } }
+pub fn zone(joint: Int, lowest: Int, highest: Int) -> Zone { Zone { joint, lowest, highest } }
+
+pub fn pose(frame: Int, position: Int, advance: Int = 0, reduce: Int = 0) -> Pose {
+  Pose { frame, position, max_advance: advance, max_reduction: reduce }
+}
