@@ -1,0 +1,84 @@
+// A slow, plain account of the limits, which calls none of the library's code.
+
+import /core/limits { Limit, Violation }
+import /core/show { Figure, Pose, Show, Zone }
+
+data JointState { position: Int, speed: Int = 0, air: Int = 0 }
+
+fn play(poses: [Pose], frame_count: Int, air_per_unit: Int) -> List<JointState> {
+  var states = List.filled(poses[0].frame + 1, JointState { position: poses[0].position })
+  for index in 1..poses.size {
+    start = poses[index - 1]
+    frames = poses[index].frame - start.frame
+    change = poses[index].position - start.position
+    for elapsed in 1..=frames {
+      states.push(JointState {
+        position: start.position + change.sign() * (change.abs() * elapsed / frames),
+        speed: (change.abs() + frames - 1) / frames,
+        air: (change.abs() * air_per_unit + frames - 1) / frames,
+      })
+    }
+  }
+
+  states.grow_to(frame_count, JointState { position: poses[poses.size - 1].position })
+  states
+}
+
+fn is_in_zone(states: [JointState], zone: Zone, frame: Int) -> Bool {
+  now = states[frame].position
+  before = states[max(frame - 1, 0)].position
+  zone.lowest <= now <= zone.highest
+    or (min(before, now) < zone.lowest and zone.highest < max(before, now))
+}
+
+// Returns each limit, with how far each frame is over it, or 0.
+pub fn excesses(figure: Figure, show: Show) -> List<(Limit, List<Int>)> {
+  played = List.filled_by(
+    show.tracks.size,
+    joint => play(show.tracks[joint], show.frame_count, figure.joints[joint].air_per_unit),
+  )
+
+  var rows = List<(Limit, List<Int>)>()
+  for index, joint in figure.joints {
+    rows.push(
+      (
+        :range(index),
+        played[index].map(
+          state => (state.position - state.position.clamp(joint.lowest, joint.highest)).abs()
+        ),
+      )
+    )
+  }
+
+  for index, joint in figure.joints {
+    rows.push((:speed(index), played[index].map(state => max(state.speed - joint.max_speed, 0))))
+  }
+
+  for index, combination in figure.forbidden {
+    row = List.filled_by(
+      show.frame_count,
+      frame => Int(combination.zones.all(zone => is_in_zone(played[zone.joint], zone, frame))),
+    )
+    rows.push((:forbidden(index), row))
+  }
+
+  air = List.filled_by(show.frame_count, frame => played.sum(states => states[frame].air))
+  rows.push((:air, air.map(drawn => max(drawn - figure.air_capacity, 0))))
+  rows
+}
+
+pub fn violations(figure: Figure, show: Show) -> List<Violation> {
+  var found = List<Violation>()
+  for (limit, row) in excesses(figure, show) {
+    var first_frame = 0
+    for run in row.chunks_by(excess => excess > 0) {
+      if run.max() is some(excess) and excess > 0 {
+        found.push(Violation { limit, first_frame, last_frame: first_frame + run.size - 1, excess })
+      }
+
+      first_frame += run.size
+    }
+  }
+
+  found
+}

@@ -1,0 +1,58 @@
+// Small, crowded shows, in which the limits often clash.
+
+import random { Rng }
+import /core/show { Combination, Figure, Joint, Pose, Show, Zone }
+
+pub fn random_show(
+  seed: u32,
+  most_joints: Int,
+  most_poses: Int,
+  most_advance: Int,
+) -> (Figure, Show) {
+  var rng = random.new(seed)
+  var figure = Figure { joints: [], air_capacity: 3 + rng.below(8) }
+  var show = Show { frame_count: 5 * most_poses, tracks: [] }
+  for _ in 0..1 + rng.below(most_joints) {
+    figure.joints.push(Joint {
+      lowest: if rng.below(8) == 0 { -4 } else { -6 },
+      highest: if rng.below(8) == 0 { 4 } else { 6 },
+      max_speed: 2 + rng.below(8),
+      air_per_unit: rng.below(3),
+    })
+
+    show.tracks.push(random_track(edit rng, most_poses, most_advance))
+  }
+
+  for _ in 0..rng.below(3) {
+    figure.forbidden.push(random_combination(edit rng, figure.joints.size))
+  }
+
+  (figure, show)
+}
+
+fn random_track(edit rng: Rng, most_poses: Int, most_advance: Int) -> List<Pose> {
+  var poses = List<Pose>(), frame = -1, position = 0
+  for _ in 0..most_poses - rng.below(3) {
+    frame += 1 + rng.below(5)
+    if rng.below(4) > 0 { position = rng.below(13) - 6 }
+    poses.push(Pose {
+      frame,
+      position,
+      is_locked: rng.below(4) == 0,
+      max_advance: rng.below(most_advance + 1),
+      max_reduction: rng.below(8),
+    })
+  }
+
+  poses
+}
+
+fn random_combination(edit rng: Rng, joint_count: Int) -> Combination {
+  var zones = List<Zone>()
+  for _ in 0..2 + rng.below(2) {
+    lowest = rng.below(13) - 6
+    zones.push(Zone { joint: rng.below(joint_count), lowest, highest: lowest + rng.below(6) })
+  }
+
+  Combination { zones }
+}
