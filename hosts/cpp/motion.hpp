@@ -1,0 +1,120 @@
+// The library for C++, with vectors and exceptions. The generated motion.h documents each field.
+// Calls share no state, so any number of threads may make them at once.
+#pragma once
+
+#include <stdexcept>
+#include <string>
+#include <vector>
+
+#include "motion.h"
+
+// These types hold motion.h's, and so need the same visibility.
+#pragma GCC visibility push(hidden)
+
+namespace motion {
+
+using Joint = motion_Joint;
+using Zone = motion_Zone;
+using Pose = motion_Pose;
+using Limit = motion_Limit;
+using Violation = motion_Violation;
+
+struct Figure {
+  std::vector<Joint> joints;
+  std::vector<std::vector<Zone>> forbidden;
+  int64_t air_capacity = 0;
+};
+
+struct Show {
+  int64_t frame_count = 0;
+  std::vector<std::vector<Pose>> tracks;
+};
+
+// Thrown for input that doesn't describe a figure and a show. `problem` says where it's at fault.
+struct InvalidInput : std::invalid_argument {
+  InvalidInput(const std::string &message, motion_InvalidInput problem)
+      : std::invalid_argument(message), problem(problem) {}
+
+  motion_InvalidInput problem;
+};
+
+namespace detail {
+
+// Owns all the memory of its calls' results, and turns a call that stops into an exception, so that
+// the editor survives it.
+class Heap {
+ public:
+  Heap() = default;
+  Heap(const Heap &) = delete;
+  Heap &operator=(const Heap &) = delete;
+  ~Heap() { motion_free_heap(&heap_); }
+
+  template <class Result, class Function, class... Arguments>
+  Result call(Function function, Arguments... arguments) {
+    Result result{};
+    if (function(&heap_, arguments..., &result) != motion_RETURNED) {
+      throw std::runtime_error(motion_stopped());
+    }
+    return result;
+  }
+
+ private:
+  motion_Heap heap_{};
+};
+
+[[noreturn]] inline void refuse(const motion_InvalidInput &problem) {
+  Heap heap;
+  auto message = heap.call<motion_Text>(motion_try_explain, &problem);
+  throw InvalidInput(std::string(message.data, message.size), problem);
+}
+
+// A capacity of 0 tells the library that the items are only lent, so it won't change or free them.
+template <class List, class Item>
+List lend(const std::vector<Item> &items) {
+  return {const_cast<Item *>(items.data()), items.size(), 0};
+}
+
+template <class List>
+auto to_vector(const List &list) {
+  return std::vector(list.data, list.data + list.size);
+}
+
+// A figure and a show as the library reads them. It borrows from both.
+class Input {
+ public:
+  Input(const Figure &source_figure, const Show &source_show) {
+    for (auto &zones : source_figure.forbidden) forbidden_.push_back({lend<motion_ZoneList>(zones)});
+    for (auto &poses : source_show.tracks) tracks_.push_back(lend<motion_PoseList>(poses));
+    figure.joints = lend<motion_JointList>(source_figure.joints);
+    figure.forbidden = lend<motion_CombinationList>(forbidden_);
+    figure.air_capacity = source_figure.air_capacity;
+    show.frame_count = source_show.frame_count;
+    show.tracks = lend<motion_PoseListList>(tracks_);
+  }
+
+  Input(const Input &) = delete;
+  Input &operator=(const Input &) = delete;
+
+  motion_Figure figure{};
+  motion_Show show{};
+
+ private:
+  std::vector<motion_Combination> forbidden_;
+  std::vector<motion_PoseList> tracks_;
+};
+
+}  // namespace detail
+
+// Examines every frame of a show. It passes if there are no violations.
+inline std::vector<Violation> check(const Figure &figure, const Show &show) {
+  detail::Input input(figure, show);
+  detail::Heap heap;
+  auto result =
+      heap.call<motion_ViolationListOrInvalidInput>(motion_try_check, &input.figure, &input.show);
+  if (result.kind == motion_ViolationListOrInvalidInput_failed) detail::refuse(result.failed);
+  return detail::to_vector(result.ok);
+}
+
+}  // namespace motion
+
+#pragma GCC visibility pop
