@@ -1,14 +1,56 @@
-// Checks that a mechanical figure can perform a show. Playback and control of the machinery stay
-// with the caller.
+// Checks that a mechanical figure can perform a show, and proposes edits where it can't. Playback
+// and control of the machinery stay with the caller.
 
 import ./core/limits { Violation, find_violations }
 import ./core/show { Figure, Show }
 import ./core/validate { InvalidInput, validate }
+import ./repair/mend { mend }
+import ./repair/proposal { Proposal }
 
 // Examines every frame of a show. It passes if there are no violations.
 export fn check(figure: Figure, show: Show) -> List<Violation> fails InvalidInput {
   validate(figure, show)
   find_violations(figure, show)
+}
+
+pub type Verdict =
+  // Every frame of the repaired show was checked, and none breaks a limit.
+  | passing
+  // Violations remain, and no permitted edit was found that clears them.
+  | failing
+  // Violations remain, and for some the search limit was reached before every permitted timing was
+  // ruled out. No movement was reduced for those.
+  | undecided
+
+pub data Repair {
+  verdict: Verdict,
+  // The violations of the show as it was drawn.
+  violations: List<Violation>,
+  // Applying these in order to the drawn show gives `show`.
+  proposals: List<Proposal>,
+  show: Show,
+  // The violations of `show`.
+  remaining: List<Violation>,
+}
+
+export const default_search_limit: u32 = 20_000
+
+// Proposes edits that clear a show's violations, and checks the result. `search_limit` is how many
+// choices of timing may be tried for each violation.
+export fn repair(figure: Figure, show: Show, search_limit: u32 = default_search_limit) -> Repair
+    fails InvalidInput {
+  violations = check(figure, show)
+  mended = mend(figure, show, violations, search_limit)
+  remaining = find_violations(figure, mended.show)
+  verdict: Verdict = if remaining.is_empty() {
+    :passing
+  } else if mended.reached_limit {
+    :undecided
+  } else {
+    :failing
+  }
+
+  Repair { verdict, violations, proposals: mended.proposals, show: mended.show, remaining }
 }
 
 // Says in words why input was refused.

@@ -1,6 +1,8 @@
 // What the editor passes in: a figure, and a show for it to perform. Positions and air are whole
 // numbers, in units that the caller chooses.
 
+import ./frames { Frames }
+
 // One axis of the figure, and its physical limits.
 pub data Joint {
   lowest: Int,
@@ -45,3 +47,13 @@ pub data Show {
 
 // The pose `tracks[joint][index]` of a show.
 pub data PoseId { joint: Int, index: Int }
+
+pub fn PoseId.previous(self) -> PoseId { PoseId { ..self, index: @index - 1 } }
+pub fn PoseId.next(self) -> PoseId { PoseId { ..self, index: @index + 1 } }
+
+pub fn Show.pose(self, id: PoseId) -> Pose { @tracks[id.joint][id.index] }
+
+// Returns the frames at which a repair may put a pose that was drawn like this.
+pub fn Pose.permitted_frames(self) -> Frames {
+  Frames { first: if @is_locked { @frame } else { max(0, @frame - @max_advance) }, last: @frame }
+}

@@ -1,12 +1,14 @@
 // How a joint moves. It travels at a steady speed from each pose to the next, and stands still
 // before its first pose and after its last.
 
+import ./frames { Frames }
 import ./show { Joint, Pose, Zone }
 
 // A joint's travel from one pose to the next. It's under way in the frames after `start_frame`, up
 // to and including `end_frame`.
 pub data Movement { start_frame: Int, end_frame: Int, start_position: Int, end_position: Int }
 
+pub fn Movement.frames(self) -> Frames { Frames { first: @start_frame + 1, last: @end_frame } }
 pub fn Movement.duration(self) -> Int { @end_frame - @start_frame }
 pub fn Movement.distance(self) -> Int { (@end_position - @start_position).abs() }
 

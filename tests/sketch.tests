@@ -19,3 +19,12 @@ pub fn zone(joint: Int, lowest: Int, highest: Int) -> Zone { Zone { joint, lowes
 pub fn pose(frame: Int, position: Int, advance: Int = 0, reduce: Int = 0) -> Pose {
   Pose { frame, position, max_advance: advance, max_reduction: reduce }
 }
+
+// A cue has an allowance for timing, which its lock has to override.
+pub fn cue(frame: Int, position: Int, reduce: Int = 0) -> Pose {
+  Pose { ..pose(frame, position, 50, reduce), is_locked: true }
+}
+
+pub fn frames_of(show: Show) -> List<List<Int>> {
+  show.tracks.map(poses => poses.map(each => each.frame))
+}

@@ -1,0 +1,51 @@
+// Describes a set of edits, and their effects, for the animator.
+
+import /core/limits { Violation }
+import /core/show { Figure, PoseId, Show }
+import /core/track { Movement, movement_to }
+import ./draft { Draft }
+
+// A change to one pose.
+pub data Edit { pose: PoseId, old_frame: Int, new_frame: Int, old_position: Int, new_position: Int }
+
+// A movement, with the speed and the air that it needs in each of its frames.
+pub data Load { movement: Movement, speed: Int, air: Int }
+
+// What a proposal does to the movement that ends at `pose`.
+pub data Effect { pose: PoseId, before: Load, after: Load }
+
+// Edits that together clear one violation, or a part of one, and make nothing else worse. They
+// assume that the proposals before them have been applied.
+pub data Proposal { clears: Violation, edits: List<Edit>, effects: List<Effect> }
+
+// Describes how the draft's trial differs from its accepted show.
+pub fn describe_trial(draft: Draft, clears: Violation) -> Proposal {
+  Proposal {
+    clears,
+    edits: draft.changed_poses().map(id => edit_of(draft, id)),
+    effects: draft.changed_movements().filter_map(id => effect_on(draft, id)),
+  }
+}
+
+fn edit_of(draft: Draft, id: PoseId) -> Edit {
+  (before, after) = (draft.accepted.pose(id), draft.trial.pose(id))
+  Edit {
+    pose: id,
+    old_frame: before.frame,
+    new_frame: after.frame,
+    old_position: before.position,
+    new_position: after.position,
+  }
+}
+
+// Returns none if the joint was only standing still.
+fn effect_on(draft: Draft, end: PoseId) -> Effect? {
+  before = load_of(draft.figure, draft.accepted, end)
+  if before.movement.distance() == 0 { return none }
+  Effect { pose: end, before, after: load_of(draft.figure, draft.trial, end) }
+}
+
+fn load_of(figure: Figure, show: Show, end: PoseId) -> Load {
+  movement = movement_to(show.tracks[end.joint], end.index)
+  Load { movement, speed: movement.speed(), air: movement.air(figure.joints[end.joint]) }
+}

@@ -1,0 +1,57 @@
+import /core/show { PoseId }
+import /core/track { Movement }
+import /motion { repair }
+import /repair/proposal { Edit, Effect, Load }
+import ./sketch { cue, figure_of, frames_of, pose, show_of }
+
+test "a show that passes is left alone" {
+  show = show_of([[pose(10, 0, advance: 5), cue(20, 100, reduce: 50)]])
+  repaired = repair(figure_of(1), show)
+  expect repaired.verdict == :passing and repaired.show == show and repaired.proposals == []
+}
+
+test "a movement that's too fast starts just early enough, and the proposal gives the effect" {
+  repaired = repair(figure_of(1), show_of([[pose(20, 0, advance: 15), cue(24, 80, reduce: 80)]]))
+  expect repaired.verdict == :passing and repaired.proposals.size == 1
+
+  proposal = repaired.proposals[0]
+  start = PoseId { joint: 0, index: 0 }
+  expect repaired.violations == [proposal.clears]
+  expect proposal.edits
+    == [Edit { pose: start, old_frame: 20, new_frame: 16, old_position: 0, new_position: 0 }]
+
+  drawn = Movement { start_frame: 20, end_frame: 24, start_position: 0, end_position: 80 }
+  before = Load { movement: drawn, speed: 20, air: 20 }
+  after = Load { movement: Movement { ..drawn, start_frame: 16 }, speed: 10, air: 10 }
+  expect proposal.effects == [Effect { pose: start.next(), before, after }]
+}
+
+test "earlier poses make way" {
+  show = show_of([[pose(10, 0, 9), pose(15, -50, 9), pose(17, -50, 9), cue(20, 20)]])
+  expect frames_of(repair(figure_of(1), show).show) == [[7, 12, 13, 20]]
+}
+
+test "nothing moves past a lock, an allowance or the start of the show" {
+  show = show_of([
+    each(
+      [cue(20, 0), cue(24, 80)],
+      [pose(20, 0, advance: 3), cue(24, 80)],
+      [pose(3, 0, advance: 50), pose(7, 80, advance: 50)],
+    ),
+  ])
+  repaired = repair(figure_of(1), show)
+  expect repaired.verdict == :failing and repaired.show == show
+  expect repaired.remaining == repaired.violations
+}
+
+test "no timing helps a joint that can't move" {
+  var figure = figure_of(1)
+  figure.joints[0].max_speed = 0
+  expect repair(figure, show_of([[pose(20, 0, advance: 20), cue(24, 1)]])).verdict == :failing
+}
+
+test "a search that's cut short says so" {
+  show = show_of([[pose(20, 0, advance: 15), cue(24, 80, reduce: 80)]])
+  repaired = repair(figure_of(1), show, search_limit: 0)
+  expect repaired.verdict == :undecided and repaired.show == show
+}
