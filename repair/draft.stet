@@ -3,6 +3,7 @@
 
 import /core/frames { Frames }
 import /core/show { Figure, PoseId, Show }
+import /core/track { movement_to }
 
 pub type Draft {
   pub readonly figure: Figure,
@@ -61,4 +62,33 @@ pub fn Draft.changed_movements(self) -> List<PoseId> {
   }
 
   ends
+}
+
+// Returns a run of frames that covers `target`, and every frame in which one of the chosen joints
+// behaves differently in the trial.
+pub fn Draft.affected_frames(self, target: Frames?, is_chosen: fn(Int) -> Bool) -> Frames? {
+  var affected = target
+  for id in @changed {
+    if not is_chosen(id.joint) { continue }
+    around = @frames_affected_by(id)
+    affected = around.joined(affected else around)
+  }
+
+  affected
+}
+
+fn Draft.frames_affected_by(self, id: PoseId) -> Frames {
+  frames_in_motion(@accepted, id).joined(frames_in_motion(@trial, id))
+}
+
+// Returns a pose's own frame, and those in which its joint is travelling to it or from it.
+fn frames_in_motion(show: Show, id: PoseId) -> Frames {
+  poses = show.tracks[id.joint]
+  var frames = Frames.only(poses[id.index].frame)
+  for index in max(1, id.index)..min(id.index + 2, poses.size) {
+    movement = movement_to(poses, index)
+    if movement.distance() > 0 { frames = frames.joined(movement.frames()) }
+  }
+
+  frames
 }

@@ -1,29 +1,51 @@
 // Divides violations into pieces that can be mended one at a time.
 
-import /core/limits { Violation, violations_of }
+import /core/frames { Frames }
+import /core/limits { Limit, Violation, violations_of }
 import /core/show { Figure, PoseId, Show }
 import /core/track { movement_to, next_pose }
+import ./air { air_drawn }
 
 // A goal names a movement by the pose that it ends at, which stays the same as frames are changed.
-pub type Goal = | slow_enough(PoseId)
+pub type Goal = slow_enough(PoseId) | enough_air(Frames)
 
-pub fn goals_for(show: Show, violations: [Violation]) -> List<Goal> {
-  violations.flat_map(violation => match violation.limit {
-    :speed(joint) => poses_in(show, joint, violation).map(id => Goal.slow_enough(id))
-    :range(_) | :forbidden(_) | :air => List<Goal>()
+pub fn goals_for(figure: Figure, show: Show, violations: [Violation]) -> List<Goal> {
+  violations.flat_map(violation => {
+    frames = Frames { first: violation.first_frame, last: violation.last_frame }
+    match violation.limit {
+      :speed(joint) => poses_in(show, joint, frames).map(id => Goal.slow_enough(id))
+      :air => steady_runs(figure, show, frames).map(run => Goal.enough_air(run))
+      :range(_) | :forbidden(_) => List<Goal>()
+    }
   })
 }
 
-// Returns a joint's poses whose frames are part of a violation.
-fn poses_in(show: Show, joint: Int, violation: Violation) -> List<PoseId> {
-  start = next_pose(show.tracks[joint], violation.first_frame)
-  end = next_pose(show.tracks[joint], violation.last_frame + 1)
+fn poses_in(show: Show, joint: Int, frames: Frames) -> List<PoseId> {
+  start = next_pose(show.tracks[joint], frames.first)
+  end = next_pose(show.tracks[joint], frames.last + 1)
   List.filled_by(end - start, offset => PoseId { joint, index: start + offset })
+}
+
+// Divides frames into runs that each draw a steady amount of air. The worst comes first, since
+// mending it often mends the others.
+fn steady_runs(figure: Figure, show: Show, frames: Frames) -> List<Frames> {
+  air = air_drawn(figure, show, frames)
+  var runs = List<Frames>(), first = frames.first
+  for run in air.chunks_by(amount => amount) {
+    runs.push(Frames { first, last: first + run.size - 1 })
+    first += run.size
+  }
+
+  runs.sorted_by(run => -air[run.first - frames.first])
 }
 
 // Returns what keeps a show from meeting the goal, or none if it meets it.
 pub fn Goal.violation(self, figure: Figure, show: Show) -> Violation? {
-  :slow_enough(id) = self
-  frames = movement_to(show.tracks[id.joint], id.index).frames()
-  violations_of(figure, show, :speed(id.joint), frames.first, frames.last).first()
+  (limit, frames) = match self {
+    :slow_enough(id) =>
+      (Limit.speed(id.joint), movement_to(show.tracks[id.joint], id.index).frames())
+    :enough_air(target) => (Limit.air, target)
+  }
+
+  violations_of(figure, show, limit, frames.first, frames.last).first()
 }

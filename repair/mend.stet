@@ -11,7 +11,7 @@ pub data Mended { show: Show, proposals: List<Proposal>, reached_limit: Bool }
 
 pub fn mend(figure: Figure, show: Show, violations: [Violation], search_limit: Int) -> Mended {
   var draft = Draft.new(figure, show), proposals = List<Proposal>(), reached_limit = false
-  for goal in goals_for(show, violations) {
+  for goal in goals_for(figure, show, violations) {
     violation = goal.violation(figure, draft.accepted) else continue
     outcome = find_timing(edit draft, goal, search_limit)
     if outcome is :found {

@@ -82,3 +82,12 @@ fn stride(draft: Draft, id: PoseId, room: Int) -> Int {
   moved = (draft.trial.pose(id).frame - draft.accepted.pose(id).frame).abs()
   max(1, min(moved, (room + 1) / 2))
 }
+
+const sample_size = 5
+
+// Returns a few items from all over a list. Any frame that breaks a limit will do as an obstacle,
+// so comparing a few of them only serves to shorten the search.
+pub fn sample<T: Plain>(items: [T]) -> List<T> {
+  if items.size <= sample_size { return copy items }
+  List.filled_by(sample_size, index => items[index * (items.size - 1) / (sample_size - 1)])
+}

@@ -1,8 +1,10 @@
 // Describes a set of edits, and their effects, for the animator.
 
+import /core/frames { Frames }
 import /core/limits { Violation }
 import /core/show { Figure, PoseId, Show }
 import /core/track { Movement, movement_to }
+import ./air { air_drawn }
 import ./draft { Draft }
 
 // A change to one pose.
@@ -16,15 +18,33 @@ pub data Effect { pose: PoseId, before: Load, after: Load }
 
 // Edits that together clear one violation, or a part of one, and make nothing else worse. They
 // assume that the proposals before them have been applied.
-pub data Proposal { clears: Violation, edits: List<Edit>, effects: List<Effect> }
+pub data Proposal {
+  clears: Violation,
+  edits: List<Edit>,
+  effects: List<Effect>,
+  // The frames in which the figure may behave differently.
+  affected: Frames,
+  // The most air that the whole figure draws in one of those frames.
+  peak_air_before: Int,
+  peak_air_after: Int,
+}
 
 // Describes how the draft's trial differs from its accepted show.
 pub fn describe_trial(draft: Draft, clears: Violation) -> Proposal {
+  affected =
+    draft.affected_frames(none, _ => true) else panic("a violation was cleared by a change")
   Proposal {
     clears,
     edits: draft.changed_poses().map(id => edit_of(draft, id)),
     effects: draft.changed_movements().filter_map(id => effect_on(draft, id)),
+    affected,
+    peak_air_before: peak_air(draft.figure, draft.accepted, affected),
+    peak_air_after: peak_air(draft.figure, draft.trial, affected),
   }
+}
+
+fn peak_air(figure: Figure, show: Show, frames: Frames) -> Int {
+  air_drawn(figure, show, frames).max() else panic("a change affects at least one frame")
 }
 
 fn edit_of(draft: Draft, id: PoseId) -> Edit {

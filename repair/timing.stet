@@ -6,6 +6,7 @@
 
 import /core/frames { Frames }
 import /core/show { PoseId }
+import ./air { air_obstacle }
 import ./draft { Draft }
 import ./goal { Goal }
 import ./obstacle { DeadEnd, Obstacle, Split }
@@ -35,7 +36,10 @@ pub fn find_timing(edit draft: Draft, goal: Goal, search_limit: Int) -> Outcome 
   }
 }
 
-fn find_obstacle(draft: Draft, goal: Goal) -> Obstacle? { speed_obstacle(draft, goal) }
+// Speed comes first, because the other tests need the poses to be in order.
+fn find_obstacle(draft: Draft, goal: Goal) -> Obstacle? {
+  speed_obstacle(draft, goal) else air_obstacle(draft, goal)
+}
 
 // Undoes choices until one has a half that may avoid the dead end. Returns false if none has.
 fn backtrack(edit draft: Draft, edit choices: List<Choice>, take dead_end: DeadEnd) -> Bool {

@@ -1,4 +1,4 @@
-import /core/show { PoseId }
+import /core/show { Pose, PoseId }
 import /core/track { Movement }
 import /motion { repair }
 import /repair/proposal { Edit, Effect, Load }
@@ -54,4 +54,26 @@ test "a search that's cut short says so" {
   show = show_of([[pose(20, 0, advance: 15), cue(24, 80, reduce: 80)]])
   repaired = repair(figure_of(1), show, search_limit: 0)
   expect repaired.verdict == :undecided and repaired.show == show
+}
+
+test "a movement starts earlier to share the air" {
+  show = show_of([[cue(20, 0), cue(30, 60)], [pose(20, 0, advance: 20), cue(30, 60, reduce: 60)]])
+  repaired = repair(figure_of(2, air_capacity: 10), show)
+  expect repaired.verdict == :passing and frames_of(repaired.show) == [[20, 30], [15, 30]]
+  expect repaired.proposals.map(each => (each.peak_air_before, each.peak_air_after)) == [(12, 10)]
+}
+
+test "movements take turns when the air is only enough for one" {
+  gesture: List<Pose> = [pose(40, 0, advance: 15), pose(45, 50, advance: 15, reduce: 50)]
+  show = show_of([[cue(40, 0), cue(45, 50)], gesture, gesture, gesture])
+  repaired = repair(figure_of(4, air_capacity: 10), show)
+  expect repaired.verdict == :passing
+  expect repaired.show.tracks.all(poses => poses[1].position == 50)
+}
+
+test "an overload isn't just moved to other frames" {
+  show =
+    show_of([[cue(10, -100), cue(20, 0), cue(30, 60)], [pose(20, 0, advance: 10), cue(30, 60)]])
+  repaired = repair(figure_of(2, air_capacity: 10), show)
+  expect repaired.verdict == :failing and repaired.show == show
 }

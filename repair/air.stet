@@ -1,0 +1,131 @@
+// Finds a frame in which a trial draws too much air, and what could be done about it.
+
+import /core/frames { Frames }
+import /core/show { Figure, PoseId, Show }
+import /core/track { Movement, movement_at, movement_to, next_pose }
+import ./draft { Draft }
+import ./goal { Goal }
+import ./obstacle {
+  DeadEnd, Obstacle, Split, move_earlier, move_later, move_to_or_after, move_to_or_before, sample,
+}
+
+pub fn air_obstacle(draft: Draft, goal: Goal) -> Obstacle? {
+  hardest =
+    try sample(find_overloads(draft, goal)).max_by(overload => least_excess(draft, overload))
+  if least_excess(draft, hardest) > 0 { return :dead_end(dead_end_at(draft, hardest.frame)) }
+  :split(relieve(draft, hardest.frame))
+}
+
+// Returns the air that's drawn in each of some frames.
+pub fn air_drawn(figure: Figure, show: Show, frames: Frames) -> List<Int> {
+  // This first holds the change from each frame to the next.
+  var air = List.filled(frames.count() + 1, 0)
+  for joint, poses in show.tracks {
+    for index in max(1, next_pose(poses, frames.first))..poses.size {
+      movement = movement_to(poses, index)
+      if movement.start_frame >= frames.last { break }
+      active = movement.frames().overlap(frames)
+      flow = movement.air(figure.joints[joint])
+      air[active.first - frames.first] += flow
+      air[active.last + 1 - frames.first] -= flow
+    }
+  }
+
+  air.truncate(frames.count())
+  for offset in 1..air.size { air[offset] += air[offset - 1] }
+  air
+}
+
+data Overload { frame: Int, allowed: Int }
+
+// A frame that's overloaded already may stay so, unless it's part of the goal.
+fn find_overloads(draft: Draft, goal: Goal) -> List<Overload> {
+  target: Frames? = if goal is :enough_air(frames) { frames } else { none }
+  examined = draft.affected_frames(target, _ => true) else return []
+  capacity = draft.figure.air_capacity
+  before = air_drawn(draft.figure, draft.accepted, examined)
+
+  var overloads = List<Overload>()
+  for offset, air in air_drawn(draft.figure, draft.trial, examined) {
+    frame = examined.first + offset
+    allowed = if target?.has(frame) == true { capacity } else { max(capacity, before[offset]) }
+    if air > allowed { overloads.push(Overload { frame, allowed }) }
+  }
+
+  overloads
+}
+
+// Returns the lowest and highest index that a joint's next pose could have at a frame.
+fn possible_next_poses(draft: Draft, joint: Int, frame: Int) -> (Int, Int) {
+  poses = draft.trial.tracks[joint]
+  var low = next_pose(poses, frame), high = low
+  while low > 0 and draft.window(PoseId { joint, index: low - 1 }).last >= frame { low -= 1 }
+  while high < poses.size and draft.window(PoseId { joint, index: high }).first < frame {
+    high += 1
+  }
+
+  (low, high)
+}
+
+// In every timing that the windows allow, the joint draws at least this much air at the frame.
+fn least_air(draft: Draft, joint: Int, frame: Int) -> Int {
+  if air_in_trial(draft, joint, frame) == 0 { return 0 }
+  poses = draft.trial.tracks[joint]
+  (low, high) = possible_next_poses(draft, joint, frame)
+  if low == 0 or high == poses.size { return 0 }
+
+  var least = Int.max_value()
+  for index in low..=high {
+    end = PoseId { joint, index }
+    slowest = Movement {
+      ..movement_to(poses, index),
+      start_frame: draft.window(end.previous()).first,
+      end_frame: draft.window(end).last,
+    }
+
+    least = min(least, slowest.air(draft.figure.joints[joint]))
+  }
+
+  least
+}
+
+fn air_in_trial(draft: Draft, joint: Int, frame: Int) -> Int {
+  movement = movement_at(draft.trial.tracks[joint], frame) else return 0
+  movement.air(draft.figure.joints[joint])
+}
+
+fn least_excess(draft: Draft, overload: Overload) -> Int {
+  var total = 0
+  for joint in 0..draft.figure.joints.size { total += least_air(draft, joint, overload.frame) }
+  total - overload.allowed
+}
+
+// Lists what `least_air` relied on.
+fn dead_end_at(draft: Draft, frame: Int) -> DeadEnd {
+  var dead_end = DeadEnd {}
+  for joint in 0..draft.figure.joints.size {
+    if least_air(draft, joint, frame) == 0 { continue }
+    (low, high) = possible_next_poses(draft, joint, frame)
+    dead_end.assume(PoseId { joint, index: low - 1 }, Frames.ending_at(frame - 1))
+    dead_end.assume(PoseId { joint, index: high }, Frames.starting_at(frame))
+    for index in low..=high { dead_end.assume_no_longer(draft, PoseId { joint, index }) }
+  }
+
+  dead_end
+}
+
+// Takes the joint that could save the most air at a frame, and slows its movement down, or else
+// moves that out of the frame.
+fn relieve(draft: Draft, frame: Int) -> Split {
+  savings = List.filled_by(
+    draft.figure.joints.size,
+    each => air_in_trial(draft, each, frame) - least_air(draft, each, frame),
+  )
+  joint = savings.find_max_by(saving => saving) else panic("some joint draws the air")
+  end = PoseId { joint, index: next_pose(draft.trial.tracks[joint], frame) }
+  move_earlier(draft, end.previous())
+    else move_later(draft, end)
+    else move_to_or_before(draft, end, frame - 1)
+    else move_to_or_after(draft, end.previous(), frame)
+    else panic("a joint that can save air has a pose that can move")
+}
