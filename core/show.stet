@@ -51,6 +51,7 @@ pub data PoseId { joint: Int, index: Int }
 pub fn PoseId.previous(self) -> PoseId { PoseId { ..self, index: @index - 1 } }
 pub fn PoseId.next(self) -> PoseId { PoseId { ..self, index: @index + 1 } }
 
+pub fn Show.has_pose(self, id: PoseId) -> Bool { 0 <= id.index < @tracks[id.joint].size }
 pub fn Show.pose(self, id: PoseId) -> Pose { @tracks[id.joint][id.index] }
 
 // Returns the frames at which a repair may put a pose that was drawn like this.

@@ -7,7 +7,7 @@ import /core/track { movement_to, next_pose }
 import ./air { air_drawn }
 
 // A goal names a movement by the pose that it ends at, which stays the same as frames are changed.
-pub type Goal = slow_enough(PoseId) | enough_air(Frames)
+pub type Goal = slow_enough(PoseId) | apart(Int, Frames) | enough_air(Frames)
 
 pub fn goals_for(figure: Figure, show: Show, violations: [Violation]) -> List<Goal> {
   violations.flat_map(violation => {
@@ -15,7 +15,8 @@ pub fn goals_for(figure: Figure, show: Show, violations: [Violation]) -> List<Go
     match violation.limit {
       :speed(joint) => poses_in(show, joint, frames).map(id => Goal.slow_enough(id))
       :air => steady_runs(figure, show, frames).map(run => Goal.enough_air(run))
-      :range(_) | :forbidden(_) => List<Goal>()
+      :forbidden(index) => [Goal.apart(index, frames)]
+      :range(_) => List<Goal>()
     }
   })
 }
@@ -44,6 +45,7 @@ pub fn Goal.violation(self, figure: Figure, show: Show) -> Violation? {
   (limit, frames) = match self {
     :slow_enough(id) =>
       (Limit.speed(id.joint), movement_to(show.tracks[id.joint], id.index).frames())
+    :apart(index, target) => (Limit.forbidden(index), target)
     :enough_air(target) => (Limit.air, target)
   }
 

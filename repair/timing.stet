@@ -8,6 +8,7 @@ import /core/frames { Frames }
 import /core/show { PoseId }
 import ./air { air_obstacle }
 import ./draft { Draft }
+import ./forbidden { forbidden_obstacle }
 import ./goal { Goal }
 import ./obstacle { DeadEnd, Obstacle, Split }
 import ./speed { speed_obstacle }
@@ -38,7 +39,7 @@ pub fn find_timing(edit draft: Draft, goal: Goal, search_limit: Int) -> Outcome 
 
 // Speed comes first, because the other tests need the poses to be in order.
 fn find_obstacle(draft: Draft, goal: Goal) -> Obstacle? {
-  speed_obstacle(draft, goal) else air_obstacle(draft, goal)
+  speed_obstacle(draft, goal) else forbidden_obstacle(draft, goal) else air_obstacle(draft, goal)
 }
 
 // Undoes choices until one has a half that may avoid the dead end. Returns false if none has.

@@ -82,3 +82,38 @@ pub fn violations(figure: Figure, show: Show) -> List<Violation> {
 
   found
 }
+
+// Tries every permitted timing of a show, and returns whether any is wanted.
+pub fn any_timing(show: Show, is_wanted: fn(Show) -> Bool) -> Bool {
+  var retimed = copy show
+  loop {
+    in_order = retimed.tracks.all(poses => is_in_order(poses))
+    if in_order and is_wanted(retimed) { return true }
+    if not next_timing(show, edit retimed) { return false }
+  }
+}
+
+pub fn is_in_order(poses: [Pose]) -> Bool {
+  for index in 1..poses.size {
+    if poses[index - 1].frame >= poses[index].frame { return false }
+  }
+
+  true
+}
+
+// Counts down like an odometer, and returns false after the last timing.
+fn next_timing(drawn: Show, edit retimed: Show) -> Bool {
+  for joint, poses in drawn.tracks {
+    for index, pose in poses {
+      edit frame = retimed.tracks[joint][index].frame
+      if not pose.is_locked and frame > 0 and pose.frame - frame < pose.max_advance {
+        frame -= 1
+        return true
+      }
+
+      frame = pose.frame
+    }
+  }
+
+  false
+}

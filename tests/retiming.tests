@@ -2,7 +2,7 @@ import /core/show { Pose, PoseId }
 import /core/track { Movement }
 import /motion { repair }
 import /repair/proposal { Edit, Effect, Load }
-import ./sketch { cue, figure_of, frames_of, pose, show_of }
+import ./sketch { cue, figure_of, frames_of, pose, show_of, zone }
 
 test "a show that passes is left alone" {
   show = show_of([[pose(10, 0, advance: 5), cue(20, 100, reduce: 50)]])
@@ -76,4 +76,15 @@ test "an overload isn't just moved to other frames" {
     show_of([[cue(10, -100), cue(20, 0), cue(30, 60)], [pose(20, 0, advance: 10), cue(30, 60)]])
   repaired = repair(figure_of(2, air_capacity: 10), show)
   expect repaired.verdict == :failing and repaired.show == show
+}
+
+test "the head turns away earlier, before the arm swings through" {
+  figure = figure_of(2, forbidden: [zone(0, 50, 100), zone(1, 50, 100)])
+  arm: List<Pose> = [cue(20, 0), cue(30, 100, reduce: 100)]
+  head: List<Pose> = [pose(28, 60, advance: 10), pose(34, 0, advance: 10)]
+  repaired = repair(figure, show_of([arm, head]))
+  expect repaired.verdict == :passing and repaired.show.tracks[0] == arm
+
+  // The arm arrives at frame 25. A head that started at 23 would still be at 50 then.
+  expect frames_of(repaired.show)[1] == [22, 34]
 }

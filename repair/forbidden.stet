@@ -1,0 +1,104 @@
+// Finds a frame in which a trial has a forbidden combination, and what could be done about it.
+
+import /core/frames { Frames }
+import /core/limits { occurs }
+import /core/show { PoseId, Zone }
+import /core/track { Movement, movement_at, movement_to, next_pose }
+import ./draft { Draft }
+import ./goal { Goal }
+import ./obstacle {
+  DeadEnd, Obstacle, Split, move_earlier, move_later, move_to_or_after, move_to_or_before, sample,
+}
+
+pub fn forbidden_obstacle(draft: Draft, goal: Goal) -> Obstacle? {
+  for index, combination in draft.figure.forbidden {
+    var split: Split? = none
+    for frame in sample(offending_frames(draft, goal, index)) {
+      split = combination.zones.filter_map(zone => way_out(draft, zone, frame)).first()
+      if split is none {
+        return :dead_end(dead_end_at(draft, combination.zones, frame))
+      }
+    }
+
+    if split is some(found) { return :split(found) }
+  }
+
+  none
+}
+
+// A combination may stay in a frame that has it already, unless that's part of the goal.
+fn offending_frames(draft: Draft, goal: Goal, index: Int) -> List<Int> {
+  combination = draft.figure.forbidden[index]
+  target: Frames? = if goal is :apart(wanted, frames) and wanted == index { frames } else { none }
+  examined = draft.affected_frames(
+    target,
+    joint => combination.zones.any(zone => zone.joint == joint),
+  ) else return []
+
+  var offending = List<Int>()
+  for frame in examined.first..=examined.last {
+    if not occurs(combination, draft.trial, frame) { continue }
+    if target?.has(frame) == true or not occurs(combination, draft.accepted, frame) {
+      offending.push(frame)
+    }
+  }
+
+  offending
+}
+
+// Returns none if the joint occupies the zone at this frame in every timing that the windows allow.
+fn way_out(draft: Draft, zone: Zone, frame: Int) -> Split? {
+  (start, end) = poses_around(draft, zone.joint, frame)
+  if is_moving(draft, zone.joint, frame) {
+    if is_always_inside(draft, zone, end, frame) { return none }
+    return move_earlier(draft, start)
+      else move_earlier(draft, end)
+      else move_later(draft, start)
+      else move_later(draft, end)
+  }
+
+  if draft.trial.has_pose(end) and move_to_or_before(draft, end, frame - 1) is some(split) {
+    return split
+  }
+
+  if draft.trial.has_pose(start) { move_to_or_after(draft, start, frame) } else { none }
+}
+
+// Lists what `way_out` relied on to find none.
+fn dead_end_at(draft: Draft, zones: [Zone], frame: Int) -> DeadEnd {
+  var dead_end = DeadEnd {}
+  for zone in zones {
+    (start, end) = poses_around(draft, zone.joint, frame)
+    if is_moving(draft, zone.joint, frame) {
+      dead_end.assume(start, draft.window(start))
+      dead_end.assume(end, draft.window(end))
+    } else {
+      if draft.trial.has_pose(start) { dead_end.assume(start, Frames.ending_at(frame - 1)) }
+      if draft.trial.has_pose(end) { dead_end.assume(end, Frames.starting_at(frame)) }
+    }
+  }
+
+  dead_end
+}
+
+// One of the two doesn't exist if the frame is before the joint's first movement or after its last.
+fn poses_around(draft: Draft, joint: Int, frame: Int) -> (PoseId, PoseId) {
+  end = PoseId { joint, index: next_pose(draft.trial.tracks[joint], frame) }
+  (end.previous(), end)
+}
+
+fn is_moving(draft: Draft, joint: Int, frame: Int) -> Bool {
+  movement_at(draft.trial.tracks[joint], frame) is some(movement) and movement.distance() > 0
+}
+
+// A movement is furthest along if both its poses are at their earliest, and least far if both are
+// at their latest. Any other timing puts the joint between those two positions.
+fn is_always_inside(draft: Draft, zone: Zone, end: PoseId, frame: Int) -> Bool {
+  (starts, ends) = (draft.window(end.previous()), draft.window(end))
+  if not starts.last < frame <= ends.first { return false }
+
+  movement = movement_to(draft.trial.tracks[end.joint], end.index)
+  earliest = Movement { ..movement, start_frame: starts.first, end_frame: ends.first }
+  latest = Movement { ..movement, start_frame: starts.last, end_frame: ends.last }
+  [earliest, latest].all(timing => zone.lowest <= timing.position_at(frame) <= zone.highest)
+}
