@@ -32,6 +32,18 @@ pub fn Draft.confine(edit self, id: PoseId, window: Frames) {
   @note_change(id)
 }
 
+pub fn Draft.shift_position(edit self, id: PoseId, offset: Int) {
+  @trial.tracks[id.joint][id.index].position += offset
+  @note_change(id)
+}
+
+// Undoes the trial's changes of position, and keeps its timing.
+pub fn Draft.restore_positions(edit self) {
+  for id in @changed.keys() {
+    @shift_position(id, @accepted.pose(id).position - @trial.pose(id).position)
+  }
+}
+
 fn Draft.note_change(edit self, id: PoseId) {
   if @trial.pose(id) == @accepted.pose(id) { @changed.swap_remove(id) } else { @changed.add(id) }
 }
@@ -78,7 +90,18 @@ pub fn Draft.affected_frames(self, target: Frames?, is_chosen: fn(Int) -> Bool) 
 }
 
 fn Draft.frames_affected_by(self, id: PoseId) -> Frames {
-  frames_in_motion(@accepted, id).joined(frames_in_motion(@trial, id))
+  if @trial.pose(id).position == @accepted.pose(id).position {
+    frames_in_motion(@accepted, id).joined(frames_in_motion(@trial, id))
+  } else {
+    frames_between_neighbors(@accepted, id).joined(frames_between_neighbors(@trial, id))
+  }
+}
+
+fn frames_between_neighbors(show: Show, id: PoseId) -> Frames {
+  Frames {
+    first: if show.has_pose(id.previous()) { show.pose(id.previous()).frame + 1 } else { 0 },
+    last: if show.has_pose(id.next()) { show.pose(id.next()).frame } else { show.frame_count - 1 },
+  }
 }
 
 // Returns a pose's own frame, and those in which its joint is travelling to it or from it.

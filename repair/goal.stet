@@ -7,16 +7,16 @@ import /core/track { movement_to, next_pose }
 import ./air { air_drawn }
 
 // A goal names a movement by the pose that it ends at, which stays the same as frames are changed.
-pub type Goal = slow_enough(PoseId) | apart(Int, Frames) | enough_air(Frames)
+pub type Goal = in_range(PoseId) | slow_enough(PoseId) | apart(Int, Frames) | enough_air(Frames)
 
 pub fn goals_for(figure: Figure, show: Show, violations: [Violation]) -> List<Goal> {
   violations.flat_map(violation => {
     frames = Frames { first: violation.first_frame, last: violation.last_frame }
     match violation.limit {
+      :range(joint) => poses_in(show, joint, frames).map(id => Goal.in_range(id))
       :speed(joint) => poses_in(show, joint, frames).map(id => Goal.slow_enough(id))
       :air => steady_runs(figure, show, frames).map(run => Goal.enough_air(run))
       :forbidden(index) => [Goal.apart(index, frames)]
-      :range(_) => List<Goal>()
     }
   })
 }
@@ -43,6 +43,7 @@ fn steady_runs(figure: Figure, show: Show, frames: Frames) -> List<Frames> {
 // Returns what keeps a show from meeting the goal, or none if it meets it.
 pub fn Goal.violation(self, figure: Figure, show: Show) -> Violation? {
   (limit, frames) = match self {
+    :in_range(id) => (Limit.range(id.joint), Frames.only(show.pose(id).frame))
     :slow_enough(id) =>
       (Limit.speed(id.joint), movement_to(show.tracks[id.joint], id.index).frames())
     :apart(index, target) => (Limit.forbidden(index), target)

@@ -5,6 +5,7 @@
 // back to the latest split that had a part in it, so unrelated choices aren't tried again.
 
 import /core/frames { Frames }
+import /core/limits { overshoot }
 import /core/show { PoseId }
 import ./air { air_obstacle }
 import ./draft { Draft }
@@ -13,7 +14,7 @@ import ./goal { Goal }
 import ./obstacle { DeadEnd, Obstacle, Split }
 import ./speed { speed_obstacle }
 
-pub type Outcome = found | impossible | reached_limit
+pub type Outcome = found | exhausted | reached_limit
 
 // `ruled_out` is the dead end of the promising half, once the search has gone on to the rest.
 data Choice { split: Split, ruled_out: DeadEnd? = none }
@@ -31,14 +32,23 @@ pub fn find_timing(edit draft: Draft, goal: Goal, search_limit: Int) -> Outcome 
         choices.push(Choice { split })
       }
       :dead_end(dead_end) => {
-        if not backtrack(edit draft, edit choices, dead_end) { return :impossible }
+        if not backtrack(edit draft, edit choices, dead_end) { return :exhausted }
       }
     }
   }
 }
 
-// Speed comes first, because the other tests need the poses to be in order.
+// Returns whether the trial meets the goal and makes nothing else worse.
+pub fn is_solved(draft: Draft, goal: Goal) -> Bool { find_obstacle(draft, goal) is none }
+
 fn find_obstacle(draft: Draft, goal: Goal) -> Obstacle? {
+  // No timing can bring a pose into range.
+  if goal is :in_range(id)
+      and overshoot(draft.figure.joints[id.joint], draft.trial.pose(id).position) > 0 {
+    return :dead_end(DeadEnd {})
+  }
+
+  // Speed comes first, because the other tests need the poses to be in order.
   speed_obstacle(draft, goal) else forbidden_obstacle(draft, goal) else air_obstacle(draft, goal)
 }
 
@@ -78,7 +88,7 @@ fn move_back(edit draft: Draft, goal: Goal, id: PoseId) -> Bool {
   var step = draft.accepted.pose(id).frame - frame
   while step != 0 {
     draft.confine(id, Frames.only(frame + step))
-    if find_obstacle(draft, goal) is none { return true }
+    if is_solved(draft, goal) { return true }
     step /= 2
   }
 

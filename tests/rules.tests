@@ -6,10 +6,7 @@ import /motion { repair }
 import /repair/proposal { Proposal }
 import ./model
 import ./random_shows { random_show }
-
-fn positions_of(show: Show) -> List<List<Int>> {
-  show.tracks.map(poses => poses.map(pose => pose.position))
-}
+import ./sketch { positions_of }
 
 test "a show that some permitted timing would mend passes, with nothing reduced" (seeds: [u32; 4]) {
   set_time_limit(120s)

@@ -28,3 +28,7 @@ pub fn cue(frame: Int, position: Int, reduce: Int = 0) -> Pose {
 pub fn frames_of(show: Show) -> List<List<Int>> {
   show.tracks.map(poses => poses.map(each => each.frame))
 }
+
+pub fn positions_of(show: Show) -> List<List<Int>> {
+  show.tracks.map(poses => poses.map(each => each.position))
+}

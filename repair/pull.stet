@@ -1,0 +1,128 @@
+// The ways in which a movement can be made smaller.
+
+import /core/frames { Frames }
+import /core/show { Pose, PoseId }
+import /core/track { movement_to, next_pose }
+import ./draft { Draft }
+import ./goal { Goal }
+
+// `outward` is the step through a track that leads from this end away from the movement.
+pub table End | outward: Int {
+  start       | -1
+  finish      | 1
+}
+
+// Pulls the pose at one end of a movement toward the other end. The poses beyond it follow as far
+// as they must, so that a hold stays a hold and no other movement grows.
+pub data Pull { pose: PoseId, end: End }
+
+// Returns 1 if the pull raises positions, -1 if it lowers them, and 0 if no movement is left.
+fn Pull.direction(self, poses: [Pose]) -> Int {
+  (poses[@pose.index - @end.outward].position - poses[@pose.index].position).sign()
+}
+
+// A pose that starts to follow once a pull is longer than `slack`.
+data Follower { pose: PoseId, slack: Int }
+
+fn Pull.followers(self, draft: Draft, amount: Int) -> List<Follower> {
+  poses = draft.trial.tracks[@pose.joint]
+  var followers = List<Follower>(), pose = @pose, slack = 0
+  while slack < amount {
+    followers.push(Follower { pose, slack })
+    next = PoseId { ..pose, index: pose.index + @end.outward }
+    if not draft.trial.has_pose(next) { break }
+    slack += max(0, (poses[next.index].position - poses[pose.index].position) * @direction(poses))
+    pose = next
+  }
+
+  followers
+}
+
+// Returns the longest pull that the animator's allowances and the joint's range permit.
+pub fn Pull.room(self, draft: Draft) -> Int {
+  poses = draft.trial.tracks[@pose.joint]
+  var room = (poses[@pose.index - @end.outward].position - poses[@pose.index].position).abs()
+  for follower in @followers(draft, room) {
+    room = min(room, follower.slack + leeway(draft, follower.pose, @direction(poses)))
+  }
+
+  room
+}
+
+fn leeway(draft: Draft, id: PoseId, direction: Int) -> Int {
+  joint = draft.figure.joints[id.joint]
+  drawn = draft.drawn.pose(id)
+  position = draft.trial.pose(id).position
+  to_end_of_range = if direction > 0 { joint.highest - position } else { position - joint.lowest }
+  min(drawn.max_reduction - (position - drawn.position) * direction, max(0, to_end_of_range))
+}
+
+// Pulls by `amount` in the draft's trial, or as far as there's room.
+pub fn Pull.apply(self, edit draft: Draft, amount: Int) {
+  length = min(amount, @room(draft))
+  direction = @direction(draft.trial.tracks[@pose.joint])
+  for follower in @followers(draft, length) {
+    draft.shift_position(follower.pose, (length - follower.slack) * direction)
+  }
+}
+
+// Returns the pulls on the movements that have a part in a goal's violation.
+pub fn pulls_for(draft: Draft, goal: Goal) -> List<Pull> {
+  show = draft.accepted
+  pulls = match goal {
+    :in_range(id) => pulls_on_hold(show.tracks[id.joint], id)
+    :slow_enough(end) => pulls_on_movement(end)
+    :apart(index, frames) => draft.figure.forbidden[index].zones.flat_map(
+      zone => pulls_on_position(show.tracks[zone.joint], zone.joint, frames)
+    )
+    :enough_air(frames) =>
+      air_joints(draft).flat_map(joint => pulls_on_movements(show.tracks[joint], joint, frames))
+  }
+
+  Set.of(pulls).into_list()
+}
+
+fn air_joints(draft: Draft) -> List<Int> {
+  joints = draft.figure.joints
+  List.filled_by(joints.size, joint => joint).filter(joint => joints[joint].air_per_unit > 0)
+}
+
+fn pulls_on_movement(end: PoseId) -> List<Pull> {
+  [Pull { pose: end, end: :finish }, Pull { pose: end.previous(), end: :start }]
+}
+
+// Returns the pulls on a joint's movements that are under way in any of the frames.
+fn pulls_on_movements(poses: [Pose], joint: Int, frames: Frames) -> List<Pull> {
+  var pulls = List<Pull>()
+  for index in max(1, next_pose(poses, frames.first))..min(
+    next_pose(poses, frames.last) + 1,
+    poses.size,
+  ) {
+    if movement_to(poses, index).distance() > 0 {
+      pulls += pulls_on_movement(PoseId { joint, index })
+    }
+  }
+
+  pulls
+}
+
+// Returns the pulls on the movements that lead into and out of a pose's position.
+fn pulls_on_hold(poses: [Pose], id: PoseId) -> List<Pull> {
+  position = poses[id.index].position
+  var pulls = List<Pull>()
+  if poses[..id.index].find_last_where(pose => pose.position != position) is some(before) {
+    pulls.push(Pull { pose: PoseId { ..id, index: before + 1 }, end: :finish })
+  }
+
+  if poses[id.index..].find_where(pose => pose.position != position) is some(held) {
+    pulls.push(Pull { pose: PoseId { ..id, index: id.index + held - 1 }, end: :start })
+  }
+
+  pulls
+}
+
+// Returns the pulls that change where a joint is during the frames, even if it's standing still.
+fn pulls_on_position(poses: [Pose], joint: Int, frames: Frames) -> List<Pull> {
+  nearest = PoseId { joint, index: min(next_pose(poses, frames.first), poses.size - 1) }
+  pulls_on_movements(poses, joint, frames) + pulls_on_hold(poses, nearest)
+}

@@ -1,0 +1,122 @@
+// Looks for a small reduction that meets a goal, together with whatever timing helps. Unlike the
+// search for a timing, this doesn't try every possibility.
+
+import ./draft { Draft }
+import ./forbidden { forbidden_obstacle }
+import ./goal { Goal }
+import ./pull { Pull, pulls_for }
+import ./timing { find_timing, is_solved }
+
+data Cut { pull: Pull, amount: Int }
+
+// A deeper cut isn't always safer, since it may leave a joint in a forbidden zone. So this many
+// depths are tried in turn, before the first that works is refined.
+const depth_count = 8
+
+// Each depth gets a short search for a timing. One that gives up only makes the cut a little
+// deeper.
+const choices_per_depth = 200
+
+// If a reduction is found, it's left in the draft's trial.
+pub fn find_reduction(edit draft: Draft, goal: Goal) -> Bool {
+  draft.discard_trial()
+  deepest = pulls_for(draft, goal)
+    .map(pull => Cut { pull, amount: pull.room(draft) })
+    .filter(cut => cut.amount > 0)
+  cuts = choose_cuts(edit draft, goal, deepest) else return false
+  if not try_cuts(edit draft, goal, cuts) { panic("these cuts worked before") }
+  trim(edit draft, goal, cuts)
+  true
+}
+
+// A shortage of air is shared among the movements that cause it. For anything else, one movement
+// gives way if that's enough.
+fn choose_cuts(edit draft: Draft, goal: Goal, deepest: [Cut]) -> List<Cut>? {
+  if goal is not :enough_air(_) {
+    singles = deepest.filter_map(cut => scale_down(edit draft, goal, [cut]))
+    if singles.min_by(cuts => cuts[0].amount) is some(cuts) { return cuts }
+  }
+
+  if scale_down(edit draft, goal, deepest) is some(cuts) { return cuts }
+  harmless = avoiding_zones(edit draft, goal, deepest)
+  if harmless == deepest { none } else { scale_down(edit draft, goal, harmless) }
+}
+
+// Returns the smallest share of some cuts that was found to meet the goal.
+fn scale_down(edit draft: Draft, goal: Goal, deepest: [Cut]) -> List<Cut>? {
+  whole = try deepest.map(cut => cut.amount).max()
+  var too_little = 0
+  while too_little < whole {
+    part = min(too_little + whole.ceil_div(depth_count), whole)
+    if try_cuts(edit draft, goal, scaled(deepest, part, whole)) {
+      least =
+        bisect(too_little, part, each => try_cuts(edit draft, goal, scaled(deepest, each, whole)))
+      return scaled(deepest, least, whole)
+    }
+
+    too_little = part
+  }
+
+  none
+}
+
+fn scaled(cuts: [Cut], part: Int, whole: Int) -> List<Cut> {
+  cuts.map(cut => {
+    amount =
+      cut.amount.mul_div(part, whole, :ceiling) else panic("a part is no larger than the whole")
+    Cut { ..cut, amount }
+  })
+}
+
+// Shortens each cut until it leads to no forbidden combination.
+fn avoiding_zones(edit draft: Draft, goal: Goal, take cuts: List<Cut>) -> List<Cut> {
+  draft.discard_trial()
+  for index in 0..cuts.size {
+    while cuts[index].amount > 0 {
+      make_cuts(edit draft, cuts[..index + 1])
+      if forbidden_obstacle(draft, goal) is none { break }
+      cuts[index].amount /= 2
+    }
+  }
+
+  cuts
+}
+
+fn try_cuts(edit draft: Draft, goal: Goal, cuts: [Cut]) -> Bool {
+  draft.discard_trial()
+  make_cuts(edit draft, cuts)
+  find_timing(edit draft, goal, choices_per_depth) is :found
+}
+
+// Replaces the trial's cuts, and keeps its timing.
+fn make_cuts(edit draft: Draft, cuts: [Cut]) {
+  draft.restore_positions()
+  for cut in cuts { cut.pull.apply(edit draft, cut.amount) }
+}
+
+// Gives back as much of each cut as the trial's timing can do without.
+fn trim(edit draft: Draft, goal: Goal, take cuts: List<Cut>) {
+  for index in reverse 0..cuts.size {
+    needed = bisect(-1, cuts[index].amount, amount => {
+      cuts[index].amount = amount
+      make_cuts(edit draft, cuts)
+      is_solved(draft, goal)
+    })
+
+    cuts[index].amount = needed
+  }
+
+  make_cuts(edit draft, cuts)
+}
+
+// Given a number that's too little and one that works, returns one that works where one less
+// doesn't.
+fn bisect(too_little: Int, enough: Int, works: fn(Int) -> Bool) -> Int {
+  var low = too_little, high = enough
+  while high - low > 1 {
+    middle = low + (high - low) / 2
+    if works(middle) { high = middle } else { low = middle }
+  }
+
+  high
+}

@@ -1,0 +1,84 @@
+import /core/show { Figure, Joint, Pose, Show }
+import /motion { repair }
+import ./sketch { cue, figure_of, frames_of, pose, positions_of, show_of, zone }
+
+fn mended(figure: Figure, show: Show) -> Show {
+  repaired = repair(figure, show)
+  expect repaired.verdict == :passing
+  repaired.show
+}
+
+test "a movement between two cues is made just small enough" {
+  show = mended(figure_of(1), show_of([[cue(20, 0), cue(24, 80, reduce: 60)]]))
+  expect frames_of(show) == [[20, 24]] and positions_of(show) == [[0, 40]]
+}
+
+test "timing that isn't enough by itself still makes the reduction smaller" {
+  show = mended(figure_of(1), show_of([[pose(20, 0, advance: 3), cue(24, 80, reduce: 60)]]))
+  expect frames_of(show) == [[17, 24]] and positions_of(show) == [[0, 70]]
+}
+
+test "a return that's too fast lowers the pose that it starts from" {
+  show = show_of([[cue(0, 0), cue(20, 80, reduce: 60), cue(30, 80, reduce: 60), cue(35, 0)]])
+  expect positions_of(mended(figure_of(1), show)) == [[0, 50, 50, 0]]
+}
+
+test "a reduction that wouldn't be enough isn't proposed" {
+  show = show_of([[pose(20, 0, advance: 1), cue(24, 80, reduce: 29)]])
+  repaired = repair(figure_of(1), show)
+  expect repaired.verdict == :failing and repaired.show == show
+}
+
+test "a pose that's out of range is brought to the edge" {
+  show = show_of([[cue(0, 0), cue(20, 110, 30), cue(30, 120, 30), cue(60, -105, 30), cue(90, 0)]])
+  expect positions_of(mended(figure_of(1), show)) == [[0, 100, 100, -100, 0]]
+}
+
+test "a shortage of air is shared, and spares a joint that takes none" {
+  gesture: List<Pose> = [cue(20, 0), cue(30, 80, reduce: 60)]
+  var figure = figure_of(3, air_capacity: 10)
+  figure.joints[2].air_per_unit = 0
+  expect positions_of(mended(figure, show_of([gesture, gesture, gesture])))
+    == [[0, 50], [0, 50], [0, 80]]
+}
+
+test "saving air doesn't leave a joint in a forbidden zone" {
+  figure = figure_of(3, air_capacity: 12, forbidden: [zone(0, 0, 79), zone(2, 10, 10)])
+  gesture: List<Pose> = [cue(20, 0), cue(30, 80, reduce: 60)]
+  show = show_of([gesture, gesture, [cue(50, 0), cue(60, 10)]])
+  expect positions_of(mended(figure, show)) == [[0, 80], [0, 40], [0, 10]]
+}
+
+test "of two joints that collide, the one that loses less gives way, even from a hold" {
+  figure = figure_of(2, forbidden: [zone(0, 50, 100), zone(1, 50, 100)])
+  arm: List<Pose> = [cue(30, 0), cue(40, 90, reduce: 90), cue(50, 0)]
+  head: List<Pose> = [cue(0, 0), cue(10, 60, reduce: 60), cue(70, 60, reduce: 60), cue(80, 0)]
+  expect positions_of(mended(figure, show_of([arm, head]))) == [[0, 90, 0], [0, 49, 49, 0]]
+}
+
+test "each violation gets its own remedy, and one that has none doesn't stop the others" {
+  show = show_of([
+    [cue(10, 0), cue(12, 80)],
+    [cue(20, 0), cue(24, 80, reduce: 80)],
+    [pose(50, 0, advance: 9), cue(54, 80, reduce: 80)],
+  ])
+  repaired = repair(figure_of(3), show)
+  expect repaired.verdict == :failing and repaired.remaining == repaired.violations[..1]
+  expect frames_of(repaired.show) == [[10, 12], [20, 24], [46, 54]]
+  expect positions_of(repaired.show) == [[0, 80], [0, 40], [0, 80]]
+}
+
+test "nothing is reduced until the search has ruled out every timing" {
+  gesture: List<Pose> = [pose(40, 0, advance: 8), pose(45, 50, advance: 8, reduce: 50)]
+  (figure, show) = (figure_of(3, air_capacity: 10), show_of([gesture, gesture, gesture]))
+  hurried = repair(figure, show, search_limit: 5)
+  expect hurried.verdict == :undecided and hurried.show == show
+  expect positions_of(mended(figure, show)) != positions_of(show)
+}
+
+test "the largest numbers can be reduced" {
+  most = 2_147_483_647
+  joint = Joint { lowest: -most - 1, highest: most, max_speed: most, air_per_unit: most }
+  show = show_of([[pose(0, -most - 1, most, most), pose(1, most, most, most)]])
+  expect positions_of(mended(Figure { joints: [joint], air_capacity: most }, show)) == [[-1, 0]]
+}
