@@ -6,11 +6,13 @@ stet build --lib c motion.stet -o dist/c
 (cd dist/c && cc -O2 -c motion_rt.c motion_try.c)
 
 compile() {
-  name=$1
-  shift
-  c++ -std=c++20 -O1 -Wall -Wextra -Werror "$@" -Idist/c "hosts/cpp/$name.cpp" \
-    dist/c/motion_rt.o dist/c/motion_try.o dist/c/libmotion.a -pthread -o "dist/$name"
+  c++ -std=c++20 -O1 -Wall -Wextra -Werror -Idist/c "hosts/cpp/$1.cpp" \
+    dist/c/motion_rt.o dist/c/motion_try.o dist/c/libmotion.a -pthread -o "dist/$1"
 }
 
 compile tests
 dist/tests
+
+compile pirate
+dist/pirate > dist/pirate.txt
+diff hosts/cpp/pirate.txt dist/pirate.txt

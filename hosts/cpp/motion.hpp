@@ -18,6 +18,10 @@ using Zone = motion_Zone;
 using Pose = motion_Pose;
 using Limit = motion_Limit;
 using Violation = motion_Violation;
+using Frames = motion_Frames;
+using Edit = motion_Edit;
+using Load = motion_Load;
+using Effect = motion_Effect;
 
 struct Figure {
   std::vector<Joint> joints;
@@ -28,6 +32,29 @@ struct Figure {
 struct Show {
   int64_t frame_count = 0;
   std::vector<std::vector<Pose>> tracks;
+};
+
+struct Proposal {
+  Violation clears;
+  std::vector<Edit> edits;
+  std::vector<Effect> effects;
+  Frames affected;
+  int64_t peak_air_before;
+  int64_t peak_air_after;
+};
+
+enum class Verdict {
+  passing = motion_Verdict_passing,
+  failing = motion_Verdict_failing,
+  undecided = motion_Verdict_undecided,
+};
+
+struct Repair {
+  Verdict verdict = Verdict::undecided;
+  std::vector<Violation> violations;
+  std::vector<Proposal> proposals;
+  Show show;
+  std::vector<Violation> remaining;
 };
 
 // Thrown for input that doesn't describe a figure and a show. `problem` says where it's at fault.
@@ -103,6 +130,20 @@ class Input {
   std::vector<motion_PoseList> tracks_;
 };
 
+inline Repair copy_out(const motion_Repair &source) {
+  Repair repair;
+  repair.verdict = static_cast<Verdict>(source.verdict);
+  repair.violations = to_vector(source.violations);
+  repair.remaining = to_vector(source.remaining);
+  repair.show.frame_count = source.show.frame_count;
+  for (auto &poses : to_vector(source.show.tracks)) repair.show.tracks.push_back(to_vector(poses));
+  for (auto &each : to_vector(source.proposals)) {
+    repair.proposals.push_back({each.clears, to_vector(each.edits), to_vector(each.effects),
+                                each.affected, each.peak_air_before, each.peak_air_after});
+  }
+  return repair;
+}
+
 }  // namespace detail
 
 // Examines every frame of a show. It passes if there are no violations.
@@ -113,6 +154,17 @@ inline std::vector<Violation> check(const Figure &figure, const Show &show) {
       heap.call<motion_ViolationListOrInvalidInput>(motion_try_check, &input.figure, &input.show);
   if (result.kind == motion_ViolationListOrInvalidInput_failed) detail::refuse(result.failed);
   return detail::to_vector(result.ok);
+}
+
+// Proposes edits that clear a show's violations, and checks every frame of the result.
+inline Repair repair(const Figure &figure, const Show &show,
+                     uint32_t search_limit = motion_default_search_limit) {
+  detail::Input input(figure, show);
+  detail::Heap heap;
+  auto result = heap.call<motion_RepairOrInvalidInput>(motion_try_repair, &input.figure,
+                                                       &input.show, search_limit);
+  if (result.kind == motion_RepairOrInvalidInput_failed) detail::refuse(result.failed);
+  return detail::copy_out(result.ok);
 }
 
 }  // namespace motion

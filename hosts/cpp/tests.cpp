@@ -2,6 +2,7 @@
 
 #include <cstdio>
 #include <cstdlib>
+#include <thread>
 
 #include "motion.hpp"
 
@@ -44,9 +45,10 @@ void each_kind_of_violation_arrives() {
 
 void empty_vectors_are_accepted() { EXPECT(motion::check(figure_of(0, 0), {1, {}}).empty()); }
 
-void invalid_input_throws() {
+template <class Call>
+void invalid_input_throws(Call call) {
   try {
-    motion::check(figure_of(1, 10), {20, {{pose(5, 0), pose(5, 1)}}});
+    call(figure_of(1, 10), {20, {{pose(5, 0), pose(5, 1)}}});
     EXPECT(false);
   } catch (const motion::InvalidInput &error) {
     EXPECT(error.problem.kind == motion_InvalidInput_pose_out_of_order);
@@ -55,10 +57,51 @@ void invalid_input_throws() {
   }
 }
 
+void a_repair_arrives_whole() {
+  auto cue = pose(24, 80, 9, 60);
+  cue.is_locked = true;
+  auto repair = motion::repair(figure_of(1, 100), {40, {{pose(20, 0, 3), cue}}});
+
+  EXPECT(repair.verdict == motion::Verdict::passing && repair.remaining.empty());
+  EXPECT(repair.violations.size() == 1 && repair.proposals.size() == 1);
+  EXPECT(repair.show.frame_count == 40);
+  auto &poses = repair.show.tracks.at(0);
+  EXPECT(poses.at(0).frame == 17 && poses.at(1).frame == 24 && poses.at(1).position == 70);
+
+  auto &proposal = repair.proposals[0];
+  EXPECT(is(proposal.clears, motion_Limit_speed, 21, 24, 10));
+  EXPECT(proposal.edits.size() == 2 && proposal.effects.size() == 1);
+  EXPECT(proposal.edits[0].old_frame == 20 && proposal.edits[0].new_frame == 17);
+  EXPECT(proposal.edits[1].old_position == 80 && proposal.edits[1].new_position == 70);
+  EXPECT(proposal.effects[0].before.speed == 20 && proposal.effects[0].after.speed == 10);
+  EXPECT(proposal.affected.first == 17 && proposal.affected.last == 39);
+  EXPECT(proposal.peak_air_before == 20 && proposal.peak_air_after == 10);
+}
+
+void the_other_verdicts_arrive() {
+  auto failing = motion::repair(figure_of(1, 100), {40, {{pose(20, 0), pose(24, 80)}}});
+  EXPECT(failing.verdict == motion::Verdict::failing && failing.remaining.size() == 1);
+  auto hurried = motion::repair(figure_of(1, 100), {40, {{pose(20, 0, 9), pose(24, 80)}}}, 0);
+  EXPECT(hurried.verdict == motion::Verdict::undecided && hurried.proposals.empty());
+}
+
+void threads_can_call_at_once() {
+  std::vector<std::jthread> threads;
+  for (int thread = 0; thread < 4; thread++) {
+    threads.emplace_back([] {
+      for (int call = 0; call < 200; call++) a_repair_arrives_whole();
+    });
+  }
+}
+
 }  // namespace
 
 int main() {
   each_kind_of_violation_arrives();
   empty_vectors_are_accepted();
-  invalid_input_throws();
+  invalid_input_throws(motion::check);
+  invalid_input_throws([](motion::Figure figure, motion::Show show) { motion::repair(figure, show); });
+  a_repair_arrives_whole();
+  the_other_verdicts_arrive();
+  threads_can_call_at_once();
 }
