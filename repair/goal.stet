@@ -9,16 +9,14 @@ import ./air { air_drawn }
 // A goal names a movement by the pose that it ends at, which stays the same as frames are changed.
 pub type Goal = in_range(PoseId) | slow_enough(PoseId) | apart(Int, Frames) | enough_air(Frames)
 
-pub fn goals_for(figure: Figure, show: Show, violations: [Violation]) -> List<Goal> {
-  violations.flat_map(violation => {
-    frames = Frames { first: violation.first_frame, last: violation.last_frame }
-    match violation.limit {
-      :range(joint) => poses_in(show, joint, frames).map(id => Goal.in_range(id))
-      :speed(joint) => poses_in(show, joint, frames).map(id => Goal.slow_enough(id))
-      :air => steady_runs(figure, show, frames).map(run => Goal.enough_air(run))
-      :forbidden(index) => [Goal.apart(index, frames)]
-    }
-  })
+pub fn goals_for(figure: Figure, show: Show, violation: Violation) -> List<Goal> {
+  frames = Frames { first: violation.first_frame, last: violation.last_frame }
+  match violation.limit {
+    :range(joint) => poses_in(show, joint, frames).map(id => Goal.in_range(id))
+    :speed(joint) => poses_in(show, joint, frames).map(id => Goal.slow_enough(id))
+    :forbidden(index) => [Goal.apart(index, frames)]
+    :air => steady_runs(figure, show, frames).map(run => Goal.enough_air(run))
+  }
 }
 
 fn poses_in(show: Show, joint: Int, frames: Frames) -> List<PoseId> {

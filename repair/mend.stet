@@ -10,33 +10,58 @@ import ./timing { Outcome, find_timing, undo_needless_moves }
 
 pub data Mended { show: Show, proposals: List<Proposal>, reached_limit: Bool }
 
+type Mender {
+  draft: Draft,
+  search_limit: Int,
+  proposals: List<Proposal> = [],
+  // The goals whose search reached its limit.
+  undecided: Set<Goal> = Set(),
+}
+
 // One proposal can make room for another, so the violations that remain are tried again until a
 // round clears none. That ends, because each proposal clears something and breaks nothing.
-pub fn mend(figure: Figure, show: Show, violations: [Violation], search_limit: Int) -> Mended {
-  var draft = Draft.new(figure, show), proposals = List<Proposal>(), undecided = Set<Goal>()
-  var goals = goals_for(figure, show, violations)
+pub fn mend(
+  figure: Figure,
+  show: Show,
+  take violations: List<Violation>,
+  search_limit: Int,
+) -> Mended {
+  var mender = Mender { draft: Draft.new(figure, show), search_limit }
   loop {
-    count_before = proposals.size
-    for goal in goals {
-      if undecided.has(goal) { continue }
-      violation = goal.violation(figure, draft.accepted) else continue
-      match pursue(edit draft, goal, search_limit) {
-        :found => {
-          undo_needless_moves(edit draft, goal)
-          proposals.push(describe_trial(draft, violation))
-          draft.accept_trial()
-        }
-        :reached_limit => { undecided.add(goal) }
-        :exhausted => {}
-      }
-    }
+    count_before = mender.proposals.size
 
-    if proposals.size == count_before { break }
-    goals = goals_for(figure, draft.accepted, find_violations(figure, draft.accepted))
+    // All the goals are listed first, since a violation's frames are stale once its poses have
+    // moved.
+    goal_lists = violations.map(violation => goals_for(figure, mender.draft.accepted, violation))
+    for goals in goal_lists { mender.mend_violation(goals) }
+    if mender.proposals.size == count_before { break }
+    violations = find_violations(figure, mender.draft.accepted)
   }
 
-  reached_limit = undecided.any(goal => goal.violation(figure, draft.accepted) is not none)
-  Mended { show: draft.accepted, proposals, reached_limit }
+  repaired = mender.draft.accepted
+  reached_limit = mender.undecided.any(goal => goal.violation(figure, repaired) is not none)
+  Mended { show: repaired, proposals: mender.proposals, reached_limit }
+}
+
+// This stops at a goal that's undecided, since the violation's other goals would be as slow to
+// search, and couldn't clear all of it.
+fn Mender.mend_violation(edit self, goals: [Goal]) {
+  for goal in goals {
+    violation = goal.violation(@draft.figure, @draft.accepted) else continue
+    if @undecided.has(goal) { return }
+    match pursue(edit @draft, goal, @search_limit) {
+      :found => {
+        undo_needless_moves(edit @draft, goal)
+        @proposals.push(describe_trial(@draft, violation))
+        @draft.accept_trial()
+      }
+      :reached_limit => {
+        @undecided.add(goal)
+        return
+      }
+      :exhausted => {}
+    }
+  }
 }
 
 // A search that reached its limit hasn't shown that timing fails, so it doesn't justify a

@@ -38,6 +38,9 @@ pub fn DeadEnd.join(edit self, other: DeadEnd, split_pose: PoseId) {
       assumed = assumed.joined(frames)
     }
   }
+
+  // An assumption that now rules out no frame would only slow down each later join.
+  if @covers(split_pose, Frames.starting_at(Int.min_value())) { _ = @poses.swap_remove(split_pose) }
 }
 
 // A pose's window in two halves. Its frame in the trial is in `rest`.

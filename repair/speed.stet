@@ -6,14 +6,18 @@ import ./draft { Draft }
 import ./goal { Goal }
 import ./obstacle { DeadEnd, Obstacle, move_earlier, move_later, move_to_or_before }
 
+// The poses that changed last are examined first, which keeps a long chain of poses that push one
+// another from taking quadratic time.
 pub fn speed_obstacle(draft: Draft, goal: Goal) -> Obstacle? {
-  var ends = draft.changed_movements()
-  if goal is :slow_enough(end) { ends.push(end) }
-  for end in ends {
-    if obstacle_at(draft, goal, end) is some(obstacle) { return obstacle }
+  for position in reverse 0..draft.changed.size {
+    id = draft.changed.key_at(position)
+    for end in [id, id.next()] {
+      if end.index == 0 or not draft.trial.has_pose(end) { continue }
+      if obstacle_at(draft, goal, end) is some(obstacle) { return obstacle }
+    }
   }
 
-  none
+  if goal is :slow_enough(end) { obstacle_at(draft, goal, end) } else { none }
 }
 
 fn obstacle_at(draft: Draft, goal: Goal, end: PoseId) -> Obstacle? {

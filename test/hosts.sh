@@ -16,3 +16,6 @@ dist/tests
 compile pirate
 dist/pirate > dist/pirate.txt
 diff hosts/cpp/pirate.txt dist/pirate.txt
+
+compile long_show
+dist/long_show 60 64 1100

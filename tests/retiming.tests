@@ -1,4 +1,4 @@
-import /core/show { Pose, PoseId }
+import /core/show { Pose, PoseId, Show }
 import /core/track { Movement }
 import /motion { repair }
 import /repair/proposal { Edit, Effect, Load }
@@ -87,4 +87,10 @@ test "the head turns away earlier, before the arm swings through" {
 
   // The arm arrives at frame 25. A head that started at 23 would still be at 50 then.
   expect frames_of(repaired.show)[1] == [22, 34]
+}
+
+test "a recorded track, with a pose in every frame, is soon found to have no room" {
+  poses =
+    List.filled_by(10_000, frame => pose(frame, if frame < 9999 { 0 } else { 20 }, advance: 5))
+  expect repair(figure_of(1), Show { frame_count: 10_000, tracks: [poses] }).verdict == :failing
 }
