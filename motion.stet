@@ -2,6 +2,7 @@
 // and control of the machinery stay with the caller.
 
 import ./core/limits { Violation, find_violations }
+import ./core/meaning { is_exact_report }
 import ./core/show { Figure, Show }
 import ./core/validate { InvalidInput, validate }
 import ./repair/mend { mend }
@@ -9,6 +10,8 @@ import ./repair/proposal { Proposal }
 
 // Examines every frame of a show. It passes if there are no violations.
 export fn check(figure: Figure, show: Show) -> List<Violation> fails InvalidInput {
+  claim if succeeds { is_exact_report(result, figure, show) }
+
   validate(figure, show)
   find_violations(figure, show)
 }

@@ -1,5 +1,6 @@
 // Examines every frame of a show against every limit of a figure.
 
+import ./meaning { breaks, has_limit, is_exact_report, is_well_formed, reports }
 import ./show { Combination, Figure, Joint, Show }
 import ./track { movement_at, occupies, position_at }
 
@@ -18,8 +19,22 @@ pub data Violation {
 
 // Returns the violations in the order of Limit's cases, and then by index and by frame.
 pub fn find_violations(figure: Figure, show: Show) -> List<Violation> {
+  claim if is_well_formed(figure, show) { is_exact_report(result, figure, show) }
+
   var found = List<Violation>()
-  for limit in limits_of(figure) {
+  limits = limits_of(figure)
+  for done, limit in limits {
+    invariant if is_well_formed(figure, show) {
+      every each: Limit {
+        every frame: Int {
+          reports(found, each, frame)
+            == (limits[..done].has(each)
+              and 0 <= frame < show.frame_count
+              and breaks(figure, show, each, frame))
+        }
+      }
+    }
+
     found.append(violations_of(figure, show, limit, 0, show.frame_count - 1))
   }
 
@@ -27,6 +42,10 @@ pub fn find_violations(figure: Figure, show: Show) -> List<Violation> {
 }
 
 fn limits_of(figure: Figure) -> List<Limit> {
+  claim every limit: Limit {
+    if has_limit(figure, limit) { result.has(limit) }
+  }
+
   ranges = List.filled_by(figure.joints.size, joint => Limit.range(joint))
   speeds = List.filled_by(figure.joints.size, joint => Limit.speed(joint))
   forbidden = List.filled_by(figure.forbidden.size, index => Limit.forbidden(index))
@@ -41,8 +60,15 @@ pub fn violations_of(
   first: Int,
   last: Int,
 ) -> List<Violation> {
+  claim if is_well_formed(figure, show) { is_report_of(result, figure, show, limit, first, last) }
+
   var found = List<Violation>()
   for frame in first..last + 1 {
+    invariant every run in found { run.limit == limit and run.first_frame <= run.last_frame }
+    invariant if is_well_formed(figure, show) {
+      is_report_of(found, figure, show, limit, first, frame - 1)
+    }
+
     excess = excess_at(figure, show, limit, frame)
     if excess > 0 { record(edit found, limit, frame, excess) }
   }
@@ -50,8 +76,33 @@ pub fn violations_of(
   found
 }
 
+spec fn is_report_of(
+  found: [Violation],
+  figure: Figure,
+  show: Show,
+  limit: Limit,
+  first: Int,
+  last: Int,
+) -> Bool {
+  every each: Limit {
+    every frame: Int {
+      reports(found, each, frame)
+        == (each == limit and first <= frame <= last and breaks(figure, show, limit, frame))
+    }
+  }
+}
+
 // Adds a frame to the violation that ends just before it, or else starts a new one.
 fn record(edit found: List<Violation>, limit: Limit, frame: Int, excess: Int) {
+  proved require every run in found { run.limit == limit and run.first_frame <= run.last_frame }
+  claim every run in found { run.limit == limit and run.first_frame <= run.last_frame }
+  claim every each: Limit {
+    every other: Int {
+      reports(found, each, other)
+        == (reports(old found, each, other) or (each == limit and other == frame))
+    }
+  }
+
   if not found.is_empty() and found[found.size - 1].last_frame == frame - 1 {
     edit run = found[found.size - 1]
     run.last_frame = frame
@@ -63,6 +114,8 @@ fn record(edit found: List<Violation>, limit: Limit, frame: Int, excess: Int) {
 
 // Returns how far one frame is over a limit, which is 0 or less if it keeps to it.
 fn excess_at(figure: Figure, show: Show, limit: Limit, frame: Int) -> Int {
+  claim if is_well_formed(figure, show) { (result > 0) == breaks(figure, show, limit, frame) }
+
   match limit {
     :range(joint) => overshoot(figure.joints[joint], position_at(show.tracks[joint], frame))
     :speed(joint) => speed_at(show, joint, frame) - figure.joints[joint].max_speed
@@ -85,8 +138,14 @@ pub fn occurs(combination: Combination, show: Show, frame: Int) -> Bool {
 }
 
 fn air_at(figure: Figure, show: Show, frame: Int) -> Int {
+  claim if is_well_formed(figure, show) {
+    result == meaning.air(figure, show, frame, show.tracks.size)
+  }
+
   var total = 0
   for joint, poses in show.tracks {
+    invariant if is_well_formed(figure, show) { total == meaning.air(figure, show, frame, joint) }
+
     if movement_at(poses, frame) is some(movement) { total += movement.air(figure.joints[joint]) }
   }
 

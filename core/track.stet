@@ -2,6 +2,7 @@
 // before its first pose and after its last.
 
 import ./frames { Frames }
+import ./meaning { is_ordered }
 import ./show { Joint, Pose, Zone }
 
 // A joint's travel from one pose to the next. It's under way in the frames after `start_frame`, up
@@ -37,6 +38,8 @@ pub fn movement_to(poses: [Pose], index: Int) -> Movement {
 
 // Returns the index of the first pose at or after `frame`, or `poses.size` if there's none.
 pub fn next_pose(poses: [Pose], frame: Int) -> Int {
+  claim if is_ordered(poses) { result == meaning.heading(poses, frame) }
+
   poses.partition_point(pose => pose.frame < frame)
 }
 
@@ -46,6 +49,8 @@ pub fn movement_at(poses: [Pose], frame: Int) -> Movement? {
 }
 
 pub fn position_at(poses: [Pose], frame: Int) -> Int {
+  claim if is_ordered(poses) { result == meaning.position(poses, frame) }
+
   if movement_at(poses, frame) is some(movement) { return movement.position_at(frame) }
   if frame <= poses[0].frame { poses[0].position } else { poses[poses.size - 1].position }
 }
@@ -53,6 +58,10 @@ pub fn position_at(poses: [Pose], frame: Int) -> Int {
 // A joint that has jumped right over a zone since the last frame counts as occupying it. Otherwise
 // a fast enough movement could hide a collision between two frames.
 pub fn occupies(poses: [Pose], zone: Zone, frame: Int) -> Bool {
+  claim if is_ordered(poses) and zone.lowest <= zone.highest {
+    result == meaning.is_occupied(poses, zone, frame)
+  }
+
   position = position_at(poses, frame)
   if position > zone.highest { return position_at(poses, frame - 1) < zone.lowest }
   if position < zone.lowest { return position_at(poses, frame - 1) > zone.highest }

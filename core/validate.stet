@@ -1,6 +1,7 @@
 // Refuses input that doesn't describe a figure and a show. The other modules assume that theirs has
 // passed through here.
 
+import ./meaning { is_ordered, is_well_formed }
 import ./show { Figure, Joint, Pose, PoseId, Show, Zone }
 
 // Why input was refused. Each case holds the index of the joint, combination or pose at fault.
@@ -47,6 +48,8 @@ fn is_position(number: Int) -> Bool { -largest - 1 <= number <= largest }
 fn is_amount(number: Int) -> Bool { 0 <= number <= largest }
 
 pub fn validate(figure: Figure, show: Show) fails InvalidInput {
+  claim if succeeds { is_well_formed(figure, show) }
+
   validate_figure(figure)
   if not 1 <= show.frame_count <= largest { fail :bad_frame_count }
   if show.tracks.size != figure.joints.size { fail :wrong_track_count }
@@ -86,6 +89,8 @@ fn is_valid_zone(zone: Zone, figure: Figure) -> Bool {
 }
 
 fn validate_track(joint: Int, poses: [Pose], frame_count: Int) fails InvalidInput {
+  claim if succeeds { poses.size > 0 and is_ordered(poses) }
+
   if poses.is_empty() { fail :empty_track(joint) }
   for index, pose in poses {
     id = PoseId { joint, index }

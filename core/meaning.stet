@@ -1,0 +1,100 @@
+// What the limits mean, in the terms that the claims use. It calls none of the code that it judges.
+
+import ./limits { Limit, Violation }
+import ./show { Figure, Pose, Show, Zone }
+
+pub spec fn is_ordered(poses: [Pose]) -> Bool {
+  every later in 0..poses.size {
+    every earlier in 0..later { poses[earlier].frame < poses[later].frame }
+  }
+}
+
+pub spec fn is_well_formed(figure: Figure, show: Show) -> Bool {
+  show.tracks.size == figure.joints.size
+    and every poses in show.tracks { poses.size > 0 and is_ordered(poses) }
+    and every each in figure.forbidden {
+      every zone in each.zones { zone.lowest <= zone.highest }
+    }
+}
+
+// The index of the pose that a joint is heading for.
+pub spec fn heading(poses: [Pose], frame: Int) -> Int {
+  claim 0 <= result <= poses.size
+  claim result == 0 or poses[result - 1].frame < frame
+  claim result == poses.size or frame <= poses[result].frame
+
+  poses.find_where(pose => pose.frame >= frame) else poses.size
+}
+
+pub spec fn position(poses: [Pose], frame: Int) -> Int {
+  index = heading(poses, frame)
+  if poses.size == 0 { return 0 }
+  if index == 0 { return poses[0].position }
+  if index == poses.size { return poses[index - 1].position }
+  (start, end) = (poses[index - 1], poses[index])
+  start.position
+    + (end.position - start.position) * (frame - start.frame) / (end.frame - start.frame)
+}
+
+// How much a joint needs in one frame, of something that each unit of travel takes `per_unit` of.
+pub spec fn rate(poses: [Pose], frame: Int, per_unit: Int) -> Int {
+  index = heading(poses, frame)
+  if index == 0 or index == poses.size { return 0 }
+  (start, end) = (poses[index - 1], poses[index])
+  ((end.position - start.position).abs() * per_unit).ceil_div(end.frame - start.frame)
+}
+
+// The air that the first `count` joints draw.
+pub spec fn air(figure: Figure, show: Show, frame: Int, count: Int) -> Int {
+  if not 0 < count <= min(show.tracks.size, figure.joints.size) { return 0 }
+  air(figure, show, frame, count - 1)
+    + rate(show.tracks[count - 1], frame, figure.joints[count - 1].air_per_unit)
+}
+
+pub spec fn is_occupied(poses: [Pose], zone: Zone, frame: Int) -> Bool {
+  (before, now) = (position(poses, frame - 1), position(poses, frame))
+  zone.lowest <= now <= zone.highest
+    or (min(before, now) < zone.lowest and zone.highest < max(before, now))
+}
+
+pub spec fn are_occupied(zones: [Zone], show: Show, frame: Int) -> Bool {
+  every zone in zones {
+    0 <= zone.joint < show.tracks.size and is_occupied(show.tracks[zone.joint], zone, frame)
+  }
+}
+
+pub spec fn has_limit(figure: Figure, limit: Limit) -> Bool {
+  match limit {
+    :range(joint) | :speed(joint) => 0 <= joint < figure.joints.size
+    :forbidden(index) => 0 <= index < figure.forbidden.size
+    :air => true
+  }
+}
+
+pub spec fn breaks(figure: Figure, show: Show, limit: Limit, frame: Int) -> Bool {
+  if not has_limit(figure, limit) or show.tracks.size != figure.joints.size { return false }
+  match limit {
+    :range(joint) => not figure.joints[joint].lowest
+      <= position(show.tracks[joint], frame)
+      <= figure.joints[joint].highest
+    :speed(joint) => rate(show.tracks[joint], frame, 1) > figure.joints[joint].max_speed
+    :forbidden(index) => are_occupied(figure.forbidden[index].zones, show, frame)
+    :air => air(figure, show, frame, figure.joints.size) > figure.air_capacity
+  }
+}
+
+pub spec fn reports(violations: [Violation], limit: Limit, frame: Int) -> Bool {
+  any violation in violations {
+    violation.limit == limit and violation.first_frame <= frame <= violation.last_frame
+  }
+}
+
+// Every frame that breaks a limit is reported, and no other.
+pub spec fn is_exact_report(violations: [Violation], figure: Figure, show: Show) -> Bool {
+  every limit: Limit {
+    every frame: Int {
+      reports(violations, limit, frame)
+        == (0 <= frame < show.frame_count and breaks(figure, show, limit, frame))
+    }
+  }
+}
