@@ -1,10 +1,11 @@
 // Checks that a mechanical figure can perform a show, and proposes edits where it can't. Playback
 // and control of the machinery stay with the caller.
 
-import ./core/limits { Violation, find_violations }
-import ./core/meaning { is_exact_report }
+import ./core/limits { Limit, Violation, find_violations }
+import ./core/meaning { breaks, is_exact_report }
 import ./core/show { Figure, Show }
 import ./core/validate { InvalidInput, validate }
+import ./repair/audit { is_permitted_show, passes_audit }
 import ./repair/mend { mend }
 import ./repair/proposal { Proposal }
 
@@ -42,8 +43,32 @@ export const default_search_limit: u32 = 20_000
 // choices of timing may be tried for each violation.
 export fn repair(figure: Figure, show: Show, search_limit: u32 = default_search_limit) -> Repair
     fails InvalidInput {
+  // A show is marked as passing only if none of its frames breaks a limit.
+  claim if succeeds and result.verdict is :passing {
+    every limit: Limit {
+      every frame in 0..show.frame_count { not breaks(figure, result.show, limit, frame) }
+    }
+  }
+
+  claim if succeeds { (result.verdict is :passing) == result.remaining.is_empty() }
+  claim if succeeds { is_exact_report(result.violations, figure, show) }
+  claim if succeeds { is_exact_report(result.remaining, figure, result.show) }
+
+  // Locked poses keep their frames, and the show keeps its length.
+  claim if succeeds { is_permitted_show(show, result.show) }
+  claim if succeeds { result.show.frame_count == show.frame_count }
+  claim if succeeds {
+    every joint, poses in show.tracks {
+      every index, pose in poses {
+        if pose.is_locked { result.show.tracks[joint][index].frame == pose.frame }
+      }
+    }
+  }
+
   violations = check(figure, show)
   mended = mend(figure, show, violations, search_limit)
+  if not passes_audit(show, mended.show) { panic("a repair made an edit that isn't permitted") }
+
   remaining = find_violations(figure, mended.show)
   verdict: Verdict = if remaining.is_empty() {
     :passing

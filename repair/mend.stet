@@ -26,6 +26,12 @@ pub fn mend(
   take violations: List<Violation>,
   search_limit: Int,
 ) -> Mended {
+  // A reduction is only looked for just after the full search for that goal's timing has found
+  // none.
+  claim before find_reduction(_, goal) {
+    last find_timing(_, goal, search_limit) returned :exhausted
+  }
+
   var mender = Mender { draft: Draft.new(figure, show), search_limit }
   loop {
     count_before = mender.proposals.size
