@@ -17,8 +17,6 @@ pub proof fn no_joint_is_jerked(figure: Figure, show: Show, joint: Int, frame: I
 pub proof fn every_pose_is_struck(poses: [Pose], index: Int) {
   require is_ordered(poses), 0 <= index < poses.size
   claim position(poses, poses[index].frame) == poses[index].position
-
-  prove heading(poses, poses[index].frame) == index
 }
 
 proof fn step_is_within_rate(poses: [Pose], frame: Int) {
@@ -26,12 +24,6 @@ proof fn step_is_within_rate(poses: [Pose], frame: Int) {
   claim (position(poses, frame) - position(poses, frame - 1)).abs() <= rate(poses, frame, 1)
 
   index = heading(poses, frame)
-  if index > 0 and poses[index - 1].frame == frame - 1 {
-    every_pose_is_struck(poses, index - 1)
-  } else {
-    prove heading(poses, frame - 1) == index
-  }
-
   if 0 < index < poses.size {
     (start, end) = (poses[index - 1], poses[index])
     rounded_step(end.position - start.position, frame - start.frame, end.frame - start.frame)

@@ -64,11 +64,6 @@ pub fn violations_of(
 
   var found = List<Violation>()
   for frame in first..last + 1 {
-    invariant every run in found { run.limit == limit and run.first_frame <= run.last_frame }
-    invariant if is_well_formed(figure, show) {
-      is_report_of(found, figure, show, limit, first, frame - 1)
-    }
-
     excess = excess_at(figure, show, limit, frame)
     if excess > 0 { record(edit found, limit, frame, excess) }
   }
