@@ -1,6 +1,6 @@
 import /core/limits { Limit, Violation }
-import /core/show { Figure, Joint, Show }
-import /motion { check }
+import /core/show { Figure, Joint, PoseId, Show }
+import /motion { check, explain }
 import ./model
 import ./random_shows { random_show }
 import ./sketch { figure_of, pose, show_of, zone }
@@ -62,4 +62,11 @@ test "the violations are exactly the model's" (seeds: [u32; 8]) {
     (figure, show) = random_show(seed, 4, 3 + seed % 4, 0)
     expect check(figure, show) == model.violations(figure, show)
   }
+}
+
+test explain {
+  :negative_air_capacity                            => "the air capacity is negative"
+  :bad_joint(2)                                     => "joint 2 has a reversed range, or a negative or oversized limit"
+  :bad_frame_count                                  => "a show must have from 1 to 2147483647 frames"
+  :pose_outside_show(PoseId { joint: 2, index: 7 }) => "pose 7 of joint 2 is outside the show"
 }

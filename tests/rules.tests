@@ -1,6 +1,7 @@
 // Tries the rules of NOTES.md on random shows, with the model as the judge.
 
-import /core/limits { Limit }
+import random
+import /core/limits { Limit, Violation }
 import /core/show { Figure, Show }
 import /motion { repair }
 import /repair/proposal { Proposal }
@@ -46,32 +47,36 @@ fn expect_permitted(drawn: Show, edited: Show) {
 }
 
 // A joint's own violations shift in time with its poses, so those are compared pose by pose.
-fn expect_nothing_worse(figure: Figure, before: Show, after: Show) {
+fn is_nothing_worse(figure: Figure, before: Show, after: Show) -> Bool {
   old_rows = model.excesses(figure, before)
   for row, (limit, excesses) in model.excesses(figure, after) {
+    old_excesses = old_rows[row].1
     if limit is :range(joint) | :speed(joint) {
       for index, pose in after.tracks[joint] {
-        expect excesses[pose.frame] <= old_rows[row].1[before.tracks[joint][index].frame]
+        if excesses[pose.frame] > old_excesses[before.tracks[joint][index].frame] { return false }
       }
     } else {
-      for frame, excess in excesses { expect excess <= old_rows[row].1[frame] }
+      for frame, excess in excesses {
+        if excess > old_excesses[frame] { return false }
+      }
     }
   }
+
+  true
 }
 
-fn expect_cleared(figure: Figure, before: Show, after: Show, proposal: Proposal) {
-  clears = proposal.clears
-  excesses = excesses_of(figure, after, clears.limit)
-  if clears.limit is :range(joint) | :speed(joint) {
-    index =
-      before.tracks[joint].find_where(pose => pose.frame == clears.last_frame) else panic("no pose")
-    expect excesses[after.tracks[joint][index].frame] == 0
-  } else {
-    expect excesses[clears.first_frame..clears.last_frame + 1].max() == 0
+fn is_cleared(figure: Figure, before: Show, after: Show, violation: Violation) -> Bool {
+  if violation.limit is :range(joint) | :speed(joint) {
+    index = before.tracks[joint].find_where(pose => pose.frame == violation.last_frame)
+      else panic("no pose")
+    return excesses_of(figure, after, violation.limit)[after.tracks[joint][index].frame] == 0
   }
 
-  expect excesses_of(figure, before, clears.limit)[clears.first_frame..clears.last_frame + 1].max()
-    == clears.excess
+  worst_excess(figure, after, violation) == 0
+}
+
+fn worst_excess(figure: Figure, show: Show, violation: Violation) -> Int? {
+  excesses_of(figure, show, violation.limit)[violation.first_frame..violation.last_frame + 1].max()
 }
 
 fn excesses_of(figure: Figure, show: Show, limit: Limit) -> List<Int> {
@@ -92,8 +97,9 @@ test "each proposal is permitted, does what it says and makes nothing worse" (se
     for proposal in repaired.proposals {
       next = applied(show, proposal)
       expect_permitted(drawn, next)
-      expect_nothing_worse(figure, show, next)
-      expect_cleared(figure, show, next, proposal)
+      expect is_nothing_worse(figure, show, next)
+      expect is_cleared(figure, show, next, proposal.clears)
+      expect worst_excess(figure, show, proposal.clears) == proposal.clears.excess
       expect peak_air(figure, show, proposal) == proposal.peak_air_before
       expect peak_air(figure, next, proposal) == proposal.peak_air_after
       show = next
@@ -103,5 +109,65 @@ test "each proposal is permitted, does what it says and makes nothing worse" (se
     expect repaired.violations == model.violations(figure, drawn)
     expect repaired.remaining == model.violations(figure, show)
     expect (repaired.verdict == :passing) == repaired.remaining.is_empty()
+  }
+}
+
+test "no timing would have done what a reduction does" (seeds: [u32; 4]) {
+  set_time_limit(120s)
+  for seed in seeds {
+    (figure, drawn) = random_show(seed, 3, 3, 3)
+    var show = copy drawn, untimed = copy drawn
+    for proposal in repair(figure, drawn).proposals {
+      if proposal.edits.any(change => change.new_position != change.old_position) {
+        expect not model.any_timing(
+          untimed,
+          timing => is_cleared(figure, show, timing, proposal.clears)
+            and is_nothing_worse(figure, show, timing),
+        )
+      }
+
+      show = applied(show, proposal)
+      for change in proposal.edits {
+        untimed.tracks[change.pose.joint][change.pose.index].position = change.new_position
+      }
+    }
+  }
+}
+
+// Returns a figure that can only just perform a show.
+fn fitted_to(show: Show, take figure: Figure) -> Figure {
+  figure.air_capacity = 0
+  for edit joint in figure.joints { (joint.lowest, joint.highest) = (-6, 6) }
+  for (limit, excesses) in reverse model.excesses(figure, show) {
+    worst = excesses.max() else panic("no frames")
+    match limit {
+      :air => figure.air_capacity = worst
+      :speed(joint) => figure.joints[joint].max_speed += worst
+      :forbidden(index) if worst > 0 => _ = figure.forbidden.remove(index)
+      else => {}
+    }
+  }
+
+  figure
+}
+
+// These shows have far too many timings for the model to try, but one is known to work.
+test "a show whose poses were only delayed is never reduced" (seeds: [u32; 4]) {
+  set_time_limit(120s)
+  for seed in seeds {
+    (loose_figure, sketched) = random_show(seed, 5, 6, 3)
+    var show = Show { ..sketched, frame_count: sketched.frame_count + 8 }, rng = random.new(seed)
+    figure = fitted_to(show, loose_figure)
+    for edit poses in show.tracks {
+      var next_frame = show.frame_count
+      for edit pose in reverse poses {
+        delay = if pose.is_locked { 0 } else { rng.below(min(8, next_frame - pose.frame)) }
+        (pose.frame, pose.max_advance) = (pose.frame + delay, pose.max_advance + delay)
+        next_frame = pose.frame
+      }
+    }
+
+    repaired = repair(figure, show, search_limit: u32.max_value())
+    expect repaired.verdict == :passing and positions_of(repaired.show) == positions_of(show)
   }
 }
