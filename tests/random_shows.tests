@@ -47,7 +47,7 @@ fn random_track(edit rng: Rng, most_poses: Int, most_advance: Int) -> List<Pose>
   poses
 }
 
-fn random_combination(edit rng: Rng, joint_count: Int) -> Combination {
+pub fn random_combination(edit rng: Rng, joint_count: Int) -> Combination {
   var zones = List<Zone>()
   for _ in 0..2 + rng.below(2) {
     lowest = rng.below(13) - 6

@@ -2,11 +2,11 @@
 
 import random
 import /core/limits { Limit, Violation }
-import /core/show { Figure, Show }
+import /core/show { Combination, Figure, Show }
 import /motion { repair }
 import /repair/proposal { Proposal }
 import ./model
-import ./random_shows { random_show }
+import ./random_shows { random_combination, random_show }
 import ./sketch { positions_of }
 
 test "a show that some permitted timing would mend passes, with nothing reduced" (seeds: [u32; 4]) {
@@ -157,7 +157,12 @@ test "a show whose poses were only delayed is never reduced" (seeds: [u32; 4]) {
   for seed in seeds {
     (loose_figure, sketched) = random_show(seed, 5, 6, 3)
     var show = Show { ..sketched, frame_count: sketched.frame_count + 8 }, rng = random.new(seed)
-    figure = fitted_to(show, loose_figure)
+    var forbidden = List<Combination>()
+    for _ in 0..rng.below(150) {
+      forbidden.push(random_combination(edit rng, show.tracks.size))
+    }
+
+    figure = fitted_to(show, Figure { ..loose_figure, forbidden })
     for edit poses in show.tracks {
       var next_frame = show.frame_count
       for edit pose in reverse poses {
