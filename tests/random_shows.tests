@@ -56,3 +56,29 @@ pub fn random_combination(edit rng: Rng, joint_count: Int) -> Combination {
 
   Combination { zones }
 }
+
+// Three joints that reach into the same space, one straight after another.
+pub fn random_turns(edit rng: Rng) -> (Figure, Show) {
+  var tracks = List<List<Pose>>(), frame = 3
+  for _ in 0..3 {
+    var poses = List<Pose>()
+    for position in [0, 6, 6, 0] {
+      if not poses.is_empty() { frame += 1 + rng.below(3) }
+      poses.push(Pose { frame, position, max_advance: rng.below(4), max_reduction: 6 })
+    }
+
+    tracks.push(poses)
+  }
+
+  rng.shuffle(edit tracks)
+  zones = List.filled_by(3, joint => Zone { joint, lowest: 1 + rng.below(6), highest: 6 })
+  figure = Figure {
+    joints: List.filled(3, Joint { lowest: 0, highest: 6, max_speed: 6, air_per_unit: 0 }),
+    forbidden: List.filled_by(3, joint => Combination {
+      zones: [zones[joint], zones[(joint + 1) % 3]],
+    }),
+    air_capacity: 0,
+  }
+
+  (figure, Show { frame_count: frame + 1, tracks })
+}

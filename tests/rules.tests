@@ -6,7 +6,7 @@ import /core/show { Combination, Figure, Show }
 import /motion { repair }
 import /repair/proposal { Proposal }
 import ./model
-import ./random_shows { random_combination, random_show }
+import ./random_shows { random_combination, random_show, random_turns }
 import ./sketch { positions_of }
 
 test "a show that some permitted timing would mend passes, with nothing reduced" (seeds: [u32; 4]) {
@@ -155,24 +155,38 @@ fn fitted_to(show: Show, take figure: Figure) -> Figure {
 test "a show whose poses were only delayed is never reduced" (seeds: [u32; 4]) {
   set_time_limit(120s)
   for seed in seeds {
-    (loose_figure, sketched) = random_show(seed, 5, 6, 3)
-    var show = Show { ..sketched, frame_count: sketched.frame_count + 8 }, rng = random.new(seed)
-    var forbidden = List<Combination>()
+    (loose_figure, show) = random_show(seed, 5, 6, 3)
+    var rng = random.new(seed), forbidden = List<Combination>()
     for _ in 0..rng.below(150) {
       forbidden.push(random_combination(edit rng, show.tracks.size))
     }
 
     figure = fitted_to(show, Figure { ..loose_figure, forbidden })
-    for edit poses in show.tracks {
-      var next_frame = show.frame_count
-      for edit pose in reverse poses {
-        delay = if pose.is_locked { 0 } else { rng.below(min(8, next_frame - pose.frame)) }
-        (pose.frame, pose.max_advance) = (pose.frame + delay, pose.max_advance + delay)
-        next_frame = pose.frame
-      }
-    }
-
-    repaired = repair(figure, show, search_limit: u32.max_value())
-    expect repaired.verdict == :passing and positions_of(repaired.show) == positions_of(show)
+    expect_delays_undone(edit rng, figure, show, 8)
   }
+}
+
+test "joints that took turns in one space can do so again after a delay" (seeds: [u32; 4]) {
+  set_time_limit(120s)
+  for seed in seeds {
+    var rng = random.new(seed)
+    (figure, show) = random_turns(edit rng)
+    expect model.violations(figure, show) == []
+    expect_delays_undone(edit rng, figure, show, 16)
+  }
+}
+
+fn expect_delays_undone(edit rng: random.Rng, figure: Figure, take show: Show, most_delay: Int) {
+  show.frame_count += most_delay
+  for edit poses in show.tracks {
+    var next_frame = show.frame_count
+    for edit pose in reverse poses {
+      delay = if pose.is_locked { 0 } else { rng.below(min(most_delay, next_frame - pose.frame)) }
+      (pose.frame, pose.max_advance) = (pose.frame + delay, pose.max_advance + delay)
+      next_frame = pose.frame
+    }
+  }
+
+  repaired = repair(figure, show, search_limit: u32.max_value())
+  expect repaired.verdict == :passing and positions_of(repaired.show) == positions_of(show)
 }
