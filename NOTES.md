@@ -4,6 +4,7 @@
 - **Is the air supply's capacity a flow or a tank?** It's taken as a flow: so much air in each frame, with nothing saved up. A figure with a tank may manage bursts that are reported here.
 - **Which timing changes are permitted?** The animator says, pose by pose: an unlocked pose may come up to `max_advance` frames earlier. It never comes later than drawn, or passes another pose of its joint.
 - **May a locked pose be made smaller?** The spec locks only its frame, so it may, if its `max_reduction` allows that.
+- **May a movement be reduced when there are too many timings to rule out?** No: timing hasn't been shown to fail, so the violation remains and the verdict is `undecided`. Allowing it would repair more shows in which dozens of joints are short of air at once.
 
 ## Rules that must always hold
 1. A performance is marked as passing only if, in every frame, each joint is within its range and speed, the air is enough, and no forbidden combination occurs.
@@ -13,3 +14,15 @@
 5. A movement is made smaller only after every permitted timing change has failed.
 6. No pose is changed by more than the animator allowed, and no movement grows or turns around.
 7. The proposed edits are the whole difference between the drawn show and the repaired one.
+
+## Other rules
+- A movement is under way from the frame after one pose up to the frame of the next. A joint stands at its first pose until that pose's frame, stays at its last, and draws no air while it's still.
+- A movement's speed and air per frame are rounded up. Positions between poses are rounded toward where the movement started.
+- A joint that jumps right over a zone between two frames counts as occupying it in the second.
+- A violation is a run of frames that break the same limit. They're listed, and mended, in the order range, speed, forbidden combination, air.
+- A violation is mended in parts: a pose that's out of range, a movement that's too fast, or frames that draw the same amount of air. A part that can't be wholly cleared gets no edit.
+- Timing has failed for a part when no permitted timing of the whole show clears it without making something else worse. A reduction is then combined with whatever timing keeps it small.
+- A shortage of air is shared among the movements that cause it, in proportion to how far each may be reduced. For any other violation, one movement gives way if that's enough.
+- When a movement is reduced, the poses beyond it follow as far as they must for no other movement to grow. Each of those needs its own `max_reduction`.
+- A later proposal may take back an earlier one's change of timing, but doesn't restore a movement's size.
+- Frames, positions, allowances and a joint's limits have to fit in 32 bits.

@@ -15,7 +15,9 @@ constexpr int64_t frames_per_minute = 30 * 60;
 // The joint alternates between gestures and holds. A few gestures are too fast, and a third of them
 // end on a cue.
 std::vector<motion::Pose> random_track(std::mt19937 &random, int64_t frame_count) {
-  auto between = [&](int64_t low, int64_t high) { return low + int64_t(random() % (high - low + 1)); };
+  auto between = [&](int64_t low, int64_t high) {
+    return low + int64_t(random() % (high - low + 1));
+  };
   std::vector<motion::Pose> poses;
   int64_t position = 0;
   for (int64_t frame = between(0, 60); frame + 40 < frame_count; frame += between(5, 90)) {

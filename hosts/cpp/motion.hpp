@@ -110,7 +110,9 @@ auto to_vector(const List &list) {
 class Input {
  public:
   Input(const Figure &source_figure, const Show &source_show) {
-    for (auto &zones : source_figure.forbidden) forbidden_.push_back({lend<motion_ZoneList>(zones)});
+    for (auto &zones : source_figure.forbidden) {
+      forbidden_.push_back({lend<motion_ZoneList>(zones)});
+    }
     for (auto &poses : source_show.tracks) tracks_.push_back(lend<motion_PoseList>(poses));
     figure.joints = lend<motion_JointList>(source_figure.joints);
     figure.forbidden = lend<motion_CombinationList>(forbidden_);

@@ -33,7 +33,7 @@ motion::Pose loose(int64_t frame, int64_t position) {
           .max_advance = 15, .max_reduction = 0};
 }
 
-// Six seconds at 30 frames a second: he shouts "Ahoy!", raises his sword on a cymbal crash, and bows.
+// Six seconds at 30 frames a second: he shouts "Ahoy!", raises his sword on a drumbeat, and bows.
 const motion::Show greeting{
     .frame_count = 180,
     .tracks = {{cue(20, 0), cue(23, 26, 10), cue(30, 0)},

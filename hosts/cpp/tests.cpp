@@ -33,7 +33,8 @@ bool is(const motion::Violation &violation, int kind, int64_t first, int64_t las
 
 void each_kind_of_violation_arrives() {
   auto figure = figure_of(2, 10);
-  figure.forbidden = {{{.joint = 0, .lowest = 0, .highest = 0}, {.joint = 1, .lowest = 20, .highest = 40}}};
+  figure.forbidden = {{{.joint = 0, .lowest = 0, .highest = 0},
+                       {.joint = 1, .lowest = 20, .highest = 40}}};
   auto found = motion::check(figure, {20, {{pose(0, 0)}, {pose(0, 0), pose(10, 110)}}});
 
   EXPECT(found.size() == 4);
@@ -100,7 +101,8 @@ int main() {
   each_kind_of_violation_arrives();
   empty_vectors_are_accepted();
   invalid_input_throws(motion::check);
-  invalid_input_throws([](motion::Figure figure, motion::Show show) { motion::repair(figure, show); });
+  invalid_input_throws(
+      [](motion::Figure figure, motion::Show show) { motion::repair(figure, show); });
   a_repair_arrives_whole();
   the_other_verdicts_arrive();
   threads_can_call_at_once();
