@@ -2,10 +2,11 @@
 
 import /core/limits { Limit, Violation }
 import /core/show { Figure, Pose, Show, Zone }
+import /repair/proposal { Proposal }
 
-data JointState { position: Int, speed: Int = 0, air: Int = 0 }
+pub data JointState { position: Int, speed: Int = 0, air: Int = 0 }
 
-fn play(poses: [Pose], frame_count: Int, air_per_unit: Int) -> List<JointState> {
+pub fn play(poses: [Pose], frame_count: Int, air_per_unit: Int) -> List<JointState> {
   var states = List.filled(poses[0].frame + 1, JointState { position: poses[0].position })
   for index in 1..poses.size {
     start = poses[index - 1]
@@ -81,6 +82,17 @@ pub fn violations(figure: Figure, show: Show) -> List<Violation> {
   }
 
   found
+}
+
+pub fn applied(take show: Show, proposal: Proposal) -> Show {
+  for change in proposal.edits {
+    edit pose = show.tracks[change.pose.joint][change.pose.index]
+    expect (pose.frame, pose.position) == (change.old_frame, change.old_position)
+    expect (pose.frame, pose.position) != (change.new_frame, change.new_position)
+    (pose.frame, pose.position) = (change.new_frame, change.new_position)
+  }
+
+  show
 }
 
 // Tries every permitted timing of a show, and returns whether any is wanted.

@@ -5,7 +5,7 @@ import /core/limits { Limit, Violation }
 import /core/show { Combination, Figure, Show }
 import /motion { repair }
 import /repair/proposal { Proposal }
-import ./model
+import ./model { applied }
 import ./random_shows { random_combination, random_show, random_turns }
 import ./sketch { positions_of }
 
@@ -18,17 +18,6 @@ test "a show that some permitted timing would mend passes, with nothing reduced"
       repaired.verdict == :passing and positions_of(repaired.show) == positions_of(show)
     expect only_retimed == model.any_timing(show, timing => model.violations(figure, timing) == [])
   }
-}
-
-fn applied(take show: Show, proposal: Proposal) -> Show {
-  for change in proposal.edits {
-    edit pose = show.tracks[change.pose.joint][change.pose.index]
-    expect (pose.frame, pose.position) == (change.old_frame, change.old_position)
-    expect (pose.frame, pose.position) != (change.new_frame, change.new_position)
-    (pose.frame, pose.position) = (change.new_frame, change.new_position)
-  }
-
-  show
 }
 
 fn expect_permitted(drawn: Show, edited: Show) {
