@@ -50,3 +50,14 @@ pub fn Goal.violation(self, figure: Figure, show: Show) -> Violation? {
 
   violations_of(figure, show, limit, frames.first, frames.last).first()
 }
+
+// A proposal can clear the middle of another goal's frames. What's left on each side is then a goal
+// of its own, or a movement could be reduced on one side because timing fails on the other.
+pub fn Goal.narrowed_to(self, violation: Violation) -> Goal {
+  frames = Frames { first: violation.first_frame, last: violation.last_frame }
+  match self {
+    :in_range(_) | :slow_enough(_) => self
+    :apart(index, _) => :apart(index, frames)
+    :enough_air(_) => :enough_air(frames)
+  }
+}

@@ -52,8 +52,9 @@ pub fn mend(
 // This stops at a goal that's undecided, since the violation's other goals would be as slow to
 // search, and couldn't clear all of it.
 fn Mender.mend_violation(edit self, goals: [Goal]) {
-  for goal in goals {
-    violation = goal.violation(@draft.figure, @draft.accepted) else continue
+  for listed in goals {
+    violation = listed.violation(@draft.figure, @draft.accepted) else continue
+    goal = listed.narrowed_to(violation)
     if @undecided.has(goal) { return }
     match pursue(edit @draft, goal, @search_limit) {
       :found => {

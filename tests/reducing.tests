@@ -82,3 +82,21 @@ test "the largest numbers can be reduced" {
   show = show_of([[pose(0, -most - 1, most, most), pose(1, most, most, most)]])
   expect positions_of(mended(Figure { joints: [joint], air_capacity: most }, show)) == [[-1, 0]]
 }
+
+test "an overload that an earlier proposal has cut in two is mended as two" {
+  // Three joints move in turn, while a fourth draws air throughout. Slowing the second leaves one
+  // overload that timing clears, and one that it doesn't.
+  show = show_of([
+    [pose(10, 0, advance: 9), cue(15, 50, reduce: 50)],
+    [cue(15, 0), cue(20, 50, reduce: 50)],
+    [cue(20, 0), cue(25, 50, reduce: 50)],
+    [cue(10, 0), cue(25, 45)],
+  ])
+  var figure = figure_of(4, air_capacity: 10)
+  figure.joints[1].max_speed = 5
+  expect positions_of(mended(figure, show)) == [[0, 50], [0, 25], [0, 35], [0, 45]]
+
+  edited = repair(figure, show).proposals
+    .map(proposal => (proposal.clears.first_frame, proposal.edits.map(change => change.pose.joint)))
+  expect edited == [(16, [1]), (11, [0]), (21, [2])]
+}
