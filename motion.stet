@@ -2,7 +2,7 @@
 // and control of the machinery stay with the caller.
 
 import ./core/limits { Limit, Violation, find_violations }
-import ./core/meaning { breaks, is_exact_report }
+import ./core/meaning { breaks, is_exact_report, is_valid_input }
 import ./core/show { Figure, Show }
 import ./core/validate { InvalidInput, validate }
 import ./repair/audit { is_permitted_show, passes_audit }
@@ -12,6 +12,7 @@ import ./repair/proposal { Proposal }
 // Examines every frame of a show. It passes if there are no violations.
 export fn check(figure: Figure, show: Show) -> List<Violation> fails InvalidInput {
   claim if succeeds { is_exact_report(result, figure, show) }
+  claim if succeeds { is_valid_input(figure, show) }
 
   validate(figure, show)
   find_violations(figure, show)

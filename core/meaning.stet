@@ -1,7 +1,7 @@
 // What the limits mean, in the terms that the claims use. It calls none of the code that it judges.
 
 import ./limits { Limit, Violation }
-import ./show { Figure, Pose, Show, Zone }
+import ./show { Figure, Pose, PoseId, Show, Zone }
 
 pub spec fn is_ordered(poses: [Pose]) -> Bool {
   every later in 0..poses.size {
@@ -15,6 +15,45 @@ pub spec fn is_well_formed(figure: Figure, show: Show) -> Bool {
     and every each in figure.forbidden {
       every zone in each.zones { zone.lowest <= zone.highest }
     }
+}
+
+// What a repair relies on, beyond what the check does.
+pub spec fn is_valid_input(figure: Figure, show: Show) -> Bool {
+  is_well_formed(figure, show)
+    and figure.air_capacity >= 0
+    and every joint in figure.joints { joint.max_speed >= 0 and joint.air_per_unit >= 0 }
+    and every poses in show.tracks { are_valid_poses(poses, show.frame_count) }
+}
+
+pub spec fn are_valid_poses(poses: [Pose], frame_count: Int) -> Bool {
+  every pose in poses {
+    0 <= pose.frame < frame_count and pose.max_advance >= 0 and pose.max_reduction >= 0
+  }
+}
+
+pub spec fn is_pose_of(show: Show, id: PoseId) -> Bool {
+  0 <= id.joint < show.tracks.size and 0 <= id.index < show.tracks[id.joint].size
+}
+
+pub spec fn pose_of(show: Show, id: PoseId) -> Pose {
+  require is_pose_of(show, id)
+
+  show.tracks[id.joint][id.index]
+}
+
+pub spec fn have_same_shape(show: Show, other: Show) -> Bool {
+  other.frame_count == show.frame_count
+    and other.tracks.size == show.tracks.size
+    and every joint in 0..show.tracks.size { other.tracks[joint].size == show.tracks[joint].size }
+}
+
+// The two shows differ only in their timing.
+pub spec fn have_same_positions(show: Show, other: Show) -> Bool {
+  have_same_shape(show, other) and every joint in 0..show.tracks.size {
+    every index in 0..show.tracks[joint].size {
+      other.tracks[joint][index].position == show.tracks[joint][index].position
+    }
+  }
 }
 
 // The index of the pose that a joint is heading for.

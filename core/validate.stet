@@ -1,7 +1,7 @@
 // Refuses input that doesn't describe a figure and a show. The other modules assume that theirs has
 // passed through here.
 
-import ./meaning { is_ordered, is_well_formed }
+import ./meaning { are_valid_poses, is_ordered, is_valid_input }
 import ./show { Figure, Joint, Pose, PoseId, Show, Zone }
 
 // Why input was refused. Each case holds the index of the joint, combination or pose at fault.
@@ -48,7 +48,7 @@ fn is_position(number: Int) -> Bool { -largest - 1 <= number <= largest }
 fn is_amount(number: Int) -> Bool { 0 <= number <= largest }
 
 pub fn validate(figure: Figure, show: Show) fails InvalidInput {
-  claim if succeeds { is_well_formed(figure, show) }
+  claim if succeeds { is_valid_input(figure, show) }
 
   validate_figure(figure)
   if not 1 <= show.frame_count <= largest { fail :bad_frame_count }
@@ -89,7 +89,9 @@ fn is_valid_zone(zone: Zone, figure: Figure) -> Bool {
 }
 
 fn validate_track(joint: Int, poses: [Pose], frame_count: Int) fails InvalidInput {
-  claim if succeeds { poses.size > 0 and is_ordered(poses) }
+  claim if succeeds {
+    poses.size > 0 and is_ordered(poses) and are_valid_poses(poses, frame_count)
+  }
 
   if poses.is_empty() { fail :empty_track(joint) }
   for index, pose in poses {

@@ -1,7 +1,10 @@
 // A show that's being repaired. Changes are tried on one copy, and compared with another that has
 // only the changes accepted so far, so a trial costs no more in a long show than in a short one.
 
+part proofs/draft
+
 import /core/frames { Frames }
+import /core/meaning { have_same_positions, have_same_shape, is_pose_of, is_valid_input, pose_of }
 import /core/show { Figure, PoseId, Show }
 import /core/track { movement_to }
 
@@ -14,8 +17,35 @@ pub type Draft {
   pub readonly changed: Set<PoseId> = Set(),
   windows: Map<PoseId, Frames> = Map(),
 }
+  claim is_valid_input(@figure, @drawn)
+  claim have_same_shape(@drawn, @accepted) and have_same_shape(@drawn, @trial)
+  claim lists_differences(@changed, @accepted, @trial)
+
+spec fn lists_differences(changed: Set<PoseId>, accepted: Show, trial: Show) -> Bool {
+  every id: PoseId {
+    changed.has(id)
+      == (is_pose_of(accepted, id)
+        and is_pose_of(trial, id)
+        and pose_of(trial, id) != pose_of(accepted, id))
+  }
+}
+
+spec fn differ_only_at(ids: SpecSet<PoseId>, show: Show, other: Show) -> Bool {
+  every id: PoseId {
+    if is_pose_of(show, id) and is_pose_of(other, id) {
+      ids.has(id) or pose_of(other, id) == pose_of(show, id)
+    }
+  }
+}
+
+// Only the trial and its windows differ from an earlier draft's.
+pub spec fn Draft.continues(self, earlier: Draft) -> Bool {
+  @figure == earlier.figure and @drawn == earlier.drawn and @accepted == earlier.accepted
+}
 
 pub fn Draft.new(figure: Figure, show: Show) -> Draft {
+  proved require is_valid_input(figure, show)
+
   Draft { figure, drawn: show, accepted: show, trial: show }
 }
 
@@ -26,15 +56,17 @@ pub fn Draft.window(self, id: PoseId) -> Frames {
 
 // Sets a pose's window, and puts the pose as near to its accepted frame as that allows.
 pub fn Draft.confine(edit self, id: PoseId, window: Frames) {
+  claim @continues(old self) and have_same_positions(old @trial, @trial)
+
   @windows[id] = window
   @trial.tracks[id.joint][id.index].frame =
     @accepted.pose(id).frame.clamp(window.first, window.last)
-  @note_change(id)
+  note_change(edit @changed, id, @accepted, @trial)
 }
 
 pub fn Draft.shift_position(edit self, id: PoseId, offset: Int) {
   @trial.tracks[id.joint][id.index].position += offset
-  @note_change(id)
+  note_change(edit @changed, id, @accepted, @trial)
 }
 
 // Undoes the trial's changes of position, and keeps its timing.
@@ -44,18 +76,35 @@ pub fn Draft.restore_positions(edit self) {
   }
 }
 
-fn Draft.note_change(edit self, id: PoseId) {
-  if @trial.pose(id) == @accepted.pose(id) { @changed.swap_remove(id) } else { @changed.add(id) }
+fn note_change(edit changed: Set<PoseId>, id: PoseId, accepted: Show, trial: Show) {
+  if trial.pose(id) == accepted.pose(id) { changed.swap_remove(id) } else { changed.add(id) }
 }
 
 pub fn Draft.accept_trial(edit self) {
-  for id in @changed { @accepted.tracks[id.joint][id.index] = @trial.pose(id) }
+  claim @figure == old @figure and @drawn == old @drawn
+  claim @accepted == old @trial and @trial == old @trial
+
+  for id in @changed {
+    invariant have_same_shape(@accepted, @trial) and differ_only_at(_rest, @accepted, @trial)
+
+    @accepted.tracks[id.joint][id.index] = @trial.pose(id)
+  }
+
+  proof same_poses_make_same_show(@accepted, @trial)
   @changed.clear()
   @windows.clear()
 }
 
 pub fn Draft.discard_trial(edit self) {
-  for id in @changed { @trial.tracks[id.joint][id.index] = @accepted.pose(id) }
+  claim @continues(old self) and @trial == @accepted
+
+  for id in @changed {
+    invariant have_same_shape(@accepted, @trial) and differ_only_at(_rest, @accepted, @trial)
+
+    @trial.tracks[id.joint][id.index] = @accepted.pose(id)
+  }
+
+  proof same_poses_make_same_show(@accepted, @trial)
   @changed.clear()
   @windows.clear()
 }

@@ -1,6 +1,7 @@
 // Works through a show's violations, and decides what to try for each.
 
 import /core/limits { Violation, find_violations }
+import /core/meaning { is_valid_input }
 import /core/show { Figure, Show }
 import ./draft { Draft }
 import ./goal { Goal, goals_for }
@@ -26,6 +27,8 @@ pub fn mend(
   take violations: List<Violation>,
   search_limit: Int,
 ) -> Mended {
+  proved require is_valid_input(figure, show)
+
   // A reduction is only looked for just after the full search for that goal's timing has found
   // none.
   claim before find_reduction(_, goal) {

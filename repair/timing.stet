@@ -6,6 +6,7 @@
 
 import /core/frames { Frames }
 import /core/limits { overshoot }
+import /core/meaning { have_same_positions }
 import /core/show { PoseId }
 import ./air { air_obstacle }
 import ./draft { Draft }
@@ -21,6 +22,8 @@ data Choice { split: Split, ruled_out: DeadEnd? = none }
 
 // If a timing is found, it's left in the draft's trial.
 pub fn find_timing(edit draft: Draft, goal: Goal, search_limit: Int) -> Outcome {
+  claim draft.continues(old draft) and have_same_positions(old draft.trial, draft.trial)
+
   var choices = List<Choice>(), choices_made = 0
   loop {
     obstacle = find_obstacle(draft, goal) else return :found
@@ -54,6 +57,8 @@ fn find_obstacle(draft: Draft, goal: Goal) -> Obstacle? {
 
 // Undoes choices until one has a half that may avoid the dead end. Returns false if none has.
 fn backtrack(edit draft: Draft, edit choices: List<Choice>, take dead_end: DeadEnd) -> Bool {
+  claim draft.continues(old draft) and have_same_positions(old draft.trial, draft.trial)
+
   loop {
     Choice { split, ruled_out } = choices.pop() else return false
     whole = split.promising.joined(split.rest)
@@ -74,6 +79,8 @@ fn backtrack(edit draft: Draft, edit choices: List<Choice>, take dead_end: DeadE
 // Takes a trial that meets the goal, and moves its poses back toward their accepted frames until
 // none can go any closer by itself.
 pub fn undo_needless_moves(edit draft: Draft, goal: Goal) {
+  claim draft.continues(old draft) and have_same_positions(old draft.trial, draft.trial)
+
   var has_moved = true
   while has_moved {
     has_moved = false
@@ -84,6 +91,8 @@ pub fn undo_needless_moves(edit draft: Draft, goal: Goal) {
 }
 
 fn move_back(edit draft: Draft, goal: Goal, id: PoseId) -> Bool {
+  claim draft.continues(old draft) and have_same_positions(old draft.trial, draft.trial)
+
   frame = draft.trial.pose(id).frame
   var step = draft.accepted.pose(id).frame - frame
   while step != 0 {

@@ -1,0 +1,20 @@
+part of draft
+
+proof fn same_poses_make_same_show(show: Show, other: Show) {
+  require have_same_shape(show, other)
+  require every id: PoseId {
+    not is_pose_of(show, id) or pose_of(other, id) == pose_of(show, id)
+  }
+
+  claim other == show
+
+  prove every joint in 0..show.tracks.size { other.tracks[joint] == show.tracks[joint] } by {
+    prove every index in 0..show.tracks[joint].size {
+      other.tracks[joint][index] == show.tracks[joint][index]
+    } by {
+      id = PoseId { joint, index }
+      prove is_pose_of(show, id)
+      prove pose_of(other, id) == pose_of(show, id)
+    }
+  }
+}
