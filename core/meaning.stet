@@ -56,6 +56,15 @@ pub spec fn have_same_positions(show: Show, other: Show) -> Bool {
   }
 }
 
+pub spec fn lists_differences(changed: Set<PoseId>, show: Show, other: Show) -> Bool {
+  every id: PoseId {
+    changed.has(id)
+      == (is_pose_of(show, id)
+        and is_pose_of(other, id)
+        and pose_of(other, id) != pose_of(show, id))
+  }
+}
+
 // The index of the pose that a joint is heading for.
 pub spec fn heading(poses: [Pose], frame: Int) -> Int {
   claim 0 <= result <= poses.size
@@ -136,4 +145,9 @@ pub spec fn is_exact_report(violations: [Violation], figure: Figure, show: Show)
         == (0 <= frame < show.frame_count and breaks(figure, show, limit, frame))
     }
   }
+}
+
+pub proof fn neighbors_in_order(poses: [Pose]) {
+  require every end in 1..poses.size { poses[end - 1].frame < poses[end].frame }
+  claim is_ordered(poses)
 }

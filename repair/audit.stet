@@ -1,8 +1,10 @@
 // The last word on whether a repaired show keeps to what the animator allowed. It shares no code
 // with the searches, so a slip in one of them can't reach the caller.
 
-import /core/meaning { is_ordered }
-import /core/show { Pose, Show }
+part proofs/audit
+
+import /core/meaning { have_same_shape, is_ordered, lists_differences, neighbors_in_order }
+import /core/show { Pose, PoseId, Show }
 
 pub spec fn is_permitted_show(drawn: Show, edited: Show) -> Bool {
   edited.frame_count == drawn.frame_count
@@ -32,7 +34,7 @@ spec fn is_no_larger(drawn: [Pose], edited: [Pose], index: Int) -> Bool {
 }
 
 pub fn passes_audit(drawn: Show, edited: Show) -> Bool {
-  claim if result { is_permitted_show(drawn, edited) }
+  claim result == is_permitted_show(drawn, edited)
 
   if edited.frame_count != drawn.frame_count or edited.tracks.size != drawn.tracks.size {
     return false
@@ -45,23 +47,58 @@ pub fn passes_audit(drawn: Show, edited: Show) -> Bool {
   true
 }
 
-fn track_passes(drawn: [Pose], edited: [Pose]) -> Bool {
-  claim if result { is_permitted_track(drawn, edited) }
-
-  if edited.size != drawn.size { return false }
-  for index, pose in edited {
-    advance = drawn[index].frame - pose.frame
-    if pose.frame < 0 or not 0 <= advance <= drawn[index].max_advance { return false }
-    if drawn[index].is_locked and advance != 0 { return false }
-    if (pose.position - drawn[index].position).abs() > drawn[index].max_reduction { return false }
-    if index == 0 { continue }
-
-    if pose.frame <= edited[index - 1].frame { return false }
-    travel = drawn[index].position - drawn[index - 1].position
-    if not min(0, travel) <= pose.position - edited[index - 1].position <= max(0, travel) {
-      return false
+// Audits a change to a show that was permitted. It looks only at the changed poses, so each
+// proposal can be audited however long the show is.
+pub fn change_passes_audit(drawn: Show, edited: Show, changed: Set<PoseId>) -> Bool {
+  claim every earlier: Show {
+    if is_permitted_show(drawn, earlier)
+        and have_same_shape(earlier, edited)
+        and lists_differences(changed, earlier, edited) {
+      result == is_permitted_show(drawn, edited)
     }
   }
 
+  passes = changed.all(id => pose_passes(drawn.tracks[id.joint], edited.tracks[id.joint], id.index))
+  prove every earlier: Show {
+    if passes
+        and is_permitted_show(drawn, earlier)
+        and have_same_shape(earlier, edited)
+        and lists_differences(changed, earlier, edited) {
+      is_permitted_show(drawn, edited)
+    }
+  } by {
+    show_stays_permitted(drawn, earlier, edited, changed)
+  }
+
+  passes
+}
+
+fn track_passes(drawn: [Pose], edited: [Pose]) -> Bool {
+  claim result == is_permitted_track(drawn, edited)
+
+  if edited.size != drawn.size { return false }
+  for index in 0..edited.size {
+    if not pose_passes(drawn, edited, index) { return false }
+  }
+
   true
+}
+
+// Audits a pose, and the movements to it and from it.
+fn pose_passes(drawn: [Pose], edited: [Pose], index: Int) -> Bool {
+  claim result == is_permitted_around(drawn, edited, index)
+
+  pose = edited[index]
+  advance = drawn[index].frame - pose.frame
+  most_advance = if drawn[index].is_locked { 0 } else { drawn[index].max_advance }
+  if pose.frame < 0 or not 0 <= advance <= most_advance { return false }
+  if (pose.position - drawn[index].position).abs() > drawn[index].max_reduction { return false }
+  (index == 0 or movement_passes(drawn, edited, index))
+    and (index + 1 == edited.size or movement_passes(drawn, edited, index + 1))
+}
+
+fn movement_passes(drawn: [Pose], edited: [Pose], end: Int) -> Bool {
+  travel = drawn[end].position - drawn[end - 1].position
+  edited[end - 1].frame < edited[end].frame
+    and min(0, travel) <= edited[end].position - edited[end - 1].position <= max(0, travel)
 }

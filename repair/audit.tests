@@ -26,3 +26,11 @@ test "the show's length and its tracks must stay" {
   expect not passes_audit(drawn(), Show { ..drawn(), frame_count: 99 })
   expect not passes_audit(drawn(), show_of([]))
 }
+
+test "auditing just the pose that changed agrees with auditing the whole show" {
+  id = PoseId { joint: 0, index: each(0..3) }
+  var edited = drawn()
+  edited.tracks[0][id.index].frame += each(-3..2)
+  edited.tracks[0][id.index].position += each(-7, -6, -1, 0, 1, 6, 7)
+  expect change_passes_audit(drawn(), edited, Set.of([id])) == passes_audit(drawn(), edited)
+}

@@ -4,9 +4,12 @@
 part proofs/draft
 
 import /core/frames { Frames }
-import /core/meaning { have_same_positions, have_same_shape, is_pose_of, is_valid_input, pose_of }
+import /core/meaning {
+  have_same_positions, have_same_shape, is_pose_of, is_valid_input, lists_differences, pose_of,
+}
 import /core/show { Figure, PoseId, Show }
 import /core/track { movement_to }
+import ./audit { change_passes_audit, is_permitted_show }
 
 pub type Draft {
   pub readonly figure: Figure,
@@ -19,16 +22,8 @@ pub type Draft {
 }
   claim is_valid_input(@figure, @drawn)
   claim have_same_shape(@drawn, @accepted) and have_same_shape(@drawn, @trial)
+  claim is_permitted_show(@drawn, @accepted)
   claim lists_differences(@changed, @accepted, @trial)
-
-spec fn lists_differences(changed: Set<PoseId>, accepted: Show, trial: Show) -> Bool {
-  every id: PoseId {
-    changed.has(id)
-      == (is_pose_of(accepted, id)
-        and is_pose_of(trial, id)
-        and pose_of(trial, id) != pose_of(accepted, id))
-  }
-}
 
 spec fn differ_only_at(ids: SpecSet<PoseId>, show: Show, other: Show) -> Bool {
   every id: PoseId {
@@ -80,9 +75,14 @@ fn note_change(edit changed: Set<PoseId>, id: PoseId, accepted: Show, trial: Sho
   if trial.pose(id) == accepted.pose(id) { changed.swap_remove(id) } else { changed.add(id) }
 }
 
+// The caller may stop after any proposal, so each one is audited.
 pub fn Draft.accept_trial(edit self) {
   claim @figure == old @figure and @drawn == old @drawn
   claim @accepted == old @trial and @trial == old @trial
+
+  if not change_passes_audit(@drawn, @trial, @changed) {
+    panic("a proposal has an edit that isn't permitted")
+  }
 
   for id in @changed {
     invariant have_same_shape(@accepted, @trial) and differ_only_at(_rest, @accepted, @trial)
