@@ -7,6 +7,7 @@ import ./core/show { Figure, Show }
 import ./core/validate { InvalidInput, validate }
 import ./repair/audit { is_permitted_show, passes_audit }
 import ./repair/mend { mend }
+import ./repair/promises { are_sound, show_after }
 import ./repair/proposal { Proposal }
 
 // Examines every frame of a show. It passes if there are no violations.
@@ -65,6 +66,10 @@ export fn repair(figure: Figure, show: Show, search_limit: u32 = default_search_
       }
     }
   }
+
+  // The proposals are the whole difference, and the caller may stop after any of them.
+  claim if succeeds { result.show == show_after(show, result.proposals) }
+  claim if succeeds { are_sound(show, result.proposals) }
 
   violations = check(figure, show)
   mended = mend(figure, show, violations, search_limit)

@@ -1,5 +1,7 @@
 // What the limits mean, in the terms that the claims use. It calls none of the code that it judges.
 
+part proofs/meaning
+
 import ./limits { Limit, Violation }
 import ./show { Figure, Pose, PoseId, Show, Zone }
 
@@ -47,7 +49,20 @@ pub spec fn have_same_shape(show: Show, other: Show) -> Bool {
     and every joint in 0..show.tracks.size { other.tracks[joint].size == show.tracks[joint].size }
 }
 
-// The two shows differ only in their timing.
+// The two shows differ only in their poses' frames and positions.
+pub spec fn have_same_allowances(show: Show, other: Show) -> Bool {
+  have_same_shape(show, other) and every joint in 0..show.tracks.size {
+    every index in 0..show.tracks[joint].size {
+      allows_the_same(show.tracks[joint][index], other.tracks[joint][index])
+    }
+  }
+}
+
+pub spec fn allows_the_same(pose: Pose, other: Pose) -> Bool {
+  other == Pose { ..pose, frame: other.frame, position: other.position }
+}
+
+// The two shows have each pose at the same position, whatever its frame.
 pub spec fn have_same_positions(show: Show, other: Show) -> Bool {
   have_same_shape(show, other) and every joint in 0..show.tracks.size {
     every index in 0..show.tracks[joint].size {
@@ -145,9 +160,4 @@ pub spec fn is_exact_report(violations: [Violation], figure: Figure, show: Show)
         == (0 <= frame < show.frame_count and breaks(figure, show, limit, frame))
     }
   }
-}
-
-pub proof fn neighbors_in_order(poses: [Pose]) {
-  require every end in 1..poses.size { poses[end - 1].frame < poses[end].frame }
-  claim is_ordered(poses)
 }

@@ -1,11 +1,10 @@
 // A show that's being repaired. Changes are tried on one copy, and compared with another that has
 // only the changes accepted so far, so a trial costs no more in a long show than in a short one.
 
-part proofs/draft
-
 import /core/frames { Frames }
 import /core/meaning {
-  have_same_positions, have_same_shape, is_pose_of, is_valid_input, lists_differences, pose_of,
+  have_same_allowances, have_same_positions, have_same_shape, is_pose_of, is_valid_input,
+  lists_differences, pose_of, same_poses_make_same_show,
 }
 import /core/show { Figure, PoseId, Show }
 import /core/track { movement_to }
@@ -21,7 +20,7 @@ pub type Draft {
   windows: Map<PoseId, Frames> = Map(),
 }
   claim is_valid_input(@figure, @drawn)
-  claim have_same_shape(@drawn, @accepted) and have_same_shape(@drawn, @trial)
+  claim have_same_allowances(@drawn, @accepted) and have_same_allowances(@drawn, @trial)
   claim is_permitted_show(@drawn, @accepted)
   claim lists_differences(@changed, @accepted, @trial)
 
@@ -111,6 +110,8 @@ pub fn Draft.discard_trial(edit self) {
 
 // Returns the changed poses in order of joint, and then of index.
 pub fn Draft.changed_poses(self) -> List<PoseId> {
+  claim every id: PoseId { result.has(id) == @changed.has(id) }
+
   @changed.keys().sorted_by(id => (id.joint, id.index))
 }
 

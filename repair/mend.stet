@@ -5,6 +5,7 @@ import /core/meaning { is_valid_input }
 import /core/show { Figure, Show }
 import ./draft { Draft }
 import ./goal { Goal, goals_for }
+import ./promises { are_sound, one_more_proposal, show_after }
 import ./proposal { Proposal, describe_trial }
 import ./reduce { find_reduction }
 import ./timing { Outcome, find_timing, undo_needless_moves }
@@ -18,6 +19,8 @@ type Mender {
   // The goals whose search reached its limit.
   undecided: Set<Goal> = Set(),
 }
+  claim @draft.accepted == show_after(@draft.drawn, @proposals)
+  claim are_sound(@draft.drawn, @proposals)
 
 // One proposal can make room for another, so the violations that remain are tried again until a
 // round clears none. That ends, because each proposal clears something and breaks nothing.
@@ -28,6 +31,8 @@ pub fn mend(
   search_limit: Int,
 ) -> Mended {
   proved require is_valid_input(figure, show)
+  claim result.show == show_after(show, result.proposals)
+  claim are_sound(show, result.proposals)
 
   // A reduction is only looked for just after the full search for that goal's timing has found
   // none.
@@ -55,6 +60,8 @@ pub fn mend(
 // This stops at a goal that's undecided, since the violation's other goals would be as slow to
 // search, and couldn't clear all of it.
 fn Mender.mend_violation(edit self, goals: [Goal]) {
+  claim @draft.figure == old @draft.figure and @draft.drawn == old @draft.drawn
+
   for listed in goals {
     violation = listed.violation(@draft.figure, @draft.accepted) else continue
     goal = listed.narrowed_to(violation)
@@ -62,8 +69,10 @@ fn Mender.mend_violation(edit self, goals: [Goal]) {
     match pursue(edit @draft, goal, @search_limit) {
       :found => {
         undo_needless_moves(edit @draft, goal)
-        @proposals.push(describe_trial(@draft, violation))
+        proposal = describe_trial(@draft, violation)
         @draft.accept_trial()
+        proof one_more_proposal(@draft.drawn, @proposals, proposal)
+        @proposals.push(proposal)
       }
       :reached_limit => {
         @undecided.add(goal)
@@ -77,6 +86,8 @@ fn Mender.mend_violation(edit self, goals: [Goal]) {
 // A search that reached its limit hasn't shown that timing fails, so it doesn't justify a
 // reduction.
 fn pursue(edit draft: Draft, goal: Goal, search_limit: Int) -> Outcome {
+  claim draft.continues(old draft)
+
   draft.discard_trial()
   outcome = find_timing(edit draft, goal, search_limit)
   if outcome is :exhausted and find_reduction(edit draft, goal) { :found } else { outcome }

@@ -6,6 +6,7 @@ import /core/show { Figure, PoseId, Show }
 import /core/track { Movement, movement_to }
 import ./air { air_drawn }
 import ./draft { Draft }
+import ./promises { edits_add_up, is_edit_between, with_edits }
 
 // A change to one pose.
 pub data Edit { pose: PoseId, old_frame: Int, new_frame: Int, old_position: Int, new_position: Int }
@@ -31,11 +32,17 @@ pub data Proposal {
 
 // Describes how the draft's trial differs from its accepted show.
 pub fn describe_trial(draft: Draft, clears: Violation) -> Proposal {
+  claim result.clears == clears
+  claim with_edits(draft.accepted, result.edits) == draft.trial
+  claim every change in result.edits { is_edit_between(change, draft.accepted, draft.trial) }
+
+  edits = draft.changed_poses().map(id => edit_of(draft, id))
+  proof edits_add_up(draft.accepted, draft.trial, edits)
   affected =
     draft.affected_frames(none, _ => true) else panic("a violation was cleared by a change")
   Proposal {
     clears,
-    edits: draft.changed_poses().map(id => edit_of(draft, id)),
+    edits,
     effects: draft.changed_movements().filter_map(id => effect_on(draft, id)),
     affected,
     peak_air_before: peak_air(draft.figure, draft.accepted, affected),

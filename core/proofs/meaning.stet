@@ -1,6 +1,11 @@
-part of draft
+part of meaning
 
-proof fn same_poses_make_same_show(show: Show, other: Show) {
+pub proof fn neighbors_in_order(poses: [Pose]) {
+  require every end in 1..poses.size { poses[end - 1].frame < poses[end].frame }
+  claim is_ordered(poses)
+}
+
+pub proof fn same_poses_make_same_show(show: Show, other: Show) {
   require have_same_shape(show, other)
   require every id: PoseId {
     not is_pose_of(show, id) or pose_of(other, id) == pose_of(show, id)

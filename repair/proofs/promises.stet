@@ -1,0 +1,44 @@
+part of promises
+
+pub proof fn edits_add_up(before: Show, after: Show, edits: [Edit]) {
+  require have_same_allowances(before, after)
+  require every change in edits { is_edit_between(change, before, after) }
+  require every id: PoseId {
+    if is_pose_of(before, id) and pose_of(after, id) != pose_of(before, id) {
+      any change in edits { change.pose == id }
+    }
+  }
+
+  claim with_edits(before, edits) == after
+
+  prove every id: PoseId {
+    if is_pose_of(after, id) { pose_of(with_edits(before, edits), id) == pose_of(after, id) }
+  } by {
+    edited_pose(before, after, edits, id)
+  }
+
+  same_poses_make_same_show(after, with_edits(before, edits))
+}
+
+proof fn edited_pose(before: Show, after: Show, edits: [Edit], id: PoseId) {
+  require have_same_allowances(before, after), is_pose_of(before, id)
+  require every change in edits { is_edit_between(change, before, after) }
+  claim pose_of(with_edits(before, edits), id)
+    == if any change in edits { change.pose == id } {
+      pose_of(after, id)
+    } else {
+      pose_of(before, id)
+    }
+
+  if edits.size > 0 { edited_pose(before, after, edits[..edits.size - 1], id) }
+}
+
+pub proof fn one_more_proposal(drawn: Show, proposals: [Proposal], next: Proposal) {
+  require are_sound(drawn, proposals)
+  require is_sound(drawn, show_after(drawn, proposals), next)
+  claim are_sound(drawn, proposals + [next])
+  claim show_after(drawn, proposals + [next])
+    == with_edits(show_after(drawn, proposals), next.edits)
+
+  prove every index in 0..=proposals.size { (proposals + [next])[..index] == proposals[..index] }
+}
