@@ -23,3 +23,14 @@ pub proof fn same_poses_make_same_show(show: Show, other: Show) {
     }
   }
 }
+
+pub proof fn rate_in_movement(poses: [Pose], end: Int, frame: Int, per_unit: Int) {
+  require is_ordered(poses), 0 < end < poses.size
+  claim (heading(poses, frame) == end) == (poses[end - 1].frame < frame <= poses[end].frame)
+  claim if heading(poses, frame) == end {
+    rate(poses, frame, per_unit)
+      == ((poses[end].position - poses[end - 1].position).abs() * per_unit).ceil_div(
+        poses[end].frame - poses[end - 1].frame
+      )
+  }
+}
