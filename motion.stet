@@ -69,7 +69,7 @@ export fn repair(figure: Figure, show: Show, search_limit: u32 = default_search_
 
   // The proposals are the whole difference, and the caller may stop after any of them.
   claim if succeeds { result.show == show_after(show, result.proposals) }
-  claim if succeeds { are_sound(show, result.proposals) }
+  claim if succeeds { are_sound(figure, show, result.proposals) }
 
   violations = check(figure, show)
   mended = mend(figure, show, violations, search_limit)

@@ -107,6 +107,12 @@ pub spec fn rate(poses: [Pose], frame: Int, per_unit: Int) -> Int {
   ((end.position - start.position).abs() * per_unit).ceil_div(end.frame - start.frame)
 }
 
+// On either track, a joint has the same position, speed and air in this frame.
+pub spec fn behaves_alike(poses: [Pose], other: [Pose], frame: Int) -> Bool {
+  position(other, frame) == position(poses, frame)
+    and every per_unit: Int { rate(other, frame, per_unit) == rate(poses, frame, per_unit) }
+}
+
 // The air that the first `count` joints draw.
 pub spec fn air(figure: Figure, show: Show, frame: Int, count: Int) -> Int {
   if not 0 < count <= min(show.tracks.size, figure.joints.size) { return 0 }

@@ -1,12 +1,14 @@
 // A show that's being repaired. Changes are tried on one copy, and compared with another that has
 // only the changes accepted so far, so a trial costs no more in a long show than in a short one.
 
+part proofs/draft
+
 import /core/frames { Frames }
 import /core/meaning {
-  have_same_allowances, have_same_positions, have_same_shape, is_pose_of, is_valid_input,
-  lists_differences, pose_of, same_poses_make_same_show,
+  behaves_alike, heading, is_ordered, have_same_allowances, have_same_positions, have_same_shape,
+  is_pose_of, is_valid_input, lists_differences, pose_of, same_poses_make_same_show,
 }
-import /core/show { Figure, PoseId, Show }
+import /core/show { Figure, Pose, PoseId, Show }
 import /core/track { movement_to }
 import ./audit { change_passes_audit, is_permitted_show }
 
@@ -115,10 +117,22 @@ pub fn Draft.changed_poses(self) -> List<PoseId> {
   @changed.keys().sorted_by(id => (id.joint, id.index))
 }
 
+// The movement to the pose `end` starts or ends at a changed pose.
+pub spec fn Draft.has_changed_end(self, end: PoseId) -> Bool {
+  is_pose_of(@trial, end)
+    and end.index > 0
+    and (@changed.has(end) or @changed.has(PoseId { ..end, index: end.index - 1 }))
+}
+
 // Returns the last pose of each movement that starts or ends at a changed pose.
 pub fn Draft.changed_movements(self) -> List<PoseId> {
+  claim every end: PoseId { result.has(end) == @has_changed_end(end) }
+
   var ends = List<PoseId>()
-  for id in @changed_poses() {
+  ids = @changed_poses()
+  for done, id in ids {
+    invariant every end: PoseId { ends.has(end) == touches(ids[..done], @trial, end) }
+
     if id.index > 0 and ends.last() != id { ends.push(id) }
     if id.index + 1 < @trial.tracks[id.joint].size { ends.push(id.next()) }
   }
@@ -126,20 +140,45 @@ pub fn Draft.changed_movements(self) -> List<PoseId> {
   ends
 }
 
+// If the trial is permitted, a joint behaves in it as it did, except in these frames.
+pub spec fn Draft.changes_only_in(self, frames: Frames?, joint: Int) -> Bool {
+  require 0 <= joint < @accepted.tracks.size
+
+  not is_permitted_show(@drawn, @trial) or every frame in 0..@accepted.frame_count {
+    has_frame(frames, frame) or behaves_alike(@accepted.tracks[joint], @trial.tracks[joint], frame)
+  }
+}
+
 // Returns a run of frames that covers `target`, and every frame in which one of the chosen joints
 // behaves differently in the trial.
 pub fn Draft.affected_frames(self, target: Frames?, is_chosen: fn(Int) -> Bool) -> Frames? {
+  claim every joint in 0..@accepted.tracks.size {
+    if is_chosen(joint) { @changes_only_in(result, joint) }
+  }
+
   var affected = target
   for id in @changed {
+    invariant every each in @changed {
+      _rest.has(each) or not is_chosen(each.joint) or covers_change(affected, self, each)
+    }
+
     if not is_chosen(id.joint) { continue }
     around = @frames_affected_by(id)
     affected = around.joined(affected else around)
+  }
+
+  prove every joint in 0..@accepted.tracks.size {
+    if is_chosen(joint) { @changes_only_in(affected, joint) }
+  } by {
+    covered_changes(self, affected, joint)
   }
 
   affected
 }
 
 fn Draft.frames_affected_by(self, id: PoseId) -> Frames {
+  claim covers_change(result, self, id)
+
   if @trial.pose(id).position == @accepted.pose(id).position {
     frames_in_motion(@accepted, id).joined(frames_in_motion(@trial, id))
   } else {
@@ -156,9 +195,23 @@ fn frames_between_neighbors(show: Show, id: PoseId) -> Frames {
 
 // Returns a pose's own frame, and those in which its joint is travelling to it or from it.
 fn frames_in_motion(show: Show, id: PoseId) -> Frames {
+  claim result.first <= pose_of(show, id).frame <= result.last
+  claim every end in id.index..id.index + 2 {
+    every frame: Int {
+      if is_travelling(show.tracks[id.joint], end, frame) { result.first <= frame <= result.last }
+    }
+  }
+
   poses = show.tracks[id.joint]
   var frames = Frames.only(poses[id.index].frame)
   for index in max(1, id.index)..min(id.index + 2, poses.size) {
+    invariant frames.first <= poses[id.index].frame <= frames.last
+    invariant every end in id.index..index {
+      every frame: Int {
+        if is_travelling(poses, end, frame) { frames.first <= frame <= frames.last }
+      }
+    }
+
     movement = movement_to(poses, index)
     if movement.distance() > 0 { frames = frames.joined(movement.frames()) }
   }

@@ -20,7 +20,7 @@ type Mender {
   undecided: Set<Goal> = Set(),
 }
   claim @draft.accepted == show_after(@draft.drawn, @proposals)
-  claim are_sound(@draft.drawn, @proposals)
+  claim are_sound(@draft.figure, @draft.drawn, @proposals)
 
 // One proposal can make room for another, so the violations that remain are tried again until a
 // round clears none. That ends, because each proposal clears something and breaks nothing.
@@ -32,7 +32,7 @@ pub fn mend(
 ) -> Mended {
   proved require is_valid_input(figure, show)
   claim result.show == show_after(show, result.proposals)
-  claim are_sound(show, result.proposals)
+  claim are_sound(figure, show, result.proposals)
 
   // A reduction is only looked for just after the full search for that goal's timing has found
   // none.
@@ -71,7 +71,7 @@ fn Mender.mend_violation(edit self, goals: [Goal]) {
         undo_needless_moves(edit @draft, goal)
         proposal = describe_trial(@draft, violation)
         @draft.accept_trial()
-        proof one_more_proposal(@draft.drawn, @proposals, proposal)
+        proof one_more_proposal(@draft.figure, @draft.drawn, @proposals, proposal)
         @proposals.push(proposal)
       }
       :reached_limit => {

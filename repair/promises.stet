@@ -3,12 +3,14 @@
 
 part proofs/promises
 
+import /core/frames { Frames }
 import /core/meaning {
-  have_same_allowances, have_same_shape, is_pose_of, pose_of, same_poses_make_same_show,
+  air, behaves_alike, have_same_allowances, have_same_shape, is_pose_of, pose_of,
+  same_poses_make_same_show,
 }
-import /core/show { PoseId, Show }
+import /core/show { Figure, PoseId, Show }
 import ./audit { is_permitted_show }
-import ./proposal { Edit, Proposal }
+import ./proposal { Edit, Effect, Load, Proposal }
 
 pub spec fn with_edits(show: Show, edits: [Edit]) -> Show {
   claim have_same_shape(show, result)
@@ -40,15 +42,80 @@ pub spec fn is_edit_between(change: Edit, before: Show, after: Show) -> Bool {
     and change.new_position == now.position
 }
 
-// A proposal for the show `before`, which the earlier proposals have made of `drawn`.
-pub spec fn is_sound(drawn: Show, before: Show, proposal: Proposal) -> Bool {
-  after = with_edits(before, proposal.edits)
-  is_permitted_show(drawn, after)
-    and every change in proposal.edits { is_edit_between(change, before, after) }
+pub spec fn is_load_of(load: Load, figure: Figure, show: Show, end: PoseId) -> Bool {
+  if not is_pose_of(show, end) or end.index == 0 or end.joint >= figure.joints.size { return false }
+  (from, to) = (show.tracks[end.joint][end.index - 1], pose_of(show, end))
+  (distance, duration) = ((to.position - from.position).abs(), to.frame - from.frame)
+  duration > 0
+    and load.movement.start_frame == from.frame
+    and load.movement.start_position == from.position
+    and load.movement.end_frame == to.frame
+    and load.movement.end_position == to.position
+    and load.speed == distance.ceil_div(duration)
+    and load.air == (distance * figure.joints[end.joint].air_per_unit).ceil_div(duration)
 }
 
-pub spec fn are_sound(drawn: Show, proposals: [Proposal]) -> Bool {
+// One of the movement's poses differs, and the joint travels in at least one of the two shows.
+pub spec fn is_changed_movement(before: Show, after: Show, end: PoseId) -> Bool {
+  if not is_pose_of(before, end) or not is_pose_of(after, end) or end.index == 0 { return false }
+  (was, now, at) = (before.tracks[end.joint], after.tracks[end.joint], end.index)
+  (was[at - 1] != now[at - 1] or was[at] != now[at])
+    and (was[at - 1].position != was[at].position or now[at - 1].position != now[at].position)
+}
+
+pub spec fn is_effect_between(effect: Effect, figure: Figure, before: Show, after: Show) -> Bool {
+  is_changed_movement(before, after, effect.pose)
+    and is_load_of(effect.before, figure, before, effect.pose)
+    and is_load_of(effect.after, figure, after, effect.pose)
+}
+
+// Every changed movement has an effect, and no other does.
+pub spec fn are_effects_between(
+  effects: [Effect],
+  figure: Figure,
+  before: Show,
+  after: Show,
+) -> Bool {
+  every effect in effects { is_effect_between(effect, figure, before, after) }
+    and every end: PoseId {
+      if is_changed_movement(before, after, end) {
+        any effect in effects { effect.pose == end }
+      }
+    }
+}
+
+// In the show's other frames, every joint does just what it did.
+pub spec fn differ_only_in(frames: Frames, before: Show, after: Show) -> Bool {
+  have_same_shape(before, after) and every joint, poses in before.tracks {
+    every frame in 0..before.frame_count {
+      frames.first <= frame <= frames.last or behaves_alike(poses, after.tracks[joint], frame)
+    }
+  }
+}
+
+pub spec fn is_peak_air(peak: Int, figure: Figure, show: Show, frames: Frames) -> Bool {
+  every frame in frames.first..=frames.last { air(figure, show, frame, show.tracks.size) <= peak }
+    and any frame in frames.first..=frames.last {
+      air(figure, show, frame, show.tracks.size) == peak
+    }
+}
+
+pub spec fn describes(proposal: Proposal, figure: Figure, before: Show, after: Show) -> Bool {
+  every change in proposal.edits { is_edit_between(change, before, after) }
+    and are_effects_between(proposal.effects, figure, before, after)
+    and differ_only_in(proposal.affected, before, after)
+    and is_peak_air(proposal.peak_air_before, figure, before, proposal.affected)
+    and is_peak_air(proposal.peak_air_after, figure, after, proposal.affected)
+}
+
+// A proposal for the show `before`, which the earlier proposals have made of `drawn`.
+pub spec fn is_sound(figure: Figure, drawn: Show, before: Show, proposal: Proposal) -> Bool {
+  after = with_edits(before, proposal.edits)
+  is_permitted_show(drawn, after) and describes(proposal, figure, before, after)
+}
+
+pub spec fn are_sound(figure: Figure, drawn: Show, proposals: [Proposal]) -> Bool {
   every index, proposal in proposals {
-    is_sound(drawn, show_after(drawn, proposals[..index]), proposal)
+    is_sound(figure, drawn, show_after(drawn, proposals[..index]), proposal)
   }
 }

@@ -2,11 +2,16 @@
 
 import /core/frames { Frames }
 import /core/limits { Violation }
+import /core/meaning { is_well_formed }
 import /core/show { Figure, PoseId, Show }
 import /core/track { Movement, movement_to }
 import ./air { air_drawn }
+import ./audit { is_permitted_show }
 import ./draft { Draft }
-import ./promises { edits_add_up, is_edit_between, with_edits }
+import ./promises {
+  are_effects_between, describes, edits_add_up, is_changed_movement, is_effect_between, is_load_of,
+  is_peak_air, with_edits,
+}
 
 // A change to one pose.
 pub data Edit { pose: PoseId, old_frame: Int, new_frame: Int, old_position: Int, new_position: Int }
@@ -34,7 +39,9 @@ pub data Proposal {
 pub fn describe_trial(draft: Draft, clears: Violation) -> Proposal {
   claim result.clears == clears
   claim with_edits(draft.accepted, result.edits) == draft.trial
-  claim every change in result.edits { is_edit_between(change, draft.accepted, draft.trial) }
+  claim if is_permitted_show(draft.drawn, draft.trial) {
+    describes(result, draft.figure, draft.accepted, draft.trial)
+  }
 
   edits = draft.changed_poses().map(id => edit_of(draft, id))
   proof edits_add_up(draft.accepted, draft.trial, edits)
@@ -43,7 +50,7 @@ pub fn describe_trial(draft: Draft, clears: Violation) -> Proposal {
   Proposal {
     clears,
     edits,
-    effects: draft.changed_movements().filter_map(id => effect_on(draft, id)),
+    effects: effects_of(draft),
     affected,
     peak_air_before: peak_air(draft.figure, draft.accepted, affected),
     peak_air_after: peak_air(draft.figure, draft.trial, affected),
@@ -51,6 +58,8 @@ pub fn describe_trial(draft: Draft, clears: Violation) -> Proposal {
 }
 
 fn peak_air(figure: Figure, show: Show, frames: Frames) -> Int {
+  claim if is_well_formed(figure, show) { is_peak_air(result, figure, show, frames) }
+
   air_drawn(figure, show, frames).max() else panic("a change affects at least one frame")
 }
 
@@ -65,14 +74,51 @@ fn edit_of(draft: Draft, id: PoseId) -> Edit {
   }
 }
 
+fn effects_of(draft: Draft) -> List<Effect> {
+  claim are_effects_between(result, draft.figure, draft.accepted, draft.trial)
+
+  ends = draft.changed_movements()
+  prove every end: PoseId {
+    if is_changed_movement(draft.accepted, draft.trial, end) { ends.has(end) }
+  } by {
+    cases draft.changed.has(end)
+    prove draft.changed.has(end) or draft.changed.has(PoseId { ..end, index: end.index - 1 })
+  }
+
+  var effects = List<Effect>()
+  for done, end in ends {
+    invariant every effect in effects {
+      is_effect_between(effect, draft.figure, draft.accepted, draft.trial)
+    }
+
+    invariant every each in ends[..done] {
+      if is_changed_movement(draft.accepted, draft.trial, each) {
+        any effect in effects { effect.pose == each }
+      }
+    }
+
+    if effect_on(draft, end) is some(effect) { effects.push(effect) }
+  }
+
+  effects
+}
+
 // Returns none if the joint was only standing still.
 fn effect_on(draft: Draft, end: PoseId) -> Effect? {
+  claim if is_changed_movement(draft.accepted, draft.trial, end) { result is not none }
+  claim if result is some(effect) and draft.has_changed_end(end) {
+    effect.pose == end and is_effect_between(effect, draft.figure, draft.accepted, draft.trial)
+  }
+
   before = load_of(draft.figure, draft.accepted, end)
-  if before.movement.distance() == 0 { return none }
-  Effect { pose: end, before, after: load_of(draft.figure, draft.trial, end) }
+  after = load_of(draft.figure, draft.trial, end)
+  if before.movement.distance() == 0 and after.movement.distance() == 0 { return none }
+  Effect { pose: end, before, after }
 }
 
 fn load_of(figure: Figure, show: Show, end: PoseId) -> Load {
+  claim is_load_of(result, figure, show, end)
+
   movement = movement_to(show.tracks[end.joint], end.index)
   Load { movement, speed: movement.speed(), air: movement.air(figure.joints[end.joint]) }
 }

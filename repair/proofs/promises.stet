@@ -33,10 +33,10 @@ proof fn edited_pose(before: Show, after: Show, edits: [Edit], id: PoseId) {
   if edits.size > 0 { edited_pose(before, after, edits[..edits.size - 1], id) }
 }
 
-pub proof fn one_more_proposal(drawn: Show, proposals: [Proposal], next: Proposal) {
-  require are_sound(drawn, proposals)
-  require is_sound(drawn, show_after(drawn, proposals), next)
-  claim are_sound(drawn, proposals + [next])
+pub proof fn one_more_proposal(figure: Figure, drawn: Show, proposals: [Proposal], next: Proposal) {
+  require are_sound(figure, drawn, proposals)
+  require is_sound(figure, drawn, show_after(drawn, proposals), next)
+  claim are_sound(figure, drawn, proposals + [next])
   claim show_after(drawn, proposals + [next])
     == with_edits(show_after(drawn, proposals), next.edits)
 
