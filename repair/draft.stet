@@ -11,6 +11,8 @@ import /core/meaning {
 import /core/show { Figure, Pose, PoseId, Show }
 import /core/track { movement_to }
 import ./audit { change_passes_audit, is_permitted_show }
+import ./goal { Goal }
+import ./remedy { Problem }
 
 pub type Draft {
   pub readonly figure: Figure,
@@ -25,19 +27,27 @@ pub type Draft {
   claim have_same_allowances(@drawn, @accepted) and have_same_allowances(@drawn, @trial)
   claim is_permitted_show(@drawn, @accepted)
   claim lists_differences(@changed, @accepted, @trial)
-
-spec fn differ_only_at(ids: SpecSet<PoseId>, show: Show, other: Show) -> Bool {
-  every id: PoseId {
-    if is_pose_of(show, id) and is_pose_of(other, id) {
-      ids.has(id) or pose_of(other, id) == pose_of(show, id)
+  claim every id: PoseId {
+    if is_pose_of(@trial, id) {
+      window_in(@windows, @drawn, id).first
+        <= pose_of(@trial, id).frame
+        <= window_in(@windows, @drawn, id).last
     }
   }
-}
 
 // Only the trial and its windows differ from an earlier draft's.
 pub spec fn Draft.continues(self, earlier: Draft) -> Bool {
   @figure == earlier.figure and @drawn == earlier.drawn and @accepted == earlier.accepted
 }
+
+// The trial differs from the accepted show in its timing alone.
+pub spec fn Draft.is_only_retimed(self) -> Bool { have_same_positions(@accepted, @trial) }
+
+pub spec fn Draft.problem(self, goal: Goal) -> Problem {
+  Problem { figure: @figure, drawn: @drawn, show: @accepted, goal }
+}
+
+pub spec fn Draft.open_frames(self, id: PoseId) -> Frames { window_in(@windows, @drawn, id) }
 
 pub fn Draft.new(figure: Figure, show: Show) -> Draft {
   proved require is_valid_input(figure, show)
@@ -47,12 +57,17 @@ pub fn Draft.new(figure: Figure, show: Show) -> Draft {
 
 // Returns the frames that are still open to a pose. Its frame in the trial is always one of them.
 pub fn Draft.window(self, id: PoseId) -> Frames {
+  claim result == @open_frames(id)
+
   @windows.get(id) else @drawn.pose(id).permitted_frames()
 }
 
 // Sets a pose's window, and puts the pose as near to its accepted frame as that allows.
 pub fn Draft.confine(edit self, id: PoseId, window: Frames) {
   claim @continues(old self) and have_same_positions(old @trial, @trial)
+  claim every each: PoseId {
+    @open_frames(each) == if each == id { window } else { (old self).open_frames(each) }
+  }
 
   @windows[id] = window
   @trial.tracks[id.joint][id.index].frame =
@@ -98,6 +113,7 @@ pub fn Draft.accept_trial(edit self) {
 
 pub fn Draft.discard_trial(edit self) {
   claim @continues(old self) and @trial == @accepted
+  claim every id: PoseId { @open_frames(id) == widest_window(@drawn, id) }
 
   for id in @changed {
     invariant have_same_shape(@accepted, @trial) and differ_only_at(_rest, @accepted, @trial)

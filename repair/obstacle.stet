@@ -1,8 +1,13 @@
 // What the search for a timing learns from a trial that breaks a limit.
 
+part proofs/obstacle
+
 import /core/frames { Frames }
-import /core/show { PoseId }
+import /core/meaning { is_pose_of, pose_of }
+import /core/show { PoseId, Show }
 import ./draft { Draft }
+import ./goal { Goal }
+import ./remedy { Problem, is_remedy }
 
 pub type Obstacle =
   // Every timing that the present windows allow breaks the limit.
@@ -15,6 +20,13 @@ pub type Obstacle =
 pub data DeadEnd { poses: Map<PoseId, Frames> = Map() }
 
 pub fn DeadEnd.assume(edit self, id: PoseId, frames: Frames) {
+  claim every each: PoseId {
+    every frame: Int {
+      @allows(each, frame)
+        == ((old self).allows(each, frame) and (each != id or frames.first <= frame <= frames.last))
+    }
+  }
+
   edit assumed = @poses.get_or_insert(id, frames)
   assumed = assumed.overlap(frames)
 }
@@ -48,6 +60,11 @@ pub data Split { pose: PoseId, promising: Frames, rest: Frames }
 
 // Splits off the frames up to `last`, if the pose's window has any.
 pub fn move_to_or_before(draft: Draft, id: PoseId, last: Int) -> Split? {
+  claim (result is none) == (last < draft.open_frames(id).first)
+  claim if result is some(split) and last < draft.open_frames(id).last {
+    split.divides(draft.open_frames(split.pose))
+  }
+
   window = draft.window(id)
   if last < window.first { return none }
   Split {
@@ -59,6 +76,11 @@ pub fn move_to_or_before(draft: Draft, id: PoseId, last: Int) -> Split? {
 
 // Splits off the frames from `first` on, if the pose's window has any.
 pub fn move_to_or_after(draft: Draft, id: PoseId, first: Int) -> Split? {
+  claim (result is none) == (first > draft.open_frames(id).last)
+  claim if result is some(split) and first > draft.open_frames(id).first {
+    split.divides(draft.open_frames(split.pose))
+  }
+
   window = draft.window(id)
   if first > window.last { return none }
   Split {
@@ -69,12 +91,18 @@ pub fn move_to_or_after(draft: Draft, id: PoseId, first: Int) -> Split? {
 }
 
 pub fn move_earlier(draft: Draft, id: PoseId) -> Split? {
+  claim (result is none) == (pose_of(draft.trial, id).frame == draft.open_frames(id).first)
+  claim if result is some(split) { split.divides(draft.open_frames(split.pose)) }
+
   frame = draft.trial.pose(id).frame
   move_to_or_before(draft, id, frame - stride(draft, id, frame - draft.window(id).first))
 }
 
 // No window goes past the drawn frame, so this only takes back an earlier move.
 pub fn move_later(draft: Draft, id: PoseId) -> Split? {
+  claim (result is none) == (pose_of(draft.trial, id).frame == draft.open_frames(id).last)
+  claim if result is some(split) { split.divides(draft.open_frames(split.pose)) }
+
   frame = draft.trial.pose(id).frame
   move_to_or_after(draft, id, frame + stride(draft, id, draft.window(id).last - frame))
 }

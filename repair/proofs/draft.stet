@@ -92,3 +92,24 @@ proof fn far_from_changed_poses(before: [Pose], after: [Pose], frame: Int) {
     before[end] == after[end] and before[end - 1] == after[end - 1]
   }
 }
+
+spec fn differ_only_at(ids: SpecSet<PoseId>, show: Show, other: Show) -> Bool {
+  every id: PoseId {
+    if is_pose_of(show, id) and is_pose_of(other, id) {
+      ids.has(id) or pose_of(other, id) == pose_of(show, id)
+    }
+  }
+}
+
+spec fn window_in(windows: Map<PoseId, Frames>, drawn: Show, id: PoseId) -> Frames {
+  windows.get(id) else widest_window(drawn, id)
+}
+
+pub spec fn widest_window(drawn: Show, id: PoseId) -> Frames {
+  if not is_pose_of(drawn, id) { return Frames { first: 0, last: 0 } }
+  pose = pose_of(drawn, id)
+  Frames {
+    first: if pose.is_locked { pose.frame } else { max(0, pose.frame - max(0, pose.max_advance)) },
+    last: pose.frame,
+  }
+}

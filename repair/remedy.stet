@@ -1,0 +1,60 @@
+// What it means for timing to have failed, in the terms that the claims use. It calls none of the
+// code that it judges.
+
+import /core/meaning { air, breaks, have_same_positions, is_pose_of, pose_of, rate }
+import /core/show { Figure, PoseId, Show }
+import ./audit { is_permitted_show }
+import ./goal { Goal }
+
+// A goal for `show`, which is what the proposals so far have made of `drawn`.
+pub spec data Problem { figure: Figure, drawn: Show, show: Show, goal: Goal }
+
+// A permitted change of timing, anywhere in the show, that meets the goal and makes nothing worse.
+pub spec fn is_remedy(problem: Problem, timing: Show) -> Bool {
+  is_permitted_show(problem.drawn, timing)
+    and have_same_positions(problem.show, timing)
+    and meets(problem.figure, timing, problem.goal)
+    and makes_nothing_worse(problem.figure, problem.show, timing)
+}
+
+pub spec fn meets(figure: Figure, show: Show, goal: Goal) -> Bool {
+  match goal {
+    :in_range(id) =>
+      is_pose_of(show, id) and not breaks(figure, show, :range(id.joint), pose_of(show, id).frame)
+    :slow_enough(id) =>
+      is_pose_of(show, id) and not breaks(figure, show, :speed(id.joint), pose_of(show, id).frame)
+    :apart(index, frames) => every frame in frames.first..=frames.last {
+      not breaks(figure, show, :forbidden(index), frame)
+    }
+    :enough_air(frames) => every frame in frames.first..=frames.last {
+      not breaks(figure, show, :air, frame)
+    }
+  }
+}
+
+// A limit may stay broken where it was, if by no more than it was. Speeds are compared movement by
+// movement, since those shift in time.
+pub spec fn makes_nothing_worse(figure: Figure, before: Show, after: Show) -> Bool {
+  every end: PoseId {
+    if is_pose_of(before, end) and is_pose_of(after, end) and end.joint < figure.joints.size {
+      speed_to(after, end) <= max(figure.joints[end.joint].max_speed, speed_to(before, end))
+    }
+  }
+    and every index in 0..figure.forbidden.size {
+      every frame: Int {
+        if breaks(figure, after, :forbidden(index), frame) {
+          breaks(figure, before, :forbidden(index), frame)
+        }
+      }
+    }
+    and every frame: Int {
+      air(figure, after, frame, figure.joints.size)
+        <= max(figure.air_capacity, air(figure, before, frame, figure.joints.size))
+    }
+}
+
+pub spec fn speed_to(show: Show, end: PoseId) -> Int {
+  require is_pose_of(show, end)
+
+  rate(show.tracks[end.joint], pose_of(show, end).frame, 1)
+}
