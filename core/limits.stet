@@ -1,6 +1,8 @@
 // Examines every frame of a show against every limit of a figure.
 
-import ./meaning { breaks, has_limit, is_exact_report, is_well_formed, reports }
+import ./meaning {
+  are_occupied, breaks, has_limit, is_ordered, is_exact_report, is_well_formed, reports,
+}
 import ./show { Combination, Figure, Joint, Show }
 import ./track { movement_at, occupies, position_at }
 
@@ -129,6 +131,11 @@ fn speed_at(show: Show, joint: Int, frame: Int) -> Int {
 }
 
 pub fn occurs(combination: Combination, show: Show, frame: Int) -> Bool {
+  claim if every poses in show.tracks { is_ordered(poses) }
+      and every zone in combination.zones { zone.lowest <= zone.highest } {
+    result == are_occupied(combination.zones, show, frame)
+  }
+
   combination.zones.all(zone => occupies(show.tracks[zone.joint], zone, frame))
 }
 

@@ -6,7 +6,7 @@ part proofs/draft
 import /core/frames { Frames }
 import /core/meaning {
   behaves_alike, heading, is_ordered, have_same_allowances, have_same_positions, have_same_shape,
-  is_pose_of, is_valid_input, lists_differences, pose_of, same_poses_make_same_show,
+  is_pose_of, is_valid_input, is_well_formed, lists_differences, pose_of, same_poses_make_same_show,
 }
 import /core/show { Figure, Pose, PoseId, Show }
 import /core/track { movement_to }
@@ -42,6 +42,11 @@ pub spec fn Draft.continues(self, earlier: Draft) -> Bool {
 
 // The trial differs from the accepted show in its timing alone.
 pub spec fn Draft.is_only_retimed(self) -> Bool { have_same_positions(@accepted, @trial) }
+
+// It also has its poses in order.
+pub spec fn Draft.is_retimed_in_order(self) -> Bool {
+  @is_only_retimed() and is_well_formed(@figure, @trial)
+}
 
 pub spec fn Draft.problem(self, goal: Goal) -> Problem {
   Problem { figure: @figure, drawn: @drawn, show: @accepted, goal }

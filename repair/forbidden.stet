@@ -1,22 +1,43 @@
 // Finds a frame in which a trial has a forbidden combination, and what could be done about it.
 
+part proofs/forbidden
+
 import /core/frames { Frames }
 import /core/limits { occurs }
-import /core/show { PoseId, Zone }
+import /core/meaning {
+  breaks, have_same_positions, heading, is_occupied, is_ordered, is_pose_of, pose_of, position,
+}
+import /core/show { Pose, PoseId, Show, Zone }
 import /core/track { Movement, movement_at, movement_to, next_pose }
 import ./draft { Draft }
 import ./goal { Goal }
 import ./obstacle {
   DeadEnd, Obstacle, Split, move_earlier, move_later, move_to_or_after, move_to_or_before, sample,
 }
+import ./remedy { Problem, is_remedy }
 
 pub fn forbidden_obstacle(draft: Draft, goal: Goal) -> Obstacle? {
+  claim if draft.is_retimed_in_order() and result is some(obstacle) {
+    obstacle.is_right(draft, goal)
+  }
+
   for index, combination in draft.figure.forbidden {
     var split: Split? = none
     for frame in sample(offending_frames(draft, goal, index)) {
+      invariant if draft.is_retimed_in_order() and split is some(found) {
+        found.divides(draft.open_frames(found.pose))
+      }
+
       split = combination.zones.filter_map(zone => way_out(draft, zone, frame)).first()
       if split is none {
-        return :dead_end(dead_end_at(draft, combination.zones, frame))
+        dead_end = dead_end_at(draft, combination.zones, frame)
+        proof {
+          if draft.is_retimed_in_order() {
+            stuck_in_combination(draft, goal, index, frame, dead_end)
+          }
+        }
+
+        return :dead_end(dead_end)
       }
     }
 
@@ -28,6 +49,13 @@ pub fn forbidden_obstacle(draft: Draft, goal: Goal) -> Obstacle? {
 
 // A combination may stay in a frame that has it already, unless that's part of the goal.
 fn offending_frames(draft: Draft, goal: Goal, index: Int) -> List<Int> {
+  claim if draft.is_retimed_in_order() {
+    every frame in result {
+      breaks(draft.figure, draft.trial, :forbidden(index), frame)
+        and must_be_clear(draft.problem(goal), index, frame)
+    }
+  }
+
   combination = draft.figure.forbidden[index]
   target: Frames? = if goal is :apart(wanted, frames) and wanted == index { frames } else { none }
   examined = draft.affected_frames(
@@ -37,6 +65,13 @@ fn offending_frames(draft: Draft, goal: Goal, index: Int) -> List<Int> {
 
   var offending = List<Int>()
   for frame in examined.first..=examined.last {
+    invariant if draft.is_retimed_in_order() {
+      every each in offending {
+        breaks(draft.figure, draft.trial, :forbidden(index), each)
+          and must_be_clear(draft.problem(goal), index, each)
+      }
+    }
+
     if not occurs(combination, draft.trial, frame) { continue }
     if target?.has(frame) == true or not occurs(combination, draft.accepted, frame) {
       offending.push(frame)
@@ -48,6 +83,14 @@ fn offending_frames(draft: Draft, goal: Goal, index: Int) -> List<Int> {
 
 // Returns none if the joint occupies the zone at this frame in every timing that the windows allow.
 fn way_out(draft: Draft, zone: Zone, frame: Int) -> Split? {
+  claim if draft.is_retimed_in_order() {
+    if result is some(split) {
+      split.divides(draft.open_frames(split.pose))
+    } else {
+      is_stuck(draft, zone, frame)
+    }
+  }
+
   (start, end) = poses_around(draft, zone.joint, frame)
   if is_moving(draft, zone.joint, frame) {
     if is_always_inside(draft, zone, end, frame) { return none }
@@ -66,8 +109,14 @@ fn way_out(draft: Draft, zone: Zone, frame: Int) -> Split? {
 
 // Lists what `way_out` relied on to find none.
 fn dead_end_at(draft: Draft, zones: [Zone], frame: Int) -> DeadEnd {
+  claim if draft.is_retimed_in_order() { is_dead_end_for(result, draft, zones, frame) }
+
   var dead_end = DeadEnd {}
-  for zone in zones {
+  for done, zone in zones {
+    invariant if draft.is_retimed_in_order() {
+      is_dead_end_for(dead_end, draft, zones[..done], frame)
+    }
+
     (start, end) = poses_around(draft, zone.joint, frame)
     if is_moving(draft, zone.joint, frame) {
       dead_end.assume(start, draft.window(start))
@@ -88,6 +137,10 @@ fn poses_around(draft: Draft, joint: Int, frame: Int) -> (PoseId, PoseId) {
 }
 
 fn is_moving(draft: Draft, joint: Int, frame: Int) -> Bool {
+  claim if draft.is_retimed_in_order() {
+    result == travels_to(draft.trial.tracks[joint], heading(draft.trial.tracks[joint], frame))
+  }
+
   movement_at(draft.trial.tracks[joint], frame) is some(movement) and movement.distance() > 0
 }
 

@@ -119,6 +119,10 @@ const sample_size = 5
 // Returns a few items from all over a list. Any frame that breaks a limit will do as an obstacle,
 // so comparing a few of them only serves to shorten the search.
 pub fn sample<T: Plain>(items: [T]) -> List<T> {
+  claim every item in result {
+    any each in items { identical(each, item) }
+  }
+
   if items.size <= sample_size { return copy items }
   List.filled_by(sample_size, index => items[index * (items.size - 1) / (sample_size - 1)])
 }

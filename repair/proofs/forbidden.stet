@@ -1,0 +1,224 @@
+part of forbidden
+
+// A remedy can't have the combination in this frame.
+spec fn must_be_clear(problem: Problem, index: Int, frame: Int) -> Bool {
+  (problem.goal is :apart(wanted, frames)
+      and wanted == index
+      and frames.first <= frame <= frames.last)
+    or not breaks(problem.figure, problem.show, :forbidden(index), frame)
+}
+
+spec fn travels_to(poses: [Pose], end: Int) -> Bool {
+  0 < end < poses.size and poses[end - 1].position != poses[end].position
+}
+
+// The dead end for a joint at `frame` lets the pose `id` be at `at`.
+spec fn is_assumed(draft: Draft, joint: Int, frame: Int, id: PoseId, at: Int) -> Bool {
+  if id.joint != joint or not is_pose_of(draft.trial, id) { return true }
+  end = heading(draft.trial.tracks[joint], frame)
+  if id.index != end - 1 and id.index != end { return true }
+  if travels_to(draft.trial.tracks[joint], end) {
+    return draft.open_frames(id).first <= at <= draft.open_frames(id).last
+  }
+
+  if id.index == end { frame <= at } else { at < frame }
+}
+
+// Where a movement has got to at a frame, if it's given other frames to start and end at.
+spec fn partway(poses: [Pose], end: Int, start_frame: Int, end_frame: Int, frame: Int) -> Int {
+  require 0 < end < poses.size, start_frame < end_frame
+
+  poses[end - 1].position
+    + (poses[end].position - poses[end - 1].position) * (frame - start_frame)
+      / (end_frame - start_frame)
+}
+
+// Neither pose around the frame can cross it, and either neither can move or the joint is in the
+// zone at both extremes.
+spec fn is_stuck(draft: Draft, zone: Zone, frame: Int) -> Bool {
+  if not 0 <= zone.joint < draft.trial.tracks.size { return false }
+  poses = draft.trial.tracks[zone.joint]
+  end = heading(poses, frame)
+  starts = draft.open_frames(PoseId { joint: zone.joint, index: end - 1 })
+  ends = draft.open_frames(PoseId { joint: zone.joint, index: end })
+  if end > 0 and not starts.first <= starts.last < frame { return false }
+  if end < poses.size and not frame <= ends.first <= ends.last { return false }
+  not travels_to(poses, end)
+    or (starts.first == starts.last and ends.first == ends.last)
+    or (zone.lowest <= partway(poses, end, starts.first, ends.first, frame) <= zone.highest
+      and zone.lowest <= partway(poses, end, starts.last, ends.last, frame) <= zone.highest)
+}
+
+proof fn stuck_in_combination(draft: Draft, goal: Goal, index: Int, frame: Int, dead_end: DeadEnd) {
+  require draft.is_retimed_in_order(), breaks(draft.figure, draft.trial, :forbidden(index), frame)
+  require must_be_clear(draft.problem(goal), index, frame)
+
+  spec zones = draft.figure.forbidden[index].zones
+
+  require every zone in zones { is_stuck(draft, zone, frame) }
+  require is_dead_end_for(dead_end, draft, zones, frame)
+
+  claim dead_end.covers_windows(draft) and dead_end.is_hopeless(draft.problem(goal))
+
+  prove every timing: Show {
+    if dead_end.applies_to(timing) and is_remedy(draft.problem(goal), timing) { false }
+  } by {
+    prove every zone in zones { is_occupied(timing.tracks[zone.joint], zone, frame) } by {
+      prove every id: PoseId {
+        if is_pose_of(timing, id) {
+          is_assumed(draft, zone.joint, frame, id, pose_of(timing, id).frame)
+        }
+      }
+
+      stuck_in_zone(draft, zone, frame, timing)
+    }
+
+    prove breaks(draft.figure, timing, :forbidden(index), frame)
+  }
+}
+
+spec fn is_dead_end_for(dead_end: DeadEnd, draft: Draft, zones: [Zone], frame: Int) -> Bool {
+  every id: PoseId {
+    every at: Int {
+      dead_end.allows(id, at)
+        == every zone in zones { is_assumed(draft, zone.joint, frame, id, at) }
+    }
+  }
+}
+
+proof fn stuck_in_zone(draft: Draft, zone: Zone, frame: Int, timing: Show) {
+  require draft.is_retimed_in_order(), is_stuck(draft, zone, frame)
+  require is_occupied(draft.trial.tracks[zone.joint], zone, frame)
+  require have_same_positions(draft.accepted, timing), is_ordered(timing.tracks[zone.joint])
+  require every id: PoseId {
+    if is_pose_of(timing, id) {
+      is_assumed(draft, zone.joint, frame, id, pose_of(timing, id).frame)
+    }
+  }
+
+  claim is_occupied(timing.tracks[zone.joint], zone, frame)
+
+  (poses, retimed) = (draft.trial.tracks[zone.joint], timing.tracks[zone.joint])
+  end = heading(poses, frame)
+  (start_id, end_id) =
+    (PoseId { joint: zone.joint, index: end - 1 }, PoseId { joint: zone.joint, index: end })
+  (starts, ends) = (draft.open_frames(start_id), draft.open_frames(end_id))
+  prove if end > 0 {
+    is_pose_of(timing, start_id)
+      and retimed[end - 1].frame < frame
+      and retimed[end - 1].position == poses[end - 1].position
+  }
+
+  prove if end < poses.size {
+    is_pose_of(timing, end_id)
+      and frame <= retimed[end].frame
+      and retimed[end].position == poses[end].position
+  }
+
+  prove heading(retimed, frame) == end
+  if not travels_to(poses, end) {
+    standing_still(poses, frame)
+    standing_still(retimed, frame)
+  } else {
+    prove starts.first <= retimed[end - 1].frame <= starts.last
+      and ends.first <= retimed[end].frame <= ends.last
+    under_way(poses, frame)
+    under_way(retimed, frame)
+    if starts.first == starts.last and ends.first == ends.last {
+      prove retimed[end - 1].frame == poses[end - 1].frame
+        and retimed[end].frame == poses[end].frame
+    } else {
+      travel = poses[end].position - poses[end - 1].position
+      later_is_behind(
+        travel,
+        starts.first,
+        ends.first,
+        retimed[end - 1].frame,
+        retimed[end].frame,
+        frame,
+      )
+      later_is_behind(
+        travel,
+        retimed[end - 1].frame,
+        retimed[end].frame,
+        starts.last,
+        ends.last,
+        frame,
+      )
+    }
+  }
+}
+
+proof fn standing_still(poses: [Pose], frame: Int) {
+  spec end = heading(poses, frame)
+
+  require is_ordered(poses), poses.size > 0, not travels_to(poses, end)
+
+  claim position(poses, frame) == poses[max(0, end - 1)].position
+  claim position(poses, frame - 1) == position(poses, frame)
+
+  if end > 0 and poses[end - 1].frame == frame - 1 {
+    at_pose(poses, end - 1)
+  } else {
+    prove heading(poses, frame - 1) == end
+  }
+}
+
+proof fn under_way(poses: [Pose], frame: Int) {
+  spec end = heading(poses, frame)
+
+  require is_ordered(poses), 0 < end < poses.size
+
+  claim position(poses, frame) == partway(poses, end, poses[end - 1].frame, poses[end].frame, frame)
+  claim position(poses, frame - 1)
+    == partway(poses, end, poses[end - 1].frame, poses[end].frame, frame - 1)
+
+  if poses[end - 1].frame == frame - 1 {
+    at_pose(poses, end - 1)
+  } else {
+    prove heading(poses, frame - 1) == end
+  }
+}
+
+proof fn at_pose(poses: [Pose], index: Int) {
+  require is_ordered(poses), 0 <= index < poses.size
+  claim position(poses, poses[index].frame) == poses[index].position
+}
+
+// A movement that starts and ends no earlier has got no further.
+proof fn later_is_behind(
+  travel: Int,
+  start: Int,
+  end: Int,
+  later_start: Int,
+  later_end: Int,
+  frame: Int,
+) {
+  require start <= later_start < frame <= end <= later_end
+
+  spec ahead = travel * (frame - start) / (end - start)
+  spec behind = travel * (frame - later_start) / (later_end - later_start)
+  claim if travel >= 0 { behind <= ahead } else { behind >= ahead }
+
+  prove (frame - later_start) * (end - frame) <= (frame - start) * (later_end - frame)
+  smaller_share(
+    travel.abs(),
+    frame - later_start,
+    later_end - later_start,
+    frame - start,
+    end - start,
+  )
+}
+
+proof fn smaller_share(amount: Int, part: Int, whole: Int, other_part: Int, other_whole: Int) {
+  require amount >= 0,
+    0 < part <= whole,
+    0 < other_part <= other_whole,
+    part * other_whole <= other_part * whole
+  claim amount * part / whole <= amount * other_part / other_whole
+
+  share = amount * part / whole
+  mul_monotonic(share * whole, amount * part, other_whole)
+  mul_monotonic(part * other_whole, other_part * whole, amount)
+  prove share * other_whole <= amount * other_part
+}
