@@ -48,6 +48,11 @@ pub spec fn Draft.is_retimed_in_order(self) -> Bool {
   @is_only_retimed() and is_well_formed(@figure, @trial)
 }
 
+// Nothing has been tried yet, and every permitted frame is open.
+pub spec fn Draft.is_untried(self) -> Bool {
+  @trial == @accepted and every id: PoseId { @open_frames(id) == widest_window(@drawn, id) }
+}
+
 pub spec fn Draft.problem(self, goal: Goal) -> Problem {
   Problem { figure: @figure, drawn: @drawn, show: @accepted, goal }
 }
@@ -69,6 +74,7 @@ pub fn Draft.window(self, id: PoseId) -> Frames {
 
 // Sets a pose's window, and puts the pose as near to its accepted frame as that allows.
 pub fn Draft.confine(edit self, id: PoseId, window: Frames) {
+  claim is_pose_of(@drawn, id)
   claim @continues(old self) and have_same_positions(old @trial, @trial)
   claim every each: PoseId {
     @open_frames(each) == if each == id { window } else { (old self).open_frames(each) }
@@ -117,8 +123,7 @@ pub fn Draft.accept_trial(edit self) {
 }
 
 pub fn Draft.discard_trial(edit self) {
-  claim @continues(old self) and @trial == @accepted
-  claim every id: PoseId { @open_frames(id) == widest_window(@drawn, id) }
+  claim @continues(old self) and @is_untried()
 
   for id in @changed {
     invariant have_same_shape(@accepted, @trial) and differ_only_at(_rest, @accepted, @trial)

@@ -5,7 +5,8 @@ part proofs/forbidden
 import /core/frames { Frames }
 import /core/limits { occurs }
 import /core/meaning {
-  breaks, have_same_positions, heading, is_occupied, is_ordered, is_pose_of, pose_of, position,
+  at_pose, breaks, have_same_positions, heading, is_occupied, is_ordered, is_pose_of, pose_of,
+  position,
 }
 import /core/show { Pose, PoseId, Show, Zone }
 import /core/track { Movement, movement_at, movement_to, next_pose }

@@ -43,7 +43,30 @@ pub fn DeadEnd.covers(self, id: PoseId, window: Frames) -> Bool {
 
 // Combines the dead ends of the two halves of a pose's window into one for the whole window.
 pub fn DeadEnd.join(edit self, other: DeadEnd, split_pose: PoseId) {
+  claim if (old self).borders_on(other, split_pose) {
+    every id: PoseId {
+      every frame: Int {
+        @allows(id, frame) == (old self).joined_allows(other, split_pose, id, frame)
+      }
+    }
+  }
+
   for id, frames in other.poses {
+    invariant @poses.has(split_pose) == (old @poses).has(split_pose)
+    invariant if _rest.has(split_pose) { @poses.get(split_pose) == (old @poses).get(split_pose) }
+    invariant if (old self).borders_on(other, split_pose) {
+      every each: PoseId {
+        every frame: Int {
+          @allows(each, frame)
+            == if _rest.has(each) {
+              (old self).allows(each, frame)
+            } else {
+              (old self).joined_allows(other, split_pose, each, frame)
+            }
+        }
+      }
+    }
+
     if id != split_pose {
       @assume(id, frames)
     } else if edit @poses.get(id) is some(assumed) {

@@ -17,6 +17,10 @@ pub spec fn is_remedy(problem: Problem, timing: Show) -> Bool {
     and makes_nothing_worse(problem.figure, problem.show, timing)
 }
 
+pub spec fn has_no_remedy(problem: Problem) -> Bool {
+  every timing: Show { not is_remedy(problem, timing) }
+}
+
 pub spec fn meets(figure: Figure, show: Show, goal: Goal) -> Bool {
   match goal {
     :in_range(id) =>

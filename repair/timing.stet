@@ -4,15 +4,18 @@
 // splits the window of a pose that's involved, and tries each half. At a dead end it goes straight
 // back to the latest split that had a part in it, so unrelated choices aren't tried again.
 
+part proofs/timing
+
 import /core/frames { Frames }
 import /core/limits { overshoot }
-import /core/meaning { have_same_positions }
-import /core/show { PoseId }
+import /core/meaning { at_pose, have_same_positions, is_pose_of, pose_of }
+import /core/show { PoseId, Show }
 import ./air { air_obstacle }
-import ./draft { Draft }
+import ./draft { Draft, widest_window }
 import ./forbidden { forbidden_obstacle }
 import ./goal { Goal }
 import ./obstacle { DeadEnd, Obstacle, Split }
+import ./remedy { Problem, has_no_remedy, is_remedy }
 import ./speed { speed_obstacle }
 
 pub type Outcome = found | exhausted | reached_limit
@@ -23,19 +26,24 @@ data Choice { split: Split, ruled_out: DeadEnd? = none }
 // If a timing is found, it's left in the draft's trial.
 pub fn find_timing(edit draft: Draft, goal: Goal, search_limit: Int) -> Outcome {
   claim draft.continues(old draft) and have_same_positions(old draft.trial, draft.trial)
+  claim if (old draft).is_untried() and result is :exhausted { has_no_remedy(draft.problem(goal)) }
 
   var choices = List<Choice>(), choices_made = 0
   loop {
+    invariant draft.continues(old draft) and have_same_positions(old draft.trial, draft.trial)
+    invariant if (old draft).is_untried() { is_searching(draft, goal, choices) }
+
     obstacle = find_obstacle(draft, goal) else return :found
     match take obstacle {
       :split(split) => {
         if choices_made >= search_limit { return :reached_limit }
         choices_made += 1
         draft.confine(split.pose, split.promising)
+        proof one_more_choice(draft.problem(goal), choices, Choice { split })
         choices.push(Choice { split })
       }
       :dead_end(dead_end) => {
-        if not backtrack(edit draft, edit choices, dead_end) { return :exhausted }
+        if not backtrack(edit draft, edit choices, dead_end, proof_only(goal)) { return :exhausted }
       }
     }
   }
@@ -45,9 +53,15 @@ pub fn find_timing(edit draft: Draft, goal: Goal, search_limit: Int) -> Outcome 
 pub fn is_solved(draft: Draft, goal: Goal) -> Bool { find_obstacle(draft, goal) is none }
 
 fn find_obstacle(draft: Draft, goal: Goal) -> Obstacle? {
+  claim if draft.is_only_retimed() and result is some(obstacle) { obstacle.is_right(draft, goal) }
+
   // No timing can bring a pose into range.
   if goal is :in_range(id)
       and overshoot(draft.figure.joints[id.joint], draft.trial.pose(id).position) > 0 {
+    proof {
+      if draft.is_only_retimed() { out_of_range(draft, id) }
+    }
+
     return :dead_end(DeadEnd {})
   }
 
@@ -56,20 +70,55 @@ fn find_obstacle(draft: Draft, goal: Goal) -> Obstacle? {
 }
 
 // Undoes choices until one has a half that may avoid the dead end. Returns false if none has.
-fn backtrack(edit draft: Draft, edit choices: List<Choice>, take dead_end: DeadEnd) -> Bool {
+fn backtrack(
+  edit draft: Draft,
+  edit choices: List<Choice>,
+  take dead_end: DeadEnd,
+  goal: ProofOnly<Goal>,
+) -> Bool {
+  spec problem = (old draft).problem(goal)
+  spec was_right = is_searching(old draft, goal, old choices)
+    and (old dead_end).covers_windows(old draft)
+    and (old dead_end).is_hopeless(problem)
+
+  claim if was_right {
+    if result { is_searching(draft, goal, choices) } else { has_no_remedy(problem) }
+  }
+
   claim draft.continues(old draft) and have_same_positions(old draft.trial, draft.trial)
 
   loop {
+    invariant draft.continues(old draft) and have_same_positions(old draft.trial, draft.trial)
+    invariant if was_right { is_searching(draft, goal, choices) }
+    invariant if was_right { dead_end.covers_windows(draft) }
+    invariant if was_right { dead_end.is_hopeless(problem) }
+
+    proof {
+      if was_right and choices.size == 0 { nothing_is_left(problem, dead_end) }
+    }
+
+    spec stack = choices
     Choice { split, ruled_out } = choices.pop() else return false
+    prove stack == choices + [Choice { split, ruled_out }]
+    proof one_more_choice(problem, choices, Choice { split, ruled_out })
     whole = split.promising.joined(split.rest)
+    prove if was_right { whole == window_after(draft.drawn, choices, split.pose) }
     if not dead_end.covers(split.pose, whole) {
       other_half = ruled_out else {
         draft.confine(split.pose, split.rest)
+        proof one_more_choice(problem, choices, Choice { split, ruled_out: dead_end })
         choices.push(Choice { split, ruled_out: dead_end })
         return true
       }
 
+      spec one_half = dead_end
+      prove if was_right { dead_end.borders_on(other_half, split.pose) }
       dead_end.join(other_half, split.pose)
+      proof {
+        if was_right {
+          joined_is_hopeless(problem, one_half, other_half, dead_end, split)
+        }
+      }
     }
 
     draft.confine(split.pose, whole)

@@ -34,3 +34,8 @@ pub proof fn rate_in_movement(poses: [Pose], end: Int, frame: Int, per_unit: Int
       )
   }
 }
+
+pub proof fn at_pose(poses: [Pose], index: Int) {
+  require is_ordered(poses), 0 <= index < poses.size
+  claim position(poses, poses[index].frame) == poses[index].position
+}

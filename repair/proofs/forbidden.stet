@@ -180,11 +180,6 @@ proof fn under_way(poses: [Pose], frame: Int) {
   }
 }
 
-proof fn at_pose(poses: [Pose], index: Int) {
-  require is_ordered(poses), 0 <= index < poses.size
-  claim position(poses, poses[index].frame) == poses[index].position
-}
-
 // A movement that starts and ends no earlier has got no further.
 proof fn later_is_behind(
   travel: Int,

@@ -48,3 +48,27 @@ pub spec fn Obstacle.is_right(self, draft: Draft, goal: Goal) -> Bool {
     :split(split) => split.divides(draft.open_frames(split.pose))
   }
 }
+
+// Both dead ends assume some frames for the pose, and no frame lies between the two runs.
+pub spec fn DeadEnd.borders_on(self, other: DeadEnd, id: PoseId) -> Bool {
+  @poses.get(id) is some(own)
+    and other.poses.get(id) is some(theirs)
+    and own.first <= own.last
+    and theirs.first <= theirs.last
+    and own.first <= theirs.last + 1
+    and theirs.first <= own.last + 1
+}
+
+pub spec fn DeadEnd.joined_allows(
+  self,
+  other: DeadEnd,
+  split_pose: PoseId,
+  id: PoseId,
+  frame: Int,
+) -> Bool {
+  if id == split_pose {
+    @allows(id, frame) or other.allows(id, frame)
+  } else {
+    @allows(id, frame) and other.allows(id, frame)
+  }
+}
