@@ -2,13 +2,16 @@
 // and control of the machinery stay with the caller.
 
 import ./core/limits { Limit, Violation, find_violations }
-import ./core/meaning { breaks, is_exact_report, is_valid_input }
+import ./core/meaning {
+  breaks, have_same_positions, is_exact_report, is_valid_input, passes, reports,
+}
 import ./core/show { Figure, Show }
 import ./core/validate { InvalidInput, validate }
 import ./repair/audit { is_permitted_show, passes_audit }
 import ./repair/mend { mend }
-import ./repair/promises { are_sound, show_after }
+import ./repair/promises { are_sound, show_after, timing_spares_every_movement }
 import ./repair/proposal { Proposal }
+import ./repair/remedy { is_passing_timing }
 
 // Examines every frame of a show. It passes if there are no violations.
 export fn check(figure: Figure, show: Show) -> List<Violation> fails InvalidInput {
@@ -53,6 +56,7 @@ export fn repair(figure: Figure, show: Show, search_limit: u32 = default_search_
   }
 
   claim if succeeds { (result.verdict is :passing) == result.remaining.is_empty() }
+  claim if succeeds and passes(figure, result.show) { result.verdict is :passing }
   claim if succeeds { is_exact_report(result.violations, figure, show) }
   claim if succeeds { is_exact_report(result.remaining, figure, result.show) }
 
@@ -71,11 +75,25 @@ export fn repair(figure: Figure, show: Show, search_limit: u32 = default_search_
   claim if succeeds { result.show == show_after(show, result.proposals) }
   claim if succeeds { are_sound(figure, show, result.proposals) }
 
+  // If timing alone could make the show pass, no movement is reduced.
+  claim if succeeds {
+    every timing: Show {
+      if is_passing_timing(figure, show, show, timing) { have_same_positions(show, result.show) }
+    }
+  }
+
   violations = check(figure, show)
   mended = mend(figure, show, violations, search_limit)
+  prove every timing: Show {
+    if is_passing_timing(figure, show, show, timing) { have_same_positions(show, mended.show) }
+  } by {
+    timing_spares_every_movement(figure, show, mended.proposals, timing)
+  }
+
   if not passes_audit(show, mended.show) { panic("a repair made an edit that isn't permitted") }
 
   remaining = find_violations(figure, mended.show)
+  prove remaining.is_empty() or reports(remaining, remaining[0].limit, remaining[0].first_frame)
   verdict: Verdict = if remaining.is_empty() {
     :passing
   } else if mended.reached_limit {

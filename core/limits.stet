@@ -22,6 +22,7 @@ pub data Violation {
 // Returns the violations in the order of Limit's cases, and then by index and by frame.
 pub fn find_violations(figure: Figure, show: Show) -> List<Violation> {
   claim if is_well_formed(figure, show) { is_exact_report(result, figure, show) }
+  claim every run in result { run.first_frame <= run.last_frame }
 
   var found = List<Violation>()
   limits = limits_of(figure)
@@ -63,9 +64,16 @@ pub fn violations_of(
   last: Int,
 ) -> List<Violation> {
   claim if is_well_formed(figure, show) { is_report_of(result, figure, show, limit, first, last) }
+  claim every run in result {
+    run.limit == limit and first <= run.first_frame <= run.last_frame <= last
+  }
 
   var found = List<Violation>()
   for frame in first..last + 1 {
+    invariant every run in found {
+      run.limit == limit and first <= run.first_frame <= run.last_frame < frame
+    }
+
     excess = excess_at(figure, show, limit, frame)
     if excess > 0 { record(edit found, limit, frame, excess) }
   }

@@ -22,6 +22,7 @@ pub spec fn is_well_formed(figure: Figure, show: Show) -> Bool {
 // What a repair relies on, beyond what the check does.
 pub spec fn is_valid_input(figure: Figure, show: Show) -> Bool {
   is_well_formed(figure, show)
+    and show.frame_count > 0
     and figure.air_capacity >= 0
     and every joint in figure.joints { joint.max_speed >= 0 and joint.air_per_unit >= 0 }
     and every poses in show.tracks { are_valid_poses(poses, show.frame_count) }
@@ -149,6 +150,12 @@ pub spec fn breaks(figure: Figure, show: Show, limit: Limit, frame: Int) -> Bool
     :speed(joint) => rate(show.tracks[joint], frame, 1) > figure.joints[joint].max_speed
     :forbidden(index) => are_occupied(figure.forbidden[index].zones, show, frame)
     :air => air(figure, show, frame, figure.joints.size) > figure.air_capacity
+  }
+}
+
+pub spec fn passes(figure: Figure, show: Show) -> Bool {
+  every limit: Limit {
+    every frame in 0..show.frame_count { not breaks(figure, show, limit, frame) }
   }
 }
 

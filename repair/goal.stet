@@ -2,9 +2,11 @@
 
 import /core/frames { Frames }
 import /core/limits { Limit, Violation, violations_of }
+import /core/meaning { breaks, is_pose_of, is_well_formed, pose_of, rate_in_movement }
 import /core/show { Figure, PoseId, Show }
 import /core/track { movement_to, next_pose }
 import ./air { air_drawn }
+import ./remedy { goal_to_clear, is_goal_for, meets }
 
 // A goal names a movement by the pose that it ends at, which stays the same as frames are changed.
 pub type Goal = in_range(PoseId) | slow_enough(PoseId) | apart(Int, Frames) | enough_air(Frames)
@@ -40,6 +42,13 @@ fn steady_runs(figure: Figure, show: Show, frames: Frames) -> List<Frames> {
 
 // Returns what keeps a show from meeting the goal, or none if it meets it.
 pub fn Goal.violation(self, figure: Figure, show: Show) -> Violation? {
+  claim is_goal_for(show, self)
+  claim if is_well_formed(figure, show) { (result is none) == meets(figure, show, self) }
+  claim if is_well_formed(figure, show) and result is some(found) {
+    @narrowed_to(found) == goal_to_clear(show, found)
+      and not meets(figure, show, @narrowed_to(found))
+  }
+
   (limit, frames) = match self {
     :in_range(id) => (Limit.range(id.joint), Frames.only(show.pose(id).frame))
     :slow_enough(id) =>

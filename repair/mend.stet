@@ -8,6 +8,7 @@ import ./goal { Goal, goals_for }
 import ./promises { are_sound, one_more_proposal, show_after }
 import ./proposal { Proposal, describe_trial }
 import ./reduce { find_reduction }
+import ./remedy { has_no_remedy }
 import ./timing { Outcome, find_timing, undo_needless_moves }
 
 pub data Mended { show: Show, proposals: List<Proposal>, reached_limit: Bool }
@@ -87,6 +88,8 @@ fn Mender.mend_violation(edit self, goals: [Goal]) {
 // reduction.
 fn pursue(edit draft: Draft, goal: Goal, search_limit: Int) -> Outcome {
   claim draft.continues(old draft)
+  claim draft.is_only_retimed() or has_no_remedy(draft.problem(goal))
+  claim if result is :exhausted { has_no_remedy(draft.problem(goal)) }
 
   draft.discard_trial()
   outcome = find_timing(edit draft, goal, search_limit)

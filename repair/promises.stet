@@ -5,12 +5,15 @@ part proofs/promises
 
 import /core/frames { Frames }
 import /core/meaning {
-  air, behaves_alike, have_same_allowances, have_same_shape, is_pose_of, pose_of,
-  same_poses_make_same_show,
+  air, behaves_alike, have_same_allowances, have_same_positions, is_valid_input, have_same_shape,
+  is_pose_of, pose_of, same_poses_make_same_show,
 }
 import /core/show { Figure, PoseId, Show }
 import ./audit { is_permitted_show }
 import ./proposal { Edit, Effect, Load, Proposal }
+import ./remedy {
+  Problem, goal_to_clear, has_timing_failed, is_goal_for, is_passing_timing, passing_is_a_remedy,
+}
 
 pub spec fn with_edits(show: Show, edits: [Edit]) -> Show {
   claim have_same_shape(show, result)
@@ -111,7 +114,11 @@ pub spec fn describes(proposal: Proposal, figure: Figure, before: Show, after: S
 // A proposal for the show `before`, which the earlier proposals have made of `drawn`.
 pub spec fn is_sound(figure: Figure, drawn: Show, before: Show, proposal: Proposal) -> Bool {
   after = with_edits(before, proposal.edits)
-  is_permitted_show(drawn, after) and describes(proposal, figure, before, after)
+  is_permitted_show(drawn, after)
+    and describes(proposal, figure, before, after)
+    and is_goal_for(before, goal_to_clear(before, proposal.clears))
+    and (have_same_positions(before, after)
+      or has_timing_failed(figure, drawn, before, proposal.clears))
 }
 
 pub spec fn are_sound(figure: Figure, drawn: Show, proposals: [Proposal]) -> Bool {

@@ -1,8 +1,15 @@
 // What it means for timing to have failed, in the terms that the claims use. It calls none of the
 // code that it judges.
 
-import /core/meaning { air, breaks, have_same_positions, is_pose_of, pose_of, rate }
-import /core/show { Figure, PoseId, Show }
+part proofs/remedy
+
+import /core/limits { Limit, Violation }
+import /core/frames { Frames }
+import /core/meaning {
+  at_pose, heading, is_ordered, is_valid_input, passes, position, air, breaks, have_same_positions,
+  is_pose_of, pose_of, rate,
+}
+import /core/show { Figure, Pose, PoseId, Show }
 import ./audit { is_permitted_show }
 import ./goal { Goal }
 
@@ -19,6 +26,39 @@ pub spec fn is_remedy(problem: Problem, timing: Show) -> Bool {
 
 pub spec fn has_no_remedy(problem: Problem) -> Bool {
   every timing: Show { not is_remedy(problem, timing) }
+}
+
+// No permitted change of timing clears a violation of `show` without making something worse.
+pub spec fn has_timing_failed(
+  figure: Figure,
+  drawn: Show,
+  show: Show,
+  violation: Violation,
+) -> Bool {
+  has_no_remedy(Problem { figure, drawn, show, goal: goal_to_clear(show, violation) })
+}
+
+// A joint's own violation shifts in time, so it's cleared at the pose that it ends at.
+pub spec fn goal_to_clear(show: Show, violation: Violation) -> Goal {
+  frames = Frames { first: violation.first_frame, last: violation.last_frame }
+  match violation.limit {
+    :range(joint) => :in_range(pose_ahead(show, joint, frames.last))
+    :speed(joint) => :slow_enough(pose_ahead(show, joint, frames.last))
+    :forbidden(index) => :apart(index, frames)
+    :air => :enough_air(frames)
+  }
+}
+
+spec fn pose_ahead(show: Show, joint: Int, frame: Int) -> PoseId {
+  PoseId {
+    joint,
+    index: if 0 <= joint < show.tracks.size { heading(show.tracks[joint], frame) } else { 0 },
+  }
+}
+
+// A permitted change to the timing of `show`, after which no frame breaks a limit.
+pub spec fn is_passing_timing(figure: Figure, drawn: Show, show: Show, timing: Show) -> Bool {
+  is_permitted_show(drawn, timing) and have_same_positions(show, timing) and passes(figure, timing)
 }
 
 pub spec fn meets(figure: Figure, show: Show, goal: Goal) -> Bool {
