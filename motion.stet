@@ -11,7 +11,7 @@ import ./repair/audit { is_permitted_show, passes_audit }
 import ./repair/mend { mend }
 import ./repair/promises { are_sound, show_after, timing_spares_every_movement }
 import ./repair/proposal { Proposal }
-import ./repair/remedy { is_passing_timing }
+import ./repair/remedy { could_pass, is_passing_timing }
 
 // Examines every frame of a show. It passes if there are no violations.
 export fn check(figure: Figure, show: Show) -> List<Violation> fails InvalidInput {
@@ -80,6 +80,13 @@ export fn repair(figure: Figure, show: Show, search_limit: u32 = default_search_
     every timing: Show {
       if is_passing_timing(figure, show, show, timing) { have_same_positions(show, result.show) }
     }
+  }
+
+  // A show is only marked as failing if no permitted timing of it passes.
+  claim if succeeds and result.verdict is :failing { not could_pass(figure, show, result.show) }
+
+  claim if succeeds and result.verdict is not :passing {
+    (result.verdict is :undecided) == any mend returned mended { mended.reached_limit }
   }
 
   violations = check(figure, show)

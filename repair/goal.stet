@@ -1,17 +1,27 @@
 // Divides violations into pieces that can be mended one at a time.
 
+part proofs/goal
+
 import /core/frames { Frames }
 import /core/limits { Limit, Violation, violations_of }
-import /core/meaning { breaks, is_pose_of, is_well_formed, pose_of, rate_in_movement }
-import /core/show { Figure, PoseId, Show }
+import /core/meaning {
+  at_pose, heading, is_exact_report, is_ordered, is_valid_input, passes, position, reports, breaks,
+  is_pose_of, is_well_formed, pose_of, rate_in_movement,
+}
+import /core/show { Figure, Pose, PoseId, Show }
 import /core/track { movement_to, next_pose }
 import ./air { air_drawn }
+import ./audit { is_permitted_show }
 import ./remedy { goal_to_clear, is_goal_for, meets }
 
 // A goal names a movement by the pose that it ends at, which stays the same as frames are changed.
 pub type Goal = in_range(PoseId) | slow_enough(PoseId) | apart(Int, Frames) | enough_air(Frames)
 
 pub fn goals_for(figure: Figure, show: Show, violation: Violation) -> List<Goal> {
+  claim if is_well_formed(figure, show) and has_telling_frame(figure, show, violation) {
+    any goal in result { not meets(figure, show, goal) }
+  }
+
   frames = Frames { first: violation.first_frame, last: violation.last_frame }
   match violation.limit {
     :range(joint) => poses_in(show, joint, frames).map(id => Goal.in_range(id))
@@ -22,17 +32,39 @@ pub fn goals_for(figure: Figure, show: Show, violation: Violation) -> List<Goal>
 }
 
 fn poses_in(show: Show, joint: Int, frames: Frames) -> List<PoseId> {
+  claim if is_ordered(show.tracks[joint]) {
+    every index, pose in show.tracks[joint] {
+      if frames.first <= pose.frame <= frames.last { result.has(PoseId { joint, index }) }
+    }
+  }
+
   start = next_pose(show.tracks[joint], frames.first)
   end = next_pose(show.tracks[joint], frames.last + 1)
-  List.filled_by(end - start, offset => PoseId { joint, index: start + offset })
+  ids = List.filled_by(end - start, offset => PoseId { joint, index: start + offset })
+  prove every index in start..end {
+    ids[index - start] == PoseId { joint, index } and ids.has(PoseId { joint, index })
+  }
+
+  ids
 }
 
 // Divides frames into runs that each draw a steady amount of air. The worst comes first, since
 // mending it often mends the others.
 fn steady_runs(figure: Figure, show: Show, frames: Frames) -> List<Frames> {
+  claim every frame in frames.first..=frames.last {
+    any run in result { run.first <= frame <= run.last }
+  }
+
   air = air_drawn(figure, show, frames)
   var runs = List<Frames>(), first = frames.first
-  for run in air.chunks_by(amount => amount) {
+  chunks = air.chunks_by(amount => amount)
+  prove chunks.sum(run => run.size) == air.size
+  for done, run in chunks {
+    invariant first == frames.first + chunks[..done].sum(each => each.size)
+    invariant every frame in frames.first..first {
+      any each in runs { each.first <= frame <= each.last }
+    }
+
     runs.push(Frames { first, last: first + run.size - 1 })
     first += run.size
   }

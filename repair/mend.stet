@@ -1,14 +1,14 @@
 // Works through a show's violations, and decides what to try for each.
 
 import /core/limits { Violation, find_violations }
-import /core/meaning { is_valid_input }
+import /core/meaning { is_exact_report, is_valid_input, passes }
 import /core/show { Figure, Show }
 import ./draft { Draft }
-import ./goal { Goal, goals_for }
+import ./goal { Goal, failing_show_has_a_goal, goals_for, has_telling_frame }
 import ./promises { are_sound, one_more_proposal, show_after }
 import ./proposal { Proposal, describe_trial }
 import ./reduce { find_reduction }
-import ./remedy { has_no_remedy }
+import ./remedy { could_pass, has_no_remedy, is_passing_timing, meets, passing_is_a_remedy }
 import ./timing { Outcome, find_timing, undo_needless_moves }
 
 pub data Mended { show: Show, proposals: List<Proposal>, reached_limit: Bool }
@@ -23,6 +23,12 @@ type Mender {
   claim @draft.accepted == show_after(@draft.drawn, @proposals)
   claim are_sound(@draft.figure, @draft.drawn, @proposals)
 
+// A search that was cut short is still owed an answer, or else no timing could make the show pass.
+spec fn Mender.has_excuse(self) -> Bool {
+  (any goal in @undecided { not meets(@draft.figure, @draft.accepted, goal) })
+    or not could_pass(@draft.figure, @draft.drawn, @draft.accepted)
+}
+
 // One proposal can make room for another, so the violations that remain are tried again until a
 // round clears none. That ends, because each proposal clears something and breaks nothing.
 pub fn mend(
@@ -31,9 +37,14 @@ pub fn mend(
   take violations: List<Violation>,
   search_limit: Int,
 ) -> Mended {
-  proved require is_valid_input(figure, show)
+  proved require is_valid_input(figure, show), is_exact_report(violations, figure, show)
   claim result.show == show_after(show, result.proposals)
   claim are_sound(figure, show, result.proposals)
+  claim result.reached_limit
+    or passes(figure, result.show)
+    or not could_pass(figure, show, result.show)
+  claim result.reached_limit
+    == any pursue(_, goal) returned :reached_limit { not meets(figure, result.show, goal) }
 
   // A reduction is only looked for just after the full search for that goal's timing has found
   // none.
@@ -43,18 +54,43 @@ pub fn mend(
 
   var mender = Mender { draft: Draft.new(figure, show), search_limit }
   loop {
+    invariant mender.draft.figure == figure and mender.draft.drawn == show
+    invariant every goal: Goal {
+      mender.undecided.has(goal) == pursue(_, goal) returned :reached_limit
+    }
+
+    invariant is_exact_report(violations, figure, mender.draft.accepted)
+
+    spec before = mender.draft.accepted
     count_before = mender.proposals.size
 
     // All the goals are listed first, since a violation's frames are stale once its poses have
     // moved.
     goal_lists = violations.map(violation => goals_for(figure, mender.draft.accepted, violation))
-    for goals in goal_lists { mender.mend_violation(goals) }
+    for done, goals in goal_lists {
+      invariant mender.draft.figure == figure and mender.draft.drawn == show
+      invariant every goal: Goal {
+        mender.undecided.has(goal) == pursue(_, goal) returned :reached_limit
+      }
+
+      invariant mender.proposals.size >= count_before
+      invariant if mender.proposals.size == count_before {
+        mender.draft.accepted == before
+          and (mender.has_excuse()
+            or every each in 0..done { not has_telling_frame(figure, before, violations[each]) })
+      }
+
+      mender.mend_violation(goals)
+    }
+
+    proof failing_show_has_a_goal(figure, show, before, violations)
     if mender.proposals.size == count_before { break }
     violations = find_violations(figure, mender.draft.accepted)
   }
 
   repaired = mender.draft.accepted
   reached_limit = mender.undecided.any(goal => goal.violation(figure, repaired) is not none)
+  prove reached_limit == any goal in mender.undecided { not meets(figure, repaired, goal) }
   Mended { show: repaired, proposals: mender.proposals, reached_limit }
 }
 
@@ -62,8 +98,28 @@ pub fn mend(
 // search, and couldn't clear all of it.
 fn Mender.mend_violation(edit self, goals: [Goal]) {
   claim @draft.figure == old @draft.figure and @draft.drawn == old @draft.drawn
+  claim @proposals.size >= old @proposals.size
+  claim if @proposals.size == old @proposals.size {
+    @draft.accepted == old @draft.accepted
+      and (@has_excuse()
+        or (not (old self).has_excuse()
+          and every goal in goals { meets(@draft.figure, @draft.accepted, goal) }))
+  }
 
-  for listed in goals {
+  claim every goal: Goal {
+    @undecided.has(goal) == ((old @undecided).has(goal) or pursue(_, goal) returned :reached_limit)
+  }
+
+  for done, listed in goals {
+    invariant @draft.figure == old @draft.figure and @draft.drawn == old @draft.drawn
+    invariant @proposals.size >= old @proposals.size
+    invariant if @proposals.size == old @proposals.size {
+      @draft.accepted == old @draft.accepted
+        and (@has_excuse()
+          or (not (old self).has_excuse()
+            and every goal in goals[..done] { meets(@draft.figure, @draft.accepted, goal) }))
+    }
+
     violation = listed.violation(@draft.figure, @draft.accepted) else continue
     goal = listed.narrowed_to(violation)
     if @undecided.has(goal) { return }
@@ -79,7 +135,13 @@ fn Mender.mend_violation(edit self, goals: [Goal]) {
         @undecided.add(goal)
         return
       }
-      :exhausted => {}
+      :exhausted => {
+        prove every timing: Show {
+          if is_passing_timing(@draft.figure, @draft.drawn, @draft.accepted, timing) { false }
+        } by {
+          passing_is_a_remedy(@draft.problem(goal), timing)
+        }
+      }
     }
   }
 }

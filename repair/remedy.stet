@@ -61,6 +61,12 @@ pub spec fn is_passing_timing(figure: Figure, drawn: Show, show: Show, timing: S
   is_permitted_show(drawn, timing) and have_same_positions(show, timing) and passes(figure, timing)
 }
 
+pub spec fn could_pass(figure: Figure, drawn: Show, show: Show) -> Bool {
+  opaque
+
+  any timing: Show { is_passing_timing(figure, drawn, show, timing) }
+}
+
 pub spec fn meets(figure: Figure, show: Show, goal: Goal) -> Bool {
   match goal {
     :in_range(id) =>
