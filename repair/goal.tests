@@ -10,3 +10,14 @@ test "a goal is narrowed to the first run of its frames that still breaks the li
   )
   expect goal.violation(figure, show) is some(violation) and goal.narrowed_to(violation) == narrowed
 }
+
+test "an overload is divided where its air changes, and the worst part comes first" {
+  figure = figure_of(2, air_capacity: 4)
+  show = show_of([[cue(10, 0), cue(30, 100)], [cue(20, 0), cue(25, 10)]])
+  overload = Violation { limit: :air, first_frame: 11, last_frame: 30, excess: 3 }
+  expect goals_for(figure, show, overload)
+    == [(21, 25), (11, 20), (26, 30)].map(((first, last)) => Goal.enough_air(Frames {
+      first,
+      last,
+    }))
+}

@@ -21,3 +21,12 @@ test "a pull stops at the allowance, at the movement's other end, and at the end
   expect pulled([0, 10, -50], 1, :finish, 99) == [0, 0, -50]
   expect pulled([95, 150], 0, :start, 99) == [100, 150]
 }
+
+test "a pose's allowance is measured from where it was drawn, to either side" {
+  poses: List<Pose> = [pose(0, 0, reduce: 99), pose(1, 50, reduce: 20), pose(2, 100, reduce: 99)]
+  var draft = Draft.new(figure_of(1), show_of([poses]))
+  middle = PoseId { joint: 0, index: 1 }
+  Pull { pose: middle, end: :finish }.apply(edit draft, 15)
+  expect Pull { pose: middle, end: :finish }.room(draft) == 5
+  expect Pull { pose: middle, end: :start }.room(draft) == 35
+}

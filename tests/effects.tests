@@ -20,9 +20,10 @@ test "a movement that's reduced to nothing is among the effects" {
   expect effects_of(figure_of(1, air_capacity: 0), show) == [(1, 5, 0), (2, 2, 0)]
 }
 
-test "a hold that only gets shorter isn't among the effects" {
+test "a hold that only gets shorter isn't among the effects, or the affected frames" {
   show = show_of([[cue(0, 0), pose(20, 0, advance: 9), cue(24, 80)]])
   expect effects_of(figure_of(1), show) == [(2, 20, 10)]
+  expect repair(figure_of(1), show).proposals[0].affected == Frames { first: 16, last: 24 }
 }
 
 test "a change to a joint's first or last position affects it to that end of the show" {

@@ -100,3 +100,26 @@ test "an overload that an earlier proposal has cut in two is mended as two" {
     .map(proposal => (proposal.clears.first_frame, proposal.edits.map(change => change.pose.joint)))
   expect edited == [(16, [1]), (11, [0]), (21, [2])]
 }
+
+test "both ends of a movement give way if neither may go far enough" {
+  show = show_of([[cue(20, 0, reduce: 20), cue(24, 80, reduce: 20)]])
+  expect positions_of(mended(figure_of(1), show)) == [[20, 60]]
+}
+
+test "a reduction is found even though the deepest one would end in a forbidden zone" {
+  figure = figure_of(2, forbidden: [zone(0, 0, 10), zone(1, 10, 10)])
+  show = show_of([[cue(20, 0), cue(23, 80, reduce: 80)], [cue(50, 0), cue(60, 10)]])
+  expect positions_of(mended(figure, show)) == [[0, 30], [0, 10]]
+}
+
+test "earlier poses make way to keep a reduction small" {
+  poses: List<Pose> = [pose(18, 0, 3), pose(19, 0, 3), pose(20, 0, 3), cue(24, 80, reduce: 60)]
+  show = mended(figure_of(1), show_of([poses]))
+  expect frames_of(show) == [[15, 16, 17, 24]] and positions_of(show) == [[0, 0, 0, 70]]
+}
+
+test "air that's left over after sharing a shortage is given back" {
+  gesture: List<Pose> = [cue(20, 0), cue(30, 80, reduce: 60)]
+  show = mended(figure_of(2, air_capacity: 11), show_of([gesture, gesture]))
+  expect positions_of(show) == [[0, 50], [0, 60]]
+}

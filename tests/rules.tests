@@ -86,6 +86,9 @@ test "each proposal is permitted, does what it says and makes nothing worse" (se
     for proposal in repaired.proposals {
       next = applied(show, proposal)
       expect_permitted(drawn, next)
+      expect proposal.effects.all(
+        effect => effect.after.movement.distance() <= effect.before.movement.distance()
+      )
       expect is_nothing_worse(figure, show, next)
       expect is_cleared(figure, show, next, proposal.clears)
       expect worst_excess(figure, show, proposal.clears) == proposal.clears.excess
