@@ -1,3 +1,4 @@
+import ./show { Combination }
 import /tests/sketch { figure_of, pose, show_of, zone }
 
 const second_pose = PoseId { joint: 0, index: 1 }
@@ -20,6 +21,7 @@ test "a pose's numbers must fit in 32 bits, and its allowances can't be negative
 
 test "a show needs frames, and poses for each joint" {
   expect validate(figure_of(0), show_of([])) succeeds
+  expect validate(figure_of(0), Show { frame_count: each(1, largest), tracks: [] }) succeeds
   expect validate(figure_of(0), Show {
     frame_count: each(0, largest + 1),
     tracks: [],
@@ -36,7 +38,10 @@ test "a figure's limits must make sense" {
   good = figure_of(1).joints[0]
   bad = each(
     Joint { ..good, lowest: 101 },
+    Joint { ..good, lowest: -largest - 2 },
     Joint { ..good, highest: largest + 1 },
+    Joint { ..good, max_speed: largest + 1 },
+    Joint { ..good, air_per_unit: largest + 1 },
     Joint { ..good, max_speed: -1 },
     Joint { ..good, air_per_unit: -1 },
   )
@@ -52,10 +57,27 @@ test "a forbidden combination needs zones that exist" {
 
 test "air that couldn't be added up is refused" {
   joint = Joint { lowest: 0, highest: 0, max_speed: 0, air_per_unit: largest }
-  leap: List<Pose> = [pose(0, -largest - 1), pose(1, largest)]
+  leap: List<Pose> = each(
+    [pose(0, -largest - 1), pose(1, largest)],
+    [pose(0, largest), pose(1, -largest - 1), pose(2, -largest)],
+  )
   expect validate(Figure { joints: [joint], air_capacity: 0 }, show_of([leap])) succeeds
   expect validate(Figure { joints: [joint, joint], air_capacity: 0 }, show_of([
     leap,
     leap,
   ])) fails :air_overflow
+}
+
+test "a refusal names the joint, combination or pose at fault, and not just the first" {
+  var figure = figure_of(2, forbidden: [zone(0, 0, 0)])
+  expect validate(figure, show_of([[pose(0, 0)], [pose(100, 0)]])) fails :pose_outside_show(PoseId {
+    joint: 1,
+    index: 0,
+  })
+
+  still = show_of([[pose(0, 0)], [pose(0, 0)]])
+  figure.forbidden.push(Combination { zones: [zone(0, 0, 0), zone(2, 0, 0)] })
+  expect validate(figure, still) fails :bad_combination(1)
+  figure.joints[1].max_speed = -1
+  expect validate(figure, still) fails :bad_joint(1)
 }

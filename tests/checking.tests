@@ -69,4 +69,10 @@ test explain {
   :bad_joint(2)                                     => "joint 2 has a reversed range, or a negative or oversized limit"
   :bad_frame_count                                  => "a show must have from 1 to 2147483647 frames"
   :pose_outside_show(PoseId { joint: 2, index: 7 }) => "pose 7 of joint 2 is outside the show"
+  :pose_out_of_order(PoseId { joint: 2, index: 7 }) => "pose 7 of joint 2 isn't later than the pose before it"
+  :bad_pose(PoseId { joint: 2, index: 7 })          => "pose 7 of joint 2 has a negative allowance, or an oversized number"
+  :bad_combination(3)                               => "combination 3 has no zones, or a zone that can't exist"
+  :empty_track(2)                                   => "joint 2 has no poses"
+  :wrong_track_count                                => "the show must have one track for each joint"
+  :air_overflow                                     => "the air that the joints could draw is too much to count: use a larger unit"
 }
