@@ -182,3 +182,44 @@ fn expect_delays_undone(edit rng: random.Rng, figure: Figure, take show: Show, m
   repaired = repair(figure, show, search_limit: u32.max_value())
   expect repaired.verdict == :passing and positions_of(repaired.show) == positions_of(show)
 }
+
+// Stretches a show's positions, and a figure's limits with them, to the edge of 32 bits.
+fn magnified(take figure: Figure, take show: Show) -> (Figure, Show) {
+  scale = 357_913_941
+  figure.air_capacity *= scale * 1_000_000
+  for edit joint in figure.joints {
+    (joint.lowest, joint.highest) = (joint.lowest * scale, joint.highest * scale)
+    joint.max_speed = min(joint.max_speed, 6) * scale
+    joint.air_per_unit *= 1_000_000
+  }
+
+  for edit combination in figure.forbidden {
+    for edit zone in combination.zones {
+      (zone.lowest, zone.highest) = (zone.lowest * scale, zone.highest * scale)
+    }
+  }
+
+  for edit poses in show.tracks {
+    for edit pose in poses {
+      pose.position *= scale
+      pose.max_reduction = min(pose.max_reduction, 6) * scale
+    }
+  }
+
+  (figure, show)
+}
+
+test "a show with the largest positions is repaired, and no proposal makes it worse" (seed: u32) {
+  set_time_limit(120s)
+  (small_figure, small_show) = random_show(seed, 3, 4, 4)
+  (figure, drawn) = magnified(small_figure, small_show)
+  repaired = repair(figure, drawn, search_limit: 200)
+  var show = copy drawn
+  for proposal in repaired.proposals {
+    next = applied(show, proposal)
+    expect is_nothing_worse(figure, show, next) and is_cleared(figure, show, next, proposal.clears)
+    show = next
+  }
+
+  expect repaired.remaining == model.violations(figure, show)
+}
