@@ -71,7 +71,8 @@ export fn repair(figure: Figure, show: Show, search_limit: u32 = default_search_
     }
   }
 
-  // The proposals are the whole difference, and the caller may stop after any of them.
+  // The proposals are the whole difference, and the caller may stop after any of them. Each has
+  // the effects that it lists, and reduces a movement only if timing can't clear its violation.
   claim if succeeds { result.show == show_after(show, result.proposals) }
   claim if succeeds { are_sound(figure, show, result.proposals) }
 
@@ -82,9 +83,9 @@ export fn repair(figure: Figure, show: Show, search_limit: u32 = default_search_
     }
   }
 
-  // A show is only marked as failing if no permitted timing of it passes.
+  // A show is only marked as failing if no permitted timing of it passes, and no search that was
+  // cut short has left its violation behind.
   claim if succeeds and result.verdict is :failing { not could_pass(figure, show, result.show) }
-
   claim if succeeds and result.verdict is not :passing {
     (result.verdict is :undecided) == any mend returned mended { mended.reached_limit }
   }

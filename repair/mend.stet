@@ -23,8 +23,8 @@ type Mender {
   claim @draft.accepted == show_after(@draft.drawn, @proposals)
   claim are_sound(@draft.figure, @draft.drawn, @proposals)
 
-// A search that was cut short is still owed an answer, or else no timing could make the show pass.
-spec fn Mender.has_excuse(self) -> Bool {
+// A goal whose search was cut short is still unmet, or else no timing could make the show pass.
+spec fn Mender.has_reason_to_stop(self) -> Bool {
   (any goal in @undecided { not meets(@draft.figure, @draft.accepted, goal) })
     or not could_pass(@draft.figure, @draft.drawn, @draft.accepted)
 }
@@ -40,9 +40,13 @@ pub fn mend(
   proved require is_valid_input(figure, show), is_exact_report(violations, figure, show)
   claim result.show == show_after(show, result.proposals)
   claim are_sound(figure, show, result.proposals)
+
+  // Unless a search was cut short, no timing that passes has been missed.
   claim result.reached_limit
     or passes(figure, result.show)
     or not could_pass(figure, show, result.show)
+
+  // A search that was cut short counts only while its goal is unmet.
   claim result.reached_limit
     == any pursue(_, goal) returned :reached_limit { not meets(figure, result.show, goal) }
 
@@ -76,7 +80,7 @@ pub fn mend(
       invariant mender.proposals.size >= count_before
       invariant if mender.proposals.size == count_before {
         mender.draft.accepted == before
-          and (mender.has_excuse()
+          and (mender.has_reason_to_stop()
             or every each in 0..done { not has_telling_frame(figure, before, violations[each]) })
       }
 
@@ -101,8 +105,8 @@ fn Mender.mend_violation(edit self, goals: [Goal]) {
   claim @proposals.size >= old @proposals.size
   claim if @proposals.size == old @proposals.size {
     @draft.accepted == old @draft.accepted
-      and (@has_excuse()
-        or (not (old self).has_excuse()
+      and (@has_reason_to_stop()
+        or (not (old self).has_reason_to_stop()
           and every goal in goals { meets(@draft.figure, @draft.accepted, goal) }))
   }
 
@@ -115,8 +119,8 @@ fn Mender.mend_violation(edit self, goals: [Goal]) {
     invariant @proposals.size >= old @proposals.size
     invariant if @proposals.size == old @proposals.size {
       @draft.accepted == old @draft.accepted
-        and (@has_excuse()
-          or (not (old self).has_excuse()
+        and (@has_reason_to_stop()
+          or (not (old self).has_reason_to_stop()
             and every goal in goals[..done] { meets(@draft.figure, @draft.accepted, goal) }))
     }
 

@@ -111,7 +111,8 @@ pub spec fn describes(proposal: Proposal, figure: Figure, before: Show, after: S
     and is_peak_air(proposal.peak_air_after, figure, after, proposal.affected)
 }
 
-// A proposal for the show `before`, which the earlier proposals have made of `drawn`.
+// A proposal for the show `before`, which the earlier proposals have made of `drawn`. It keeps
+// to the animator's allowances, describes itself truly, and moves no position unless timing fails.
 pub spec fn is_sound(figure: Figure, drawn: Show, before: Show, proposal: Proposal) -> Bool {
   after = with_edits(before, proposal.edits)
   is_permitted_show(drawn, after)

@@ -25,7 +25,10 @@ data Choice { split: Split, ruled_out: DeadEnd? = none }
 
 // If a timing is found, it's left in the draft's trial.
 pub fn find_timing(edit draft: Draft, goal: Goal, search_limit: Int) -> Outcome {
+  // The search changes only the trial's timing.
   claim draft.continues(old draft) and have_same_positions(old draft.trial, draft.trial)
+
+  // It's only exhausted if no permitted timing of the whole show would do.
   claim if (old draft).is_untried() and result is :exhausted { has_no_remedy(draft.problem(goal)) }
 
   var choices = List<Choice>(), choices_made = 0
