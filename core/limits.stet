@@ -1,7 +1,7 @@
 // Examines every frame of a show against every limit of a figure.
 
 import ./meaning {
-  are_occupied, breaks, has_limit, is_ordered, is_exact_report, is_well_formed, reports,
+  are_occupied, breaks, has_limit, is_exact_report, is_ordered, is_well_formed, reports,
 }
 import ./show { Combination, Figure, Joint, Show }
 import ./track { movement_at, occupies, position_at }

@@ -4,7 +4,7 @@ part proofs/air
 
 import /core/frames { Frames }
 import /core/meaning {
-  breaks, have_same_positions, heading, is_ordered, is_pose_of, is_well_formed, pose_of, rate,
+  have_same_positions, heading, is_ordered, is_pose_of, is_well_formed, pose_of, rate,
 }
 import /core/show { Figure, Joint, Pose, PoseId, Show }
 import /core/track { Movement, movement_at, movement_to, next_pose }
@@ -46,7 +46,6 @@ pub fn air_drawn(figure: Figure, show: Show, frames: Frames) -> List<Int> {
   // This first holds the change from each frame to the next.
   var air = List.filled(frames.count() + 1, 0)
   for joint, poses in show.tracks {
-    invariant air.size == frames.count() + 1
     invariant if is_well_formed(figure, show) {
       every offset in 0..=frames.last - frames.first {
         total_at(air, offset) == meaning.air(figure, show, frames.first + offset, joint)
@@ -59,7 +58,6 @@ pub fn air_drawn(figure: Figure, show: Show, frames: Frames) -> List<Int> {
   spec changes = air
   air.truncate(frames.count())
   for offset in 1..air.size {
-    invariant air.size == frames.count()
     invariant every each in 0..air.size {
       air[each] == if each < offset { total_at(changes, each) } else { changes[each] }
     }
@@ -81,7 +79,6 @@ fn add_changes(edit changes: List<Int>, joint: Joint, poses: [Pose], frames: Fra
   }
 
   for index in max(1, next_pose(poses, frames.first))..poses.size {
-    invariant changes.size == old changes.size
     invariant if is_ordered(poses) {
       every offset in 0..=frames.last - frames.first {
         total_at(changes, offset)
@@ -109,7 +106,6 @@ fn add_run(edit changes: List<Int>, first: Int, last: Int, flow: Int) {
   }
 
   changes[first] += flow
-  proof totals_after_change(old changes, changes, first, flow)
   spec between = changes
   changes[last + 1] -= flow
   proof totals_after_change(between, changes, last + 1, -flow)
@@ -219,11 +215,7 @@ fn least_excess(draft: Draft, overload: Overload) -> Int {
   }
 
   var total = 0
-  for joint in 0..draft.figure.joints.size {
-    invariant if draft.is_retimed_in_order() { total == total_floor(draft, overload.frame, joint) }
-
-    total += least_air(draft, joint, overload.frame)
-  }
+  for joint in 0..draft.figure.joints.size { total += least_air(draft, joint, overload.frame) }
 
   total - overload.allowed
 }

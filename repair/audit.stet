@@ -3,7 +3,7 @@
 
 part proofs/audit
 
-import /core/meaning { have_same_shape, is_ordered, lists_differences, neighbors_in_order }
+import /core/meaning { have_same_shape, is_ordered, lists_differences }
 import /core/show { Pose, PoseId, Show }
 
 pub spec fn is_permitted_show(drawn: Show, edited: Show) -> Bool {

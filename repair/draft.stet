@@ -5,8 +5,8 @@ part proofs/draft
 
 import /core/frames { Frames }
 import /core/meaning {
-  behaves_alike, heading, is_ordered, have_same_allowances, have_same_positions, have_same_shape,
-  is_pose_of, is_valid_input, is_well_formed, lists_differences, pose_of, same_poses_make_same_show,
+  behaves_alike, have_same_allowances, have_same_positions, have_same_shape, is_pose_of,
+  is_valid_input, is_well_formed, lists_differences, pose_of, same_poses_make_same_show,
 }
 import /core/show { Figure, Pose, PoseId, Show }
 import /core/track { movement_to }
@@ -231,13 +231,6 @@ fn frames_in_motion(show: Show, id: PoseId) -> Frames {
   poses = show.tracks[id.joint]
   var frames = Frames.only(poses[id.index].frame)
   for index in max(1, id.index)..min(id.index + 2, poses.size) {
-    invariant frames.first <= poses[id.index].frame <= frames.last
-    invariant every end in id.index..index {
-      every frame: Int {
-        if is_travelling(poses, end, frame) { frames.first <= frame <= frames.last }
-      }
-    }
-
     movement = movement_to(poses, index)
     if movement.distance() > 0 { frames = frames.joined(movement.frames()) }
   }

@@ -5,8 +5,7 @@ part proofs/forbidden
 import /core/frames { Frames }
 import /core/limits { occurs }
 import /core/meaning {
-  at_pose, breaks, have_same_positions, heading, is_occupied, is_ordered, is_pose_of, pose_of,
-  position,
+  breaks, have_same_positions, heading, is_occupied, is_ordered, is_pose_of, pose_of, position,
 }
 import /core/show { Pose, PoseId, Show, Zone }
 import /core/track { Movement, movement_at, movement_to, next_pose }
@@ -25,10 +24,6 @@ pub fn forbidden_obstacle(draft: Draft, goal: Goal) -> Obstacle? {
   for index, combination in draft.figure.forbidden {
     var split: Split? = none
     for frame in sample(offending_frames(draft, goal, index)) {
-      invariant if draft.is_retimed_in_order() and split is some(found) {
-        found.divides(draft.open_frames(found.pose))
-      }
-
       split = combination.zones.filter_map(zone => way_out(draft, zone, frame)).first()
       if split is none {
         dead_end = dead_end_at(draft, combination.zones, frame)
@@ -66,13 +61,6 @@ fn offending_frames(draft: Draft, goal: Goal, index: Int) -> List<Int> {
 
   var offending = List<Int>()
   for frame in examined.first..=examined.last {
-    invariant if draft.is_retimed_in_order() {
-      every each in offending {
-        breaks(draft.figure, draft.trial, :forbidden(index), each)
-          and must_be_clear(draft.problem(goal), index, each)
-      }
-    }
-
     if not occurs(combination, draft.trial, frame) { continue }
     if target?.has(frame) == true or not occurs(combination, draft.accepted, frame) {
       offending.push(frame)

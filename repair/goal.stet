@@ -5,8 +5,7 @@ part proofs/goal
 import /core/frames { Frames }
 import /core/limits { Limit, Violation, violations_of }
 import /core/meaning {
-  at_pose, heading, is_exact_report, is_ordered, is_valid_input, passes, position, reports, breaks,
-  is_pose_of, is_well_formed, pose_of, rate_in_movement,
+  at_pose, breaks, heading, is_exact_report, is_ordered, is_valid_input, is_well_formed, passes,
 }
 import /core/show { Figure, Pose, PoseId, Show }
 import /core/track { movement_to, next_pose }
@@ -58,7 +57,6 @@ fn steady_runs(figure: Figure, show: Show, frames: Frames) -> List<Frames> {
   air = air_drawn(figure, show, frames)
   var runs = List<Frames>(), first = frames.first
   chunks = air.chunks_by(amount => amount)
-  prove chunks.sum(run => run.size) == air.size
   for done, run in chunks {
     invariant first == frames.first + chunks[..done].sum(each => each.size)
     invariant every frame in frames.first..first {

@@ -5,8 +5,8 @@ part proofs/promises
 
 import /core/frames { Frames }
 import /core/meaning {
-  air, behaves_alike, have_same_allowances, have_same_positions, is_valid_input, have_same_shape,
-  is_pose_of, pose_of, same_poses_make_same_show,
+  air, behaves_alike, have_same_allowances, have_same_positions, have_same_shape, is_pose_of,
+  is_valid_input, pose_of, same_poses_make_same_show,
 }
 import /core/show { Figure, PoseId, Show }
 import ./audit { is_permitted_show }

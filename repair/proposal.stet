@@ -78,19 +78,8 @@ fn effects_of(draft: Draft) -> List<Effect> {
   claim are_effects_between(result, draft.figure, draft.accepted, draft.trial)
 
   ends = draft.changed_movements()
-  prove every end: PoseId {
-    if is_changed_movement(draft.accepted, draft.trial, end) { ends.has(end) }
-  } by {
-    cases draft.changed.has(end)
-    prove draft.changed.has(end) or draft.changed.has(PoseId { ..end, index: end.index - 1 })
-  }
-
   var effects = List<Effect>()
   for done, end in ends {
-    invariant every effect in effects {
-      is_effect_between(effect, draft.figure, draft.accepted, draft.trial)
-    }
-
     invariant every each in ends[..done] {
       if is_changed_movement(draft.accepted, draft.trial, each) {
         any effect in effects { effect.pose == each }

@@ -3,11 +3,11 @@
 
 part proofs/remedy
 
-import /core/limits { Limit, Violation }
 import /core/frames { Frames }
+import /core/limits { Limit, Violation }
 import /core/meaning {
-  at_pose, heading, is_ordered, is_valid_input, passes, position, air, breaks, have_same_positions,
-  is_pose_of, pose_of, rate,
+  air, breaks, have_same_positions, heading, is_pose_of, is_valid_input, passes, pose_of, position,
+  rate,
 }
 import /core/show { Figure, Pose, PoseId, Show }
 import ./audit { is_permitted_show }

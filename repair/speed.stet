@@ -2,9 +2,7 @@
 
 part proofs/speed
 
-import /core/meaning {
-  is_ordered, is_pose_of, is_well_formed, neighbors_in_order, pose_of, rate_in_movement,
-}
+import /core/meaning { is_ordered, is_pose_of, is_well_formed, pose_of, rate_in_movement }
 import /core/show { PoseId, Show }
 import /core/track { movement_to }
 import ./draft { Draft }
@@ -19,10 +17,6 @@ pub fn speed_obstacle(draft: Draft, goal: Goal) -> Obstacle? {
   claim if draft.is_only_retimed() and result is none { is_well_formed(draft.figure, draft.trial) }
 
   for position in reverse 0..draft.changed.size {
-    invariant every done in position..draft.changed.size {
-      has_time_around(draft.trial, draft.changed.key_at(done))
-    }
-
     id = draft.changed.key_at(position)
     for end in [id, id.next()] {
       if end.index == 0 or not draft.trial.has_pose(end) { continue }

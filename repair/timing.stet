@@ -8,14 +8,14 @@ part proofs/timing
 
 import /core/frames { Frames }
 import /core/limits { overshoot }
-import /core/meaning { at_pose, have_same_positions, is_pose_of, pose_of }
+import /core/meaning { have_same_positions, is_pose_of, pose_of }
 import /core/show { PoseId, Show }
 import ./air { air_obstacle }
 import ./draft { Draft, widest_window }
 import ./forbidden { forbidden_obstacle }
 import ./goal { Goal }
 import ./obstacle { DeadEnd, Obstacle, Split }
-import ./remedy { Problem, has_no_remedy, is_remedy }
+import ./remedy { Problem, has_no_remedy }
 import ./speed { speed_obstacle }
 
 pub type Outcome = found | exhausted | reached_limit
@@ -33,7 +33,6 @@ pub fn find_timing(edit draft: Draft, goal: Goal, search_limit: Int) -> Outcome 
 
   var choices = List<Choice>(), choices_made = 0
   loop {
-    invariant draft.continues(old draft) and have_same_positions(old draft.trial, draft.trial)
     invariant if (old draft).is_untried() { is_searching(draft, goal, choices) }
 
     obstacle = find_obstacle(draft, goal) else return :found
@@ -42,7 +41,6 @@ pub fn find_timing(edit draft: Draft, goal: Goal, search_limit: Int) -> Outcome 
         if choices_made >= search_limit { return :reached_limit }
         choices_made += 1
         draft.confine(split.pose, split.promising)
-        proof one_more_choice(draft.problem(goal), choices, Choice { split })
         choices.push(Choice { split })
       }
       :dead_end(dead_end) => {

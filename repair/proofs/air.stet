@@ -183,7 +183,6 @@ proof fn short_of_air(draft: Draft, goal: Goal, frame: Int, dead_end: DeadEnd) {
     }
 
     floors_add_up(draft, frame, timing, draft.figure.joints.size)
-    prove breaks(draft.figure, timing, :air, frame)
   }
 }
 
@@ -218,11 +217,6 @@ proof fn draws_its_floor(draft: Draft, joint: Int, frame: Int, timing: Show) {
     prove is_pose_of(timing, PoseId { joint, index: span.low - 1 })
       and poses[span.low - 1].frame < frame
     prove is_pose_of(timing, PoseId { joint, index: span.high }) and frame <= poses[span.high].frame
-    prove span.low <= end <= span.high
-    prove is_pose_of(timing, PoseId { joint, index: end - 1 })
-      and window_at(draft, joint, end - 1).first <= poses[end - 1].frame
-    prove is_pose_of(timing, PoseId { joint, index: end })
-      and poses[end].frame <= window_at(draft, joint, end).last
     slower_draws_less(
       (poses[end].position - poses[end - 1].position).abs() * per_unit,
       poses[end].frame - poses[end - 1].frame,
@@ -240,6 +234,4 @@ proof fn rate_is_not_negative(poses: [Pose], frame: Int, per_unit: Int) {
 proof fn slower_draws_less(air: Int, duration: Int, longer: Int) {
   require air >= 0, 0 < duration <= longer
   claim air.ceil_div(longer) <= air.ceil_div(duration)
-
-  mul_monotonic(duration, longer, air.ceil_div(duration))
 }

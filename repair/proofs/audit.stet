@@ -42,7 +42,5 @@ proof fn track_stays_permitted(drawn: [Pose], earlier: [Pose], edited: [Pose]) {
 
   claim is_permitted_track(drawn, edited)
 
-  prove every end in 1..drawn.size { is_permitted_movement(drawn, edited, end) }
   prove every end in 1..edited.size { edited[end - 1].frame < edited[end].frame }
-  proof neighbors_in_order(edited)
 }

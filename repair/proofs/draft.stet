@@ -70,27 +70,6 @@ proof fn far_from_changes(draft: Draft, joint: Int, frame: Int) {
   } by {
     cases draft.changed.has(PoseId { joint, index })
   }
-
-  far_from_changed_poses(before, after, frame)
-}
-
-proof fn far_from_changed_poses(before: [Pose], after: [Pose], frame: Int) {
-  require is_ordered(before), is_ordered(after), before.size == after.size
-  require every index in 0..before.size {
-    before[index] == after[index] or not is_near(before, after, index, frame)
-  }
-
-  claim behaves_alike(before, after, frame)
-
-  end = heading(before, frame)
-  prove end == 0
-    or after[end - 1].position == before[end - 1].position and after[end - 1].frame < frame
-  prove end == before.size
-    or after[end].position == before[end].position and frame <= after[end].frame
-  prove heading(after, frame) == end
-  prove if is_travelling(before, end, frame) {
-    before[end] == after[end] and before[end - 1] == after[end - 1]
-  }
 }
 
 spec fn differ_only_at(ids: SpecSet<PoseId>, show: Show, other: Show) -> Bool {

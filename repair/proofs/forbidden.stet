@@ -64,12 +64,6 @@ proof fn stuck_in_combination(draft: Draft, goal: Goal, index: Int, frame: Int, 
     if dead_end.applies_to(timing) and is_remedy(draft.problem(goal), timing) { false }
   } by {
     prove every zone in zones { is_occupied(timing.tracks[zone.joint], zone, frame) } by {
-      prove every id: PoseId {
-        if is_pose_of(timing, id) {
-          is_assumed(draft, zone.joint, frame, id, pose_of(timing, id).frame)
-        }
-      }
-
       stuck_in_zone(draft, zone, frame, timing)
     }
 
@@ -116,18 +110,14 @@ proof fn stuck_in_zone(draft: Draft, zone: Zone, frame: Int, timing: Show) {
   }
 
   prove heading(retimed, frame) == end
-  if not travels_to(poses, end) {
-    standing_still(poses, frame)
-    standing_still(retimed, frame)
-  } else {
+
+  // A joint that stands still is where it was. One that travels is between its two extremes.
+  if travels_to(poses, end) {
     prove starts.first <= retimed[end - 1].frame <= starts.last
       and ends.first <= retimed[end].frame <= ends.last
     under_way(poses, frame)
     under_way(retimed, frame)
-    if starts.first == starts.last and ends.first == ends.last {
-      prove retimed[end - 1].frame == poses[end - 1].frame
-        and retimed[end].frame == poses[end].frame
-    } else {
+    if starts.first < starts.last or ends.first < ends.last {
       travel = poses[end].position - poses[end - 1].position
       later_is_behind(
         travel,
@@ -149,21 +139,6 @@ proof fn stuck_in_zone(draft: Draft, zone: Zone, frame: Int, timing: Show) {
   }
 }
 
-proof fn standing_still(poses: [Pose], frame: Int) {
-  spec end = heading(poses, frame)
-
-  require is_ordered(poses), poses.size > 0, not travels_to(poses, end)
-
-  claim position(poses, frame) == poses[max(0, end - 1)].position
-  claim position(poses, frame - 1) == position(poses, frame)
-
-  if end > 0 and poses[end - 1].frame == frame - 1 {
-    at_pose(poses, end - 1)
-  } else {
-    prove heading(poses, frame - 1) == end
-  }
-}
-
 proof fn under_way(poses: [Pose], frame: Int) {
   spec end = heading(poses, frame)
 
@@ -172,12 +147,6 @@ proof fn under_way(poses: [Pose], frame: Int) {
   claim position(poses, frame) == partway(poses, end, poses[end - 1].frame, poses[end].frame, frame)
   claim position(poses, frame - 1)
     == partway(poses, end, poses[end - 1].frame, poses[end].frame, frame - 1)
-
-  if poses[end - 1].frame == frame - 1 {
-    at_pose(poses, end - 1)
-  } else {
-    prove heading(poses, frame - 1) == end
-  }
 }
 
 // A movement that starts and ends no earlier has got no further.
@@ -194,26 +163,4 @@ proof fn later_is_behind(
   spec ahead = travel * (frame - start) / (end - start)
   spec behind = travel * (frame - later_start) / (later_end - later_start)
   claim if travel >= 0 { behind <= ahead } else { behind >= ahead }
-
-  prove (frame - later_start) * (end - frame) <= (frame - start) * (later_end - frame)
-  smaller_share(
-    travel.abs(),
-    frame - later_start,
-    later_end - later_start,
-    frame - start,
-    end - start,
-  )
-}
-
-proof fn smaller_share(amount: Int, part: Int, whole: Int, other_part: Int, other_whole: Int) {
-  require amount >= 0,
-    0 < part <= whole,
-    0 < other_part <= other_whole,
-    part * other_whole <= other_part * whole
-  claim amount * part / whole <= amount * other_part / other_whole
-
-  share = amount * part / whole
-  mul_monotonic(share * whole, amount * part, other_whole)
-  mul_monotonic(part * other_whole, other_part * whole, amount)
-  prove share * other_whole <= amount * other_part
 }

@@ -39,9 +39,7 @@ pub proof fn failing_show_has_a_goal(
       }
     }
   } by {
-    telling = telling_frame(figure, show, limit, frame)
     is_told(figure, drawn, show, limit, frame)
-    prove reports(violations, limit, telling)
   }
 }
 
@@ -75,14 +73,5 @@ proof fn is_told(figure: Figure, drawn: Show, show: Show, limit: Limit, frame: I
     prove heading(poses, poses[behind].frame) == behind
       and heading(poses, poses[ahead].frame) == ahead
     prove 0 <= poses[behind].frame < show.frame_count and 0 <= poses[ahead].frame < show.frame_count
-    between_poses(poses, frame)
   }
-}
-
-proof fn between_poses(poses: [Pose], frame: Int) {
-  require is_ordered(poses), poses.size > 0
-
-  spec behind = poses[max(heading(poses, frame) - 1, 0)].position
-  spec ahead = poses[min(heading(poses, frame), poses.size - 1)].position
-  claim min(behind, ahead) <= position(poses, frame) <= max(behind, ahead)
 }

@@ -39,8 +39,6 @@ pub proof fn one_more_proposal(figure: Figure, drawn: Show, proposals: [Proposal
   claim are_sound(figure, drawn, proposals + [next])
   claim show_after(drawn, proposals + [next])
     == with_edits(show_after(drawn, proposals), next.edits)
-
-  prove every index in 0..=proposals.size { (proposals + [next])[..index] == proposals[..index] }
 }
 
 // While the positions are as drawn, a timing that passes is a remedy for every violation.
@@ -56,10 +54,8 @@ pub proof fn timing_spares_every_movement(
 
   if proposals.last() is some(last) {
     earlier = proposals[..proposals.size - 1]
-    prove every index in 0..earlier.size { earlier[..index] == proposals[..index] }
     timing_spares_every_movement(figure, drawn, earlier, timing)
     show = show_after(drawn, earlier)
-    prove is_sound(figure, drawn, show, last)
     passing_is_a_remedy(
       Problem { figure, drawn, show, goal: goal_to_clear(show, last.clears) },
       timing,

@@ -23,8 +23,6 @@ proof fn trial_is_in_order(draft: Draft) {
       cases draft.changed.has(PoseId { joint, index })
       cases draft.changed.has(PoseId { joint, index: index - 1 })
     }
-
-    neighbors_in_order(poses)
   }
 }
 
@@ -65,15 +63,7 @@ proof fn too_little_time(draft: Draft, goal: Goal, end: PoseId, dead_end: DeadEn
   prove every timing: Show {
     if dead_end.applies_to(timing) and is_remedy(problem, timing) { false }
   } by {
-    start = PoseId { ..end, index: end.index - 1 }
-    prove is_pose_of(timing, start) and is_pose_of(timing, end)
-    duration = pose_of(timing, end).frame - pose_of(timing, start).frame
     remedy_keeps_speed(draft, goal, timing, end)
-    prove speed_limit(problem, end) >= 0
-    if speed_limit(problem, end) > 0 or longest < 1 {
-      prove duration <= longest
-      mul_monotonic(duration, longest, speed_limit(problem, end))
-    }
   }
 }
 
@@ -84,8 +74,5 @@ proof fn remedy_keeps_speed(draft: Draft, goal: Goal, timing: Show, end: PoseId)
   claim duration > 0
     and distance_to(draft.accepted, end) <= duration * speed_limit(draft.problem(goal), end)
 
-  rate_in_movement(timing.tracks[end.joint], end.index, pose_of(timing, end).frame, 1)
-  prove speed_to(timing, end) == distance_to(draft.accepted, end).ceil_div(duration)
-  prove speed_to(timing, end) <= speed_limit(draft.problem(goal), end)
   mul_monotonic(speed_to(timing, end), speed_limit(draft.problem(goal), end), duration)
 }

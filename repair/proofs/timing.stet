@@ -53,8 +53,6 @@ proof fn one_more_choice(problem: Problem, choices: [Choice], choice: Choice) {
         choice.split.rest
       }
   }
-
-  prove (choices + [choice])[..choices.size] == choices
 }
 
 // A dead end that covers every pose's widest window applies to every permitted timing.
@@ -65,10 +63,6 @@ proof fn nothing_is_left(problem: Problem, dead_end: DeadEnd) {
   }
 
   claim has_no_remedy(problem)
-
-  prove every timing: Show {
-    if is_remedy(problem, timing) { dead_end.applies_to(timing) }
-  }
 }
 
 // Wherever the joined dead end applies, one of its halves does.
@@ -92,13 +86,6 @@ proof fn joined_is_hopeless(
   }
 
   claim joined.is_hopeless(problem)
-
-  prove every timing: Show {
-    if joined.applies_to(timing) { one.applies_to(timing) or other.applies_to(timing) }
-  } by {
-    cases is_pose_of(timing, split.pose)
-      and one.allows(split.pose, pose_of(timing, split.pose).frame)
-  }
 }
 
 proof fn out_of_range(draft: Draft, id: PoseId) {
@@ -107,10 +94,4 @@ proof fn out_of_range(draft: Draft, id: PoseId) {
     <= pose_of(draft.trial, id).position
     <= draft.figure.joints[id.joint].highest
   claim DeadEnd {}.is_hopeless(draft.problem(:in_range(id)))
-
-  prove every timing: Show {
-    if is_remedy(draft.problem(:in_range(id)), timing) { false }
-  } by {
-    at_pose(timing.tracks[id.joint], id.index)
-  }
 }
