@@ -50,7 +50,7 @@ Each pose says how far a repair may change it. **By default, it can't be changed
 | Verdict | Meaning |
 |-|-|
 | `passing` | Every frame of the repaired show was checked again, and none breaks a limit. |
-| `failing` | No permitted edit was found for the violations that remain. |
+| `failing` | No permitted timing makes the show pass, and no reduction was found for the violations that remain. |
 | `undecided` | A violation had too many timings to rule out, so nothing was reduced for it. Narrow `max_advance` around it, or pass a larger `search_limit`. |
 
 Bad input throws `motion::InvalidInput`, which names the joint or pose. Running out of memory throws `std::runtime_error`.
@@ -59,17 +59,29 @@ An hour of 64 joints at 30 frames a second is checked in about 1 s, and its 7,70
 
 ## What's proved
 
-These hold for every call that returns a result. [core/meaning.stet](core/meaning.stet) defines what breaking a limit means.
+These hold for every call that returns a result. [core/meaning.stet](core/meaning.stet) defines what breaking a limit means, [repair/remedy.stet](repair/remedy.stet) what it means for timing to fail, and [repair/promises.stet](repair/promises.stet) what a proposal promises.
 
-- Every frame that breaks a limit is reported, and no other, both before and after a repair.
+**Checking**
+
+- Every frame that breaks a limit is reported, and no other, both before and after a repair. How the frames are grouped, and the amounts over a limit, are only tested.
 - A repaired show is marked as passing exactly when none of its frames breaks a limit. No joint then has to go farther in one frame than its speed allows.
-- A reduction is only looked for once the search for that violation's timing has ended with none, and never when that search was cut short. That the search overlooks no timing is only tested.
 
-**Checked on every call,** by a test that's proved to catch any breach: locked poses keep their frames, the show keeps its length, poses stay in order and within their allowances, and no movement grows or turns around. A breach would be a bug, and would throw.
+**Timing comes first**
 
-**Only tested:**
+- If some permitted timing of the drawn show would pass, no movement is reduced.
+- A proposal changes a position only if no permitted timing of the show, as the earlier proposals left it, clears the violation that it names without making something else worse. Which movements it then reduces, and how far, is only tested.
+- A show is marked as failing only if no permitted timing of the repaired show would pass. A reduction that would work can still be missed.
+- A show that doesn't pass is undecided exactly when a search was cut short, and the part of a violation that it was for is still broken. That a search isn't cut short before its limit is only tested.
 
-- The search finds a timing whenever there is one. It's compared with trying every timing of small random shows, and run on larger ones that are known to have an answer.
-- The proposals add up to the repaired show, each clears what it says and makes nothing else worse, and the effects and the amounts over a limit are right.
-- Edits are small. They aren't always the smallest possible, and a reduction that would work can be missed.
-- Valid input is accepted, calls finish, and the C++ interface passes everything through.
+**Proposals**
+
+- Applying the proposals' edits in order to the drawn show gives exactly the repaired one. Each edit is a real change, and gives the frame and position that its pose had before.
+- A proposal's effects are the movements that it changes, apart from standing still, with the right speed and air before and after. Outside its `affected` frames, every joint keeps its position, speed and air. Its two peaks are the most air drawn inside them.
+
+**Checked on every call,** after each proposal, by a test that's proved to catch any breach: locked poses keep their frames, the show keeps its length, poses stay in order and within their allowances, and no movement is larger than drawn or turned around. So those hold wherever you stop. A breach would be a bug, and would throw.
+
+**Only tested,** besides what's named above:
+
+- Each proposal clears what it says and makes nothing else worse. This is compared with a plain model on random shows.
+- Edits are small, and `affected` is narrow. They aren't always the smallest possible.
+- Valid input is accepted, a refusal names what's at fault, calls finish without throwing, and the C++ interface passes everything through.
