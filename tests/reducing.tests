@@ -123,3 +123,10 @@ test "air that's left over after sharing a shortage is given back" {
   show = mended(figure_of(2, air_capacity: 11), show_of([gesture, gesture]))
   expect positions_of(show) == [[0, 50], [0, 60]]
 }
+
+test "a movement that timing mends keeps its size, even if the next draws just the same air" {
+  reduce = each(0, 50)
+  show = show_of([[pose(10, 0, advance: 9), cue(15, 50, 50)], [cue(15, 0), cue(20, 50, reduce)]])
+  repaired = repair(figure_of(2, air_capacity: 8), show).show
+  expect frames_of(repaired)[0] == [8, 15] and positions_of(repaired)[0] == [0, 50]
+}
