@@ -121,6 +121,17 @@ pub spec fn air(figure: Figure, show: Show, frame: Int, count: Int) -> Int {
     + rate(show.tracks[count - 1], frame, figure.joints[count - 1].air_per_unit)
 }
 
+// Every movement that draws air in one of these frames is under way in all of them.
+pub spec fn is_steady(figure: Figure, show: Show, first: Int, last: Int) -> Bool {
+  every joint in 0..min(show.tracks.size, figure.joints.size) {
+    (poses, per_unit) = (show.tracks[joint], figure.joints[joint].air_per_unit)
+    every frame in first..=last {
+      heading(poses, frame) == heading(poses, first)
+        or (rate(poses, frame, per_unit) == 0 and rate(poses, first, per_unit) == 0)
+    }
+  }
+}
+
 pub spec fn is_occupied(poses: [Pose], zone: Zone, frame: Int) -> Bool {
   (before, now) = (position(poses, frame - 1), position(poses, frame))
   zone.lowest <= now <= zone.highest

@@ -4,9 +4,10 @@
 part proofs/promises
 
 import /core/frames { Frames }
+import /core/limits { Violation }
 import /core/meaning {
   air, behaves_alike, have_same_allowances, have_same_positions, have_same_shape, is_pose_of,
-  is_valid_input, pose_of, same_poses_make_same_show,
+  is_steady, is_valid_input, pose_of, same_poses_make_same_show,
 }
 import /core/show { Figure, PoseId, Show }
 import ./audit { is_permitted_show }
@@ -111,6 +112,12 @@ pub spec fn describes(proposal: Proposal, figure: Figure, before: Show, after: S
     and is_peak_air(proposal.peak_air_after, figure, after, proposal.affected)
 }
 
+// Timing could fail for a longer overload because of movements that have no part in the rest of it.
+pub spec fn has_one_cause(figure: Figure, show: Show, violation: Violation) -> Bool {
+  violation.limit is not :air
+    or is_steady(figure, show, violation.first_frame, violation.last_frame)
+}
+
 // A proposal for the show `before`, which the earlier proposals have made of `drawn`. It keeps
 // to the animator's allowances, describes itself truly, and moves no position unless timing fails.
 pub spec fn is_sound(figure: Figure, drawn: Show, before: Show, proposal: Proposal) -> Bool {
@@ -118,6 +125,7 @@ pub spec fn is_sound(figure: Figure, drawn: Show, before: Show, proposal: Propos
   is_permitted_show(drawn, after)
     and describes(proposal, figure, before, after)
     and is_goal_for(before, goal_to_clear(before, proposal.clears))
+    and has_one_cause(figure, before, proposal.clears)
     and (have_same_positions(before, after)
       or has_timing_failed(figure, drawn, before, proposal.clears))
 }
