@@ -5,7 +5,6 @@
 - **Which timing changes are permitted?** The animator says, pose by pose: an unlocked pose may come up to `max_advance` frames earlier. It never comes later than drawn, or passes another pose of its joint.
 - **May a locked pose be made smaller?** The spec locks only its frame, so it may, if its `max_reduction` allows that.
 - **May a movement be reduced when there are too many timings to rule out?** No: timing hasn't been shown to fail, so the violation remains and the verdict is `undecided`. Allowing it would repair more shows in which dozens of joints are short of air at once.
-- **Must timing fail for each movement that's reduced, or for the overload as a whole?** It's taken as the overload: a run of frames that draw the same amount of air. So if two movements follow one another and draw exactly the same air, and only the second can't be retimed, both give way. Judging each movement's frames apart would spare the first, but take more searches.
 
 ## Rules that must always hold
 1. A performance is marked as passing only if, in every frame, each joint is within its range and speed, the air is enough, and no forbidden combination occurs.
@@ -21,7 +20,7 @@
 - A movement's speed and air per frame are rounded up. Positions between poses are rounded toward where the movement started.
 - A joint that jumps right over a zone between two frames counts as occupying it in the second.
 - A violation is a run of frames that break the same limit. They're listed, and mended, in the order range, speed, forbidden combination, air.
-- A violation is mended in parts: a pose that's out of range, a movement that's too fast, or frames that draw the same amount of air. A part that can't be wholly cleared gets no edit. If a proposal clears the middle of another part, each side becomes a part of its own.
+- A violation is mended in parts: a pose that's out of range, a movement that's too fast, or frames in which the same movements draw too much air. A part that can't be wholly cleared gets no edit. If a proposal clears the middle of another part, each side becomes a part of its own.
 - Timing has failed for a part when no permitted timing of the whole show clears it without making something else worse. A reduction is then combined with whatever timing keeps it small.
 - A shortage of air is shared among the movements that cause it, in proportion to how far each may be reduced. For any other violation, one movement gives way if that's enough.
 - When a movement is reduced, the poses beyond it follow as far as they must for no other movement to grow. Each of those needs its own `max_reduction`.

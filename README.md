@@ -55,7 +55,7 @@ Each pose says how far a repair may change it. **By default, it can't be changed
 
 Bad input throws `motion::InvalidInput`, which names the joint or pose. Running out of memory throws `std::runtime_error`.
 
-An hour of 64 joints at 30 frames a second is checked in about 1 s, and its 7,700 violations are repaired in about 5 s. Dozens of joints that are short of air throughout are far slower: each undecided overload takes about a second, so a minute of such a show can take over a minute.
+An hour of 64 joints at 30 frames a second is checked in about 1 s, and its 7,700 violations are repaired in about 6 s. Dozens of joints that are short of air throughout are far slower: each undecided overload takes about a second, so a minute of such a show can take over a minute.
 
 ## What's proved
 

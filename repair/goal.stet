@@ -5,12 +5,14 @@ part proofs/goal
 import /core/frames { Frames }
 import /core/limits { Limit, Violation, violations_of }
 import /core/meaning {
-  at_pose, breaks, heading, is_exact_report, is_ordered, is_valid_input, is_well_formed, passes,
+  at_pose, breaks, heading, is_exact_report, is_ordered, is_steady, rate, is_valid_input,
+  is_well_formed, passes,
 }
-import /core/show { Figure, Pose, PoseId, Show }
-import /core/track { movement_to, next_pose }
+import /core/show { Figure, Joint, Pose, PoseId, Show }
+import /core/track { movement_at, movement_to, next_pose }
 import ./air { air_drawn }
 import ./audit { is_permitted_show }
+import ./promises { has_one_cause }
 import ./remedy { goal_to_clear, is_goal_for, meets }
 
 // A goal names a movement by the pose that it ends at, which stays the same as frames are changed.
@@ -47,27 +49,54 @@ fn poses_in(show: Show, joint: Int, frames: Frames) -> List<PoseId> {
   ids
 }
 
-// Divides frames into runs that each draw a steady amount of air. The worst comes first, since
+// Divides frames into runs in which the same movements draw the air. The worst comes first, since
 // mending it often mends the others.
 fn steady_runs(figure: Figure, show: Show, frames: Frames) -> List<Frames> {
   claim every frame in frames.first..=frames.last {
     any run in result { run.first <= frame <= run.last }
   }
 
-  air = air_drawn(figure, show, frames)
   var runs = List<Frames>(), first = frames.first
-  chunks = air.chunks_by(amount => amount)
-  for done, run in chunks {
-    invariant first == frames.first + chunks[..done].sum(each => each.size)
+  while first <= frames.last {
     invariant every frame in frames.first..first {
       any each in runs { each.first <= frame <= each.last }
     }
 
-    runs.push(Frames { first, last: first + run.size - 1 })
-    first += run.size
+    last = steady_until(figure, show, first, frames.last)
+    runs.push(Frames { first, last })
+    first = last + 1
   }
 
+  air = air_drawn(figure, show, frames)
   runs.sorted_by(run => -air[run.first - frames.first])
+}
+
+// Returns the last frame, up to `latest`, whose air is drawn by the same movements as `first`'s.
+fn steady_until(figure: Figure, show: Show, first: Int, latest: Int) -> Int {
+  claim first <= result <= max(first, latest)
+  claim if is_well_formed(figure, show) { is_steady(figure, show, first, result) }
+
+  var last = first
+  while last < latest and have_same_air_users(figure, show, first, last + 1) { last += 1 }
+  last
+}
+
+fn have_same_air_users(figure: Figure, show: Show, frame: Int, other: Int) -> Bool {
+  for index, joint in figure.joints {
+    poses = show.tracks[index]
+    if next_pose(poses, frame) != next_pose(poses, other)
+        and (draws_air(joint, poses, frame) or draws_air(joint, poses, other)) {
+      return false
+    }
+  }
+
+  true
+}
+
+fn draws_air(joint: Joint, poses: [Pose], frame: Int) -> Bool {
+  claim if is_ordered(poses) { result == (rate(poses, frame, joint.air_per_unit) != 0) }
+
+  movement_at(poses, frame) is some(movement) and movement.air(joint) != 0
 }
 
 // Returns what keeps a show from meeting the goal, or none if it meets it.
@@ -77,6 +106,7 @@ pub fn Goal.violation(self, figure: Figure, show: Show) -> Violation? {
   claim if is_well_formed(figure, show) and result is some(found) {
     @narrowed_to(found) == goal_to_clear(show, found)
       and not meets(figure, show, @narrowed_to(found))
+      and has_one_cause(figure, show, found)
   }
 
   (limit, frames) = match self {
@@ -87,7 +117,13 @@ pub fn Goal.violation(self, figure: Figure, show: Show) -> Violation? {
     :enough_air(target) => (Limit.air, target)
   }
 
-  violations_of(figure, show, limit, frames.first, frames.last).first()
+  run = try violations_of(figure, show, limit, frames.first, frames.last).first()
+  if limit is not :air { return run }
+
+  // Since the goal was listed, a proposal may have moved the end of a movement into its frames.
+  last = steady_until(figure, show, run.first_frame, run.last_frame)
+  prove if is_well_formed(figure, show) { breaks(figure, show, limit, run.first_frame) }
+  violations_of(figure, show, limit, run.first_frame, last).first()
 }
 
 // A proposal can clear the middle of another goal's frames. What's left on each side is then a goal

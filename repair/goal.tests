@@ -11,7 +11,7 @@ test "a goal is narrowed to the first run of its frames that still breaks the li
   expect goal.violation(figure, show) is some(violation) and goal.narrowed_to(violation) == narrowed
 }
 
-test "an overload is divided where its air changes, and the worst part comes first" {
+test "an overload is divided where a movement starts or ends, and the worst part comes first" {
   figure = figure_of(2, air_capacity: 4)
   show = show_of([[cue(10, 0), cue(30, 100)], [cue(20, 0), cue(25, 10)]])
   overload = Violation { limit: :air, first_frame: 11, last_frame: 30, excess: 3 }
@@ -20,4 +20,10 @@ test "an overload is divided where its air changes, and the worst part comes fir
       first,
       last,
     }))
+}
+
+test "a goal for air is narrowed to one set of movements, and a hold's poses don't divide it" {
+  show = show_of([[cue(10, 0), cue(20, 50), cue(30, -10)], [cue(12, 0), cue(14, 0)]])
+  expect Goal.enough_air(Frames { first: 11, last: 30 }).violation(figure_of(2, 4), show)
+    == Violation { limit: :air, first_frame: 11, last_frame: 20, excess: 1 }
 }
