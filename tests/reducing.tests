@@ -130,3 +130,9 @@ test "a movement that timing mends keeps its size, even if the next draws just t
   repaired = repair(figure_of(2, air_capacity: 8), show).show
   expect frames_of(repaired)[0] == [8, 15] and positions_of(repaired)[0] == [0, 50]
 }
+
+test "a long recorded hold makes way to keep a reduction small" {
+  hold = List.filled_by(300, index => pose(10 + index, 0, advance: 3))
+  show = Show { frame_count: 400, tracks: [hold + [cue(310, 60, reduce: each(20, 60))]] }
+  expect mended(figure_of(1), show).tracks[0][300].position == 40
+}
