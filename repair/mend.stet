@@ -157,6 +157,11 @@ fn pursue(edit draft: Draft, goal: Goal, search_limit: Int) -> Outcome {
   claim draft.is_only_retimed() or has_no_remedy(draft.problem(goal))
   claim if result is :exhausted { has_no_remedy(draft.problem(goal)) }
 
+  // No search that was cut short is passed off as a failure, even one for a reduction's timing.
+  claim if result is not :found {
+    (result is :reached_limit) == find_timing returned :reached_limit
+  }
+
   draft.discard_trial()
   outcome = find_timing(edit draft, goal, search_limit)
   if outcome is :exhausted and find_reduction(edit draft, goal) { :found } else { outcome }
