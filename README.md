@@ -51,7 +51,7 @@ Each pose says how far a repair may change it. **By default, it can't be changed
 |-|-|
 | `passing` | Every frame of the repaired show was checked again, and none breaks a limit. |
 | `failing` | No permitted timing makes the show pass, and no reduction was found for the violations that remain. |
-| `undecided` | A violation had too many timings to rule out, so nothing was reduced for it. Narrow `max_advance` around it, or pass a larger `search_limit`. |
+| `undecided` | A violation had too many timings to rule out, alone or with a reduction, so nothing was reduced for it. Narrow `max_advance` around it, or pass a larger `search_limit`. |
 
 Bad input throws `motion::InvalidInput`, which names the joint or pose. Running out of memory throws `std::runtime_error`.
 
@@ -71,7 +71,7 @@ These hold for every call that returns a result. [core/meaning.stet](core/meanin
 - If some permitted timing of the drawn show would pass, no movement is reduced.
 - A proposal changes a position only if no permitted timing of the show, as the earlier proposals left it, clears the violation that it names without making something else worse. Which movements it then reduces, and how far, is only tested.
 - A show is marked as failing only if no permitted timing of the repaired show would pass. A reduction that would work can still be missed.
-- A show that doesn't pass is undecided exactly when a search was cut short, and the part of a violation that it was for is still broken. That a search isn't cut short before its limit is only tested.
+- A show that doesn't pass is undecided exactly when a part of a violation got no proposal after one of its searches was cut short, and is still broken. That includes the searches for a reduction's timing. That a search isn't cut short before its limit is only tested.
 
 **Proposals**
 

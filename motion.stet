@@ -45,7 +45,8 @@ pub data Repair {
 export const default_search_limit: u32 = 20_000
 
 // Proposes edits that clear a show's violations, and checks the result. `search_limit` is how many
-// choices of timing may be tried for each part of a violation, before it's left undecided.
+// choices of timing one search may try. Each part of a violation gets a search, and so does each
+// reduction that's tried for it.
 export fn repair(figure: Figure, show: Show, search_limit: u32 = default_search_limit) -> Repair
     fails InvalidInput {
   // A show is marked as passing only if none of its frames breaks a limit.

@@ -164,5 +164,5 @@ fn pursue(edit draft: Draft, goal: Goal, search_limit: Int) -> Outcome {
 
   draft.discard_trial()
   outcome = find_timing(edit draft, goal, search_limit)
-  if outcome is :exhausted and find_reduction(edit draft, goal) { :found } else { outcome }
+  if outcome is :exhausted { find_reduction(edit draft, goal, search_limit) } else { outcome }
 }

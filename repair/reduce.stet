@@ -5,7 +5,7 @@ import ./draft { Draft }
 import ./forbidden { forbidden_obstacle }
 import ./goal { Goal }
 import ./pull { Pull, pulls_for }
-import ./timing { find_timing, is_solved }
+import ./timing { Outcome, find_timing, is_solved }
 
 data Cut { pull: Pull, amount: Int }
 
@@ -13,44 +13,53 @@ data Cut { pull: Pull, amount: Int }
 // depths are tried in turn, before the first that works is refined.
 const depth_count = 8
 
-// Each depth gets a short search for a timing. One that gives up only makes the cut a little
-// deeper.
-const choices_per_depth = 200
+// Tries cuts for one goal, and remembers whether a search for their timing was cut short.
+type Reducer { goal: Goal, search_limit: Int, reached_limit: Bool = false }
+  claim every method {
+    @reached_limit == (old @reached_limit or find_timing returned :reached_limit)
+  }
 
 // If a reduction is found, it's left in the draft's trial.
-pub fn find_reduction(edit draft: Draft, goal: Goal) -> Bool {
+pub fn find_reduction(edit draft: Draft, goal: Goal, search_limit: Int) -> Outcome {
+  claim if result is not :found {
+    (result is :reached_limit) == find_timing returned :reached_limit
+  }
+
   draft.discard_trial()
   deepest = pulls_for(draft, goal)
     .map(pull => Cut { pull, amount: pull.room(draft) })
     .filter(cut => cut.amount > 0)
-  cuts = choose_cuts(edit draft, goal, deepest) else return false
-  if not try_cuts(edit draft, goal, cuts) { panic("these cuts worked before") }
+  var reducer = Reducer { goal, search_limit }
+  cuts = reducer.choose_cuts(edit draft, deepest) else {
+    return if reducer.reached_limit { :reached_limit } else { :exhausted }
+  }
+
+  if not reducer.try_cuts(edit draft, cuts) { panic("these cuts worked before") }
   trim(edit draft, goal, cuts)
-  true
+  :found
 }
 
 // A shortage of air is shared among the movements that cause it. For anything else, one movement
 // gives way if that's enough.
-fn choose_cuts(edit draft: Draft, goal: Goal, deepest: [Cut]) -> List<Cut>? {
-  if goal is not :enough_air(_) {
-    singles = deepest.filter_map(cut => scale_down(edit draft, goal, [cut]))
+fn Reducer.choose_cuts(edit self, edit draft: Draft, deepest: [Cut]) -> List<Cut>? {
+  if @goal is not :enough_air(_) {
+    singles = deepest.filter_map(cut => @scale_down(edit draft, [cut]))
     if singles.min_by(cuts => cuts[0].amount) is some(cuts) { return cuts }
   }
 
-  if scale_down(edit draft, goal, deepest) is some(cuts) { return cuts }
-  harmless = avoiding_zones(edit draft, goal, deepest)
-  if harmless == deepest { none } else { scale_down(edit draft, goal, harmless) }
+  if @scale_down(edit draft, deepest) is some(cuts) { return cuts }
+  harmless = avoiding_zones(edit draft, @goal, deepest)
+  if harmless == deepest { none } else { @scale_down(edit draft, harmless) }
 }
 
 // Returns the smallest share of some cuts that was found to meet the goal.
-fn scale_down(edit draft: Draft, goal: Goal, deepest: [Cut]) -> List<Cut>? {
+fn Reducer.scale_down(edit self, edit draft: Draft, deepest: [Cut]) -> List<Cut>? {
   whole = try deepest.map(cut => cut.amount).max()
   var too_little = 0
   while too_little < whole {
     part = min(too_little + whole.ceil_div(depth_count), whole)
-    if try_cuts(edit draft, goal, scaled(deepest, part, whole)) {
-      least =
-        bisect(too_little, part, each => try_cuts(edit draft, goal, scaled(deepest, each, whole)))
+    if @try_cuts(edit draft, scaled(deepest, part, whole)) {
+      least = bisect(too_little, part, each => @try_cuts(edit draft, scaled(deepest, each, whole)))
       return scaled(deepest, least, whole)
     }
 
@@ -82,10 +91,15 @@ fn avoiding_zones(edit draft: Draft, goal: Goal, take cuts: List<Cut>) -> List<C
   cuts
 }
 
-fn try_cuts(edit draft: Draft, goal: Goal, cuts: [Cut]) -> Bool {
+// A goal may need dozens of these searches, so each gives up after fairly few dead ends. That still
+// lets a long row of poses make way for one another.
+fn Reducer.try_cuts(edit self, edit draft: Draft, cuts: [Cut]) -> Bool {
   draft.discard_trial()
   make_cuts(edit draft, cuts)
-  find_timing(edit draft, goal, choices_per_depth) is :found
+  dead_end_limit = max(200, @search_limit / 100)
+  outcome = find_timing(edit draft, @goal, @search_limit, dead_end_limit)
+  if outcome is :reached_limit { @reached_limit = true }
+  outcome is :found
 }
 
 // Replaces the trial's cuts, and keeps its timing.

@@ -23,27 +23,34 @@ pub type Outcome = found | exhausted | reached_limit
 // `ruled_out` is the dead end of the promising half, once the search has gone on to the rest.
 data Choice { split: Split, ruled_out: DeadEnd? = none }
 
-// If a timing is found, it's left in the draft's trial.
-pub fn find_timing(edit draft: Draft, goal: Goal, search_limit: Int) -> Outcome {
+// If a timing is found, it's left in the draft's trial. The search makes no further choice once it
+// has made `search_limit` of them, or has met `dead_end_limit` dead ends.
+pub fn find_timing(
+  edit draft: Draft,
+  goal: Goal,
+  search_limit: Int,
+  dead_end_limit: Int = Int.max_value(),
+) -> Outcome {
   // The search changes only the trial's timing.
   claim draft.continues(old draft) and have_same_positions(old draft.trial, draft.trial)
 
   // It's only exhausted if no permitted timing of the whole show would do.
   claim if (old draft).is_untried() and result is :exhausted { has_no_remedy(draft.problem(goal)) }
 
-  var choices = List<Choice>(), choices_made = 0
+  var choices = List<Choice>(), choices_made = 0, dead_ends_met = 0
   loop {
     invariant if (old draft).is_untried() { is_searching(draft, goal, choices) }
 
     obstacle = find_obstacle(draft, goal) else return :found
     match take obstacle {
       :split(split) => {
-        if choices_made >= search_limit { return :reached_limit }
+        if choices_made >= search_limit or dead_ends_met >= dead_end_limit { return :reached_limit }
         choices_made += 1
         draft.confine(split.pose, split.promising)
         choices.push(Choice { split })
       }
       :dead_end(dead_end) => {
+        dead_ends_met += 1
         if not backtrack(edit draft, edit choices, dead_end, proof_only(goal)) { return :exhausted }
       }
     }

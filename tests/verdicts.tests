@@ -38,3 +38,9 @@ test "one undecided violation makes the verdict undecided, whatever becomes of t
 test "a search that needs exactly its limit isn't cut short" {
   expect repair(figure_of(1), show_of([hasty]), search_limit: 1).verdict == :passing
 }
+
+test "a reduction whose timing wasn't searched in full is undecided, and a larger limit finds it" {
+  show = show_of([[pose(20, 0, advance: 3), cue(24, 80, reduce: 10)]])
+  expect repair(figure_of(1), show, search_limit: 0).verdict == :undecided
+  expect repair(figure_of(1), show, search_limit: 1).verdict == :passing
+}
