@@ -136,3 +136,10 @@ test "a long recorded hold makes way to keep a reduction small" {
   show = Show { frame_count: 400, tracks: [hold + [cue(310, 60, reduce: each(20, 60))]] }
   expect mended(figure_of(1), show).tracks[0][300].position == 40
 }
+
+test "a movement that can get out of the way isn't reduced along with one that can't" {
+  nod: List<Pose> = [pose(20, 0, advance: 10), pose(25, 10, advance: 10, reduce: 10)]
+  sweep: List<Pose> = [cue(20, 0), cue(25, 50, reduce: 10)]
+  show = mended(figure_of(2, air_capacity: 8), show_of([nod, sweep]))
+  expect positions_of(show) == [[0, 10], [0, 40]] and frames_of(show)[0] == [18, 20]
+}
