@@ -82,3 +82,29 @@ pub fn random_turns(edit rng: Rng) -> (Figure, Show) {
 
   (figure, Show { frame_count: frame + 1, tracks })
 }
+
+// Three joints that each make one gesture at about the same time, with little air between them.
+pub fn random_gestures(seed: u32) -> (Figure, Show) {
+  var rng = random.new(seed), tracks = List<List<Pose>>()
+  for _ in 0..3 {
+    var poses = List<Pose>()
+    for frame in [3 + rng.below(2), 5 + rng.below(2)] {
+      poses.push(Pose {
+        frame,
+        position: rng.below(13) - 6,
+        max_advance: rng.below(4),
+        max_reduction: rng.below(8),
+      })
+    }
+
+    tracks.push(poses)
+  }
+
+  figure = Figure {
+    joints: List.filled(3, Joint { lowest: -6, highest: 6, max_speed: 12, air_per_unit: 1 }),
+    forbidden: [random_combination(edit rng, 3)],
+    air_capacity: 1 + rng.below(6),
+  }
+
+  (figure, Show { frame_count: 8, tracks })
+}

@@ -6,7 +6,7 @@ import /core/show { Combination, Figure, Show }
 import /motion { repair }
 import /repair/proposal { Proposal }
 import ./model { applied }
-import ./random_shows { random_combination, random_show, random_turns }
+import ./random_shows { random_combination, random_gestures, random_show, random_turns }
 import ./sketch { positions_of }
 
 test "a show that some permitted timing would mend passes, with nothing reduced" (seeds: [u32; 4]) {
@@ -104,24 +104,55 @@ test "each proposal is permitted, does what it says and makes nothing worse" (se
   }
 }
 
+// Gives `drawn` the positions of `sized`, and tries each of its timings on a violation of `show`.
+fn could_timing_clear(
+  figure: Figure,
+  take drawn: Show,
+  show: Show,
+  sized: Show,
+  violation: Violation,
+) -> Bool {
+  for joint, poses in sized.tracks {
+    for index, pose in poses { drawn.tracks[joint][index].position = pose.position }
+  }
+
+  model.any_timing(
+    drawn,
+    timing => is_cleared(figure, show, timing, violation)
+      and is_nothing_worse(figure, show, timing),
+  )
+}
+
 test "no timing would have done what a reduction does" (seeds: [u32; 4]) {
   set_time_limit(120s)
   for seed in seeds {
     (figure, drawn) = random_show(seed, 3, 3, 3)
-    var show = copy drawn, untimed = copy drawn
+    var show = copy drawn
     for proposal in repair(figure, drawn).proposals {
       if proposal.edits.any(change => change.new_position != change.old_position) {
-        expect not model.any_timing(
-          untimed,
-          timing => is_cleared(figure, show, timing, proposal.clears)
-            and is_nothing_worse(figure, show, timing),
-        )
+        expect not could_timing_clear(figure, drawn, show, show, proposal.clears)
       }
 
       show = applied(show, proposal)
-      for change in proposal.edits {
-        untimed.tracks[change.pose.joint][change.pose.index].position = change.new_position
+    }
+  }
+}
+
+test "no timing would have spared any one of the joints that a proposal reduces" (seeds: [u32; 4]) {
+  set_time_limit(120s)
+  for seed in seeds {
+    (figure, drawn) = if seed % 4 == 0 { random_show(seed, 3, 3, 3) } else { random_gestures(seed) }
+    var show = copy drawn
+    for proposal in repair(figure, drawn, search_limit: u32.max_value()).proposals {
+      next = applied(show, proposal)
+      for joint, poses in show.tracks {
+        var spared = copy next
+        spared.tracks[joint] = poses
+        if positions_of(spared) == positions_of(next) { continue }
+        expect not could_timing_clear(figure, drawn, show, spared, proposal.clears)
       }
+
+      show = next
     }
   }
 }
