@@ -24,7 +24,7 @@
 - Timing has failed for a part when no permitted timing of the whole show clears it without making something else worse. A reduction is then combined with whatever timing keeps it small.
 - The search for a reduction's timing also gives up after `search_limit` / 100 dead ends, or 200 if that's more. The reduction may then be deeper than it has to be, and if none is found, the part is undecided.
 - A part that's undecided isn't searched again, and the later parts of its violation aren't tried.
-- A shortage of air is shared among the movements that cause it, in proportion to how far each may be reduced. For any other violation, one movement gives way if that's enough.
+- A shortage of air is shared among the movements that cause it, in proportion to how far each may be reduced. For any other violation, one movement gives way if that's enough. A joint is left out of a shared reduction if timing is found that makes the other joints' shares enough.
 - When a movement is reduced, the poses beyond it follow as far as they must for no other movement to grow. Each of those needs its own `max_reduction`.
 - A later proposal may take back an earlier one's change of timing, but doesn't restore a movement's size.
 - Frames, positions, allowances and a joint's limits have to fit in 32 bits.

@@ -34,8 +34,7 @@ pub fn find_reduction(edit draft: Draft, goal: Goal, search_limit: Int) -> Outco
     return if reducer.reached_limit { :reached_limit } else { :exhausted }
   }
 
-  if not reducer.try_cuts(edit draft, cuts) { panic("these cuts worked before") }
-  trim(edit draft, goal, cuts)
+  reducer.make_needed_cuts(edit draft, cuts)
   :found
 }
 
@@ -51,6 +50,37 @@ fn Reducer.choose_cuts(edit self, edit draft: Draft, deepest: [Cut]) -> List<Cut
   harmless = avoiding_zones(edit draft, @goal, deepest)
   if harmless == deepest { none } else { @scale_down(edit draft, harmless) }
 }
+
+// Takes cuts that work, and leaves in the trial only those whose joints no timing could spare.
+fn Reducer.make_needed_cuts(edit self, edit draft: Draft, take cuts: List<Cut>) {
+  loop {
+    made = @make_trimmed_cuts(edit draft, cuts)
+    if joints_of(made).size == 1 { return }
+    fewer = @spare_joints(edit draft, made)
+    if fewer == made { break }
+    cuts = fewer
+  }
+
+  // Trying to spare a joint has replaced the trial.
+  _ = @make_trimmed_cuts(edit draft, cuts)
+}
+
+fn Reducer.make_trimmed_cuts(edit self, edit draft: Draft, cuts: [Cut]) -> List<Cut> {
+  if not @try_cuts(edit draft, cuts) { panic("these cuts worked before") }
+  trim(edit draft, @goal, cuts)
+}
+
+// Drops the cuts on each joint in turn, if the rest work with some timing.
+fn Reducer.spare_joints(edit self, edit draft: Draft, take cuts: List<Cut>) -> List<Cut> {
+  for joint in joints_of(cuts) {
+    rest = cuts.filter(cut => cut.pull.pose.joint != joint)
+    if @try_cuts(edit draft, rest) { cuts = rest }
+  }
+
+  cuts
+}
+
+fn joints_of(cuts: [Cut]) -> Set<Int> { Set.of(cuts.map(cut => cut.pull.pose.joint)) }
 
 // Returns the smallest share of some cuts that was found to meet the goal.
 fn Reducer.scale_down(edit self, edit draft: Draft, deepest: [Cut]) -> List<Cut>? {
@@ -108,8 +138,8 @@ fn make_cuts(edit draft: Draft, cuts: [Cut]) {
   for cut in cuts { cut.pull.apply(edit draft, cut.amount) }
 }
 
-// Gives back as much of each cut as the trial's timing can do without.
-fn trim(edit draft: Draft, goal: Goal, take cuts: List<Cut>) {
+// Gives back as much of each cut as the trial's timing can do without, and returns what's left.
+fn trim(edit draft: Draft, goal: Goal, take cuts: List<Cut>) -> List<Cut> {
   for index in reverse 0..cuts.size {
     needed = bisect(-1, cuts[index].amount, amount => {
       cuts[index].amount = amount
@@ -121,6 +151,7 @@ fn trim(edit draft: Draft, goal: Goal, take cuts: List<Cut>) {
   }
 
   make_cuts(edit draft, cuts)
+  cuts.filter(cut => cut.amount > 0)
 }
 
 // Given a number that's too little and one that works, returns one that works where one less
