@@ -1,9 +1,10 @@
 // Recorded tracks have a pose in every frame. These tests run out of time if a repair goes over the
 // whole track for each of its poses.
 
-import /core/show { Show }
+import /core/limits { Limit }
+import /core/show { Combination, Show }
 import /motion { repair }
-import ./sketch { figure_of, pose }
+import ./sketch { figure_of, pose, zone }
 
 const frame_count = 108_000
 
@@ -12,4 +13,21 @@ test "a joint that's parked out of range for an hour is soon found to have no re
   poses =
     List.filled_by(frame_count, frame => pose(frame, min(95 + 10 * frame, 105), reduce: reduce))
   expect repair(figure_of(1), Show { frame_count, tracks: [poses] }).verdict == :failing
+}
+
+test "a recorded track that may not be changed is soon found to fail, whatever limit it breaks" {
+  var figure = figure_of(1)
+  (figure.joints[0].lowest, figure.joints[0].highest) = (-frame_count, frame_count)
+  match each(Limit.range(0), Limit.speed(0), Limit.forbidden(0), Limit.air) {
+    :range(_) => figure.joints[0].highest = 0
+    :speed(_) => figure.joints[0].max_speed = 0
+    :forbidden(_) => figure.forbidden = [Combination { zones: [zone(0, 1, frame_count)] }]
+    :air => figure.air_capacity = 0
+  }
+
+  // The joint climbs to this height, and then either holds still or trembles.
+  (height, tremble) = each((1, 0), (1, 1), (frame_count, 0))
+  poses =
+    List.filled_by(frame_count, frame => pose(frame, min(frame, height) + frame % 2 * tremble))
+  expect repair(figure, Show { frame_count, tracks: [poses] }).verdict == :failing
 }
