@@ -20,7 +20,7 @@
 - A movement's speed and air per frame are rounded up. Positions between poses are rounded toward where the movement started.
 - A joint that jumps right over a zone between two frames counts as occupying it in the second.
 - A violation is a run of frames that break the same limit. They're listed, and mended, in the order range, speed, forbidden combination, air.
-- A violation is mended in parts: a pose that's out of range, a movement that's too fast, or frames in which the same movements draw too much air. A part that can't be wholly cleared gets no edit. If a proposal clears the middle of another part, each side becomes a part of its own.
+- A violation is mended in parts: a pose or a hold that's out of range, a movement that's too fast, or frames in which the same movements draw too much air. A part that can't be wholly cleared gets no edit. If a proposal clears the middle of another part, each side becomes a part of its own.
 - Timing has failed for a part when no permitted timing of the whole show clears it without making something else worse. A reduction is then combined with whatever timing keeps it small.
 - The search for a reduction's timing also gives up after `search_limit` / 100 dead ends, or 200 if that's more. The reduction may then be deeper than it has to be, and if none is found, the part is undecided.
 - A part that's undecided isn't searched again, and the later parts of its violation aren't tried.

@@ -5,8 +5,8 @@ part proofs/goal
 import /core/frames { Frames }
 import /core/limits { Limit, Violation, violations_of }
 import /core/meaning {
-  at_pose, breaks, heading, is_exact_report, is_ordered, is_steady, rate, is_valid_input,
-  is_well_formed, passes,
+  at_pose, breaks, heading, is_exact_report, is_ordered, is_pose_of, pose_of, is_steady, rate,
+  is_valid_input, is_well_formed, passes,
 }
 import /core/show { Figure, Joint, Pose, PoseId, Show }
 import /core/track { movement_at, movement_to, next_pose }
@@ -25,11 +25,28 @@ pub fn goals_for(figure: Figure, show: Show, violation: Violation) -> List<Goal>
 
   frames = Frames { first: violation.first_frame, last: violation.last_frame }
   match violation.limit {
-    :range(joint) => poses_in(show, joint, frames).map(id => Goal.in_range(id))
+    :range(joint) => holds_in(show, joint, frames).map(id => Goal.in_range(id))
     :speed(joint) => poses_in(show, joint, frames).map(id => Goal.slow_enough(id))
     :forbidden(index) => [Goal.apart(index, frames)]
     :air => steady_runs(figure, show, frames).map(run => Goal.enough_air(run))
   }
+}
+
+// A hold's poses can only be reduced together, so this lists just the first of each.
+fn holds_in(show: Show, joint: Int, frames: Frames) -> List<PoseId> {
+  claim if is_ordered(show.tracks[joint]) {
+    every pose in show.tracks[joint] {
+      if frames.first <= pose.frame <= frames.last {
+        any id in result {
+          id.joint == joint and is_pose_of(show, id) and pose_of(show, id).position == pose.position
+        }
+      }
+    }
+  }
+
+  var ids = poses_in(show, joint, frames)
+  ids.dedup_by(id => show.pose(id).position)
+  ids
 }
 
 fn poses_in(show: Show, joint: Int, frames: Frames) -> List<PoseId> {

@@ -24,10 +24,14 @@ fn Pull.direction(self, poses: [Pose]) -> Int {
 // A pose that starts to follow once a pull is longer than `slack`.
 data Follower { pose: PoseId, slack: Int }
 
-fn Pull.followers(self, draft: Draft, amount: Int) -> List<Follower> {
+// Returns as much of `amount` as the animator's allowances and the joint's range permit, and the
+// poses that follow a pull of that length.
+fn Pull.reach(self, draft: Draft, amount: Int) -> (Int, List<Follower>) {
   poses = draft.trial.tracks[@pose.joint]
-  var followers = List<Follower>(), pose = @pose, slack = 0
-  while slack < amount {
+  distance = (poses[@pose.index - @end.outward].position - poses[@pose.index].position).abs()
+  var length = min(amount, distance), followers = List<Follower>(), pose = @pose, slack = 0
+  while slack < length {
+    length = min(length, slack + leeway(draft, pose, @direction(poses)))
     followers.push(Follower { pose, slack })
     next = PoseId { ..pose, index: pose.index + @end.outward }
     if not draft.trial.has_pose(next) { break }
@@ -35,19 +39,11 @@ fn Pull.followers(self, draft: Draft, amount: Int) -> List<Follower> {
     pose = next
   }
 
-  followers
+  (length, followers)
 }
 
-// Returns the longest pull that the animator's allowances and the joint's range permit.
-pub fn Pull.room(self, draft: Draft) -> Int {
-  poses = draft.trial.tracks[@pose.joint]
-  var room = (poses[@pose.index - @end.outward].position - poses[@pose.index].position).abs()
-  for follower in @followers(draft, room) {
-    room = min(room, follower.slack + leeway(draft, follower.pose, @direction(poses)))
-  }
-
-  room
-}
+// Returns the longest pull that's permitted.
+pub fn Pull.room(self, draft: Draft) -> Int { @reach(draft, Int.max_value()).0 }
 
 fn leeway(draft: Draft, id: PoseId, direction: Int) -> Int {
   joint = draft.figure.joints[id.joint]
@@ -59,9 +55,9 @@ fn leeway(draft: Draft, id: PoseId, direction: Int) -> Int {
 
 // Pulls by `amount` in the draft's trial, or as far as there's room.
 pub fn Pull.apply(self, edit draft: Draft, amount: Int) {
-  length = min(amount, @room(draft))
+  (length, followers) = @reach(draft, amount)
   direction = @direction(draft.trial.tracks[@pose.joint])
-  for follower in @followers(draft, length) {
+  for follower in followers {
     draft.shift_position(follower.pose, (length - follower.slack) * direction)
   }
 }
