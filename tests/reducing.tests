@@ -143,3 +143,9 @@ test "a movement that can get out of the way isn't reduced along with one that c
   show = mended(figure_of(2, air_capacity: 8), show_of([nod, sweep]))
   expect positions_of(show) == [[0, 10], [0, 40]] and frames_of(show)[0] == [18, 20]
 }
+
+test "a larger allowance doesn't lose a reduction that just misses a forbidden zone" {
+  figure = figure_of(2, forbidden: [zone(0, 0, 35), zone(1, 10, 10)])
+  show = show_of([[cue(20, 0), cue(24, 90, reduce: each(50, 90))], [cue(50, 0), cue(60, 10)]])
+  expect positions_of(mended(figure, show)) == [[0, 40], [0, 10]]
+}
