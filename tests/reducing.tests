@@ -1,4 +1,5 @@
-import /core/show { Figure, Joint, Pose, Show }
+import /core/limits { Limit }
+import /core/show { Combination, Figure, Joint, Pose, Show }
 import /motion { repair }
 import ./sketch { cue, figure_of, frames_of, pose, positions_of, show_of, zone }
 
@@ -148,4 +149,23 @@ test "a larger allowance doesn't lose a reduction that just misses a forbidden z
   figure = figure_of(2, forbidden: [zone(0, 0, 35), zone(1, 10, 10)])
   show = show_of([[cue(20, 0), cue(24, 90, reduce: each(50, 90))], [cue(50, 0), cue(60, 10)]])
   expect positions_of(mended(figure, show)) == [[0, 40], [0, 10]]
+}
+
+type Position = Int where 1 <= it <= 89
+
+test "a cut that's just enough is found, even if any deeper one is forbidden" (
+  size: Position,
+  spare: u8,
+) {
+  var figure = figure_of(2, forbidden: [zone(0, 0, size - 1), zone(1, 1, 1)])
+  figure.joints[0].max_speed = 90
+  match each(Limit.range(0), Limit.speed(0), Limit.forbidden(1), Limit.air) {
+    :range(_) => figure.joints[0].highest = size
+    :speed(_) => figure.joints[0].max_speed = size
+    :forbidden(_) => figure.forbidden.push(Combination { zones: [zone(0, size + 1, 100)] })
+    :air => figure.air_capacity = size
+  }
+
+  show = show_of([[cue(20, 0), cue(21, 90, reduce: 90 - size + spare)], [cue(50, 0), cue(60, 1)]])
+  expect positions_of(mended(figure, show)) == [[0, size], [0, 1]]
 }
