@@ -86,8 +86,7 @@ fn joints_of(cuts: [Cut]) -> Set<Int> { Set.of(cuts.map(cut => cut.pull.pose.joi
 fn Reducer.scale_down(edit self, edit draft: Draft, deepest: [Cut]) -> List<Cut>? {
   whole = try deepest.map(cut => cut.amount).max()
   var too_little = 0
-  while too_little < whole {
-    part = min(too_little + whole.ceil_div(depth_count), whole)
+  for part in depths_to_try(edit draft, @goal, deepest, whole) {
     if @try_cuts(edit draft, scaled(deepest, part, whole)) {
       least = bisect(too_little, part, each => @try_cuts(edit draft, scaled(deepest, each, whole)))
       return scaled(deepest, least, whole)
@@ -97,6 +96,32 @@ fn Reducer.scale_down(edit self, edit draft: Draft, deepest: [Cut]) -> List<Cut>
   }
 
   none
+}
+
+// Returns even steps up to `whole`, and the depth that just meets the goal without any retiming.
+fn depths_to_try(edit draft: Draft, goal: Goal, deepest: [Cut], whole: Int) -> List<Int> {
+  draft.discard_trial()
+  var depths = List<Int>(), previous = 0, was_met = false
+  while previous < whole {
+    part = min(previous + whole.ceil_div(depth_count), whole)
+    if not was_met and meets_goal(edit draft, goal, scaled(deepest, part, whole)) {
+      was_met = true
+      depths.push(
+        bisect(previous, part, each => meets_goal(edit draft, goal, scaled(deepest, each, whole)))
+      )
+    }
+
+    depths.push_unique(part)
+    previous = part
+  }
+
+  depths
+}
+
+// This doesn't ask whether the cuts make anything else worse.
+fn meets_goal(edit draft: Draft, goal: Goal, cuts: [Cut]) -> Bool {
+  make_cuts(edit draft, cuts)
+  goal.violation(draft.figure, draft.trial) is none
 }
 
 fn scaled(cuts: [Cut], part: Int, whole: Int) -> List<Cut> {
