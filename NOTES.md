@@ -1,10 +1,13 @@
 # Notes
 
 ## Open questions
+- **Should a collision between two frames count?** The spec speaks of frames, so it doesn't. If one joint leaves its zone and another enters its own between the same two frames, the show passes, although both may be inside for part of that time. Repairs often end up there, since they change as little as they can. Counting a zone as occupied in the frame after a joint leaves it would close the gap, but would refuse some shows that are safe.
 - **Is the air supply's capacity a flow or a tank?** It's taken as a flow: so much air in each frame, with nothing saved up. A figure with a tank may manage bursts that are reported here.
 - **Which timing changes are permitted?** The animator says, pose by pose: an unlocked pose may come up to `max_advance` frames earlier. It never comes later than drawn, or passes another pose of its joint.
 - **May a locked pose be made smaller?** The spec locks only its frame, so it may, if its `max_reduction` allows that.
 - **May a movement be reduced when there are too many timings to rule out?** No: timing hasn't been shown to fail, so the violation remains and the verdict is `undecided`. Allowing it would repair more shows in which dozens of joints are short of air at once.
+- **Should a reduction be taken back if a later one makes it needless?** It isn't, since timing had failed when it was proposed. So an arm can be reduced because another joint has the air that it needs to start earlier, although that joint is reduced next and frees it. Numbering the joints the other way round would spare the arm. Taking reductions back would mean repairing the show again in another order.
+- **Must every repair that needs a reduction be found?** No. Only the movements in a violation are reduced for it, and an earlier reduction isn't reconsidered. So a show can be `failing` although shrinking some other movement would have made room.
 
 ## Rules that must always hold
 1. A performance is marked as passing only if, in every frame, each joint is within its range and speed, the air is enough, and no forbidden combination occurs.
@@ -22,6 +25,7 @@
 - A violation is a run of frames that break the same limit. They're listed, and mended, in the order range, speed, forbidden combination, air.
 - A violation is mended in parts: a pose or a hold that's out of range, a movement that's too fast, or frames in which the same movements draw too much air. A part that can't be wholly cleared gets no edit. If a proposal clears the middle of another part, each side becomes a part of its own.
 - Timing has failed for a part when no permitted timing of the whole show clears it without making something else worse. A reduction is then combined with whatever timing keeps it small.
+- Range and speed are compared pose by pose, and air and forbidden combinations frame by frame. So if a pose stays out of range, a proposal may leave its joint out of range for longer, though no farther.
 - The search for a reduction's timing also gives up after `search_limit` / 100 dead ends, or 200 if that's more. The reduction may then be deeper than it has to be, and if none is found, the part is undecided.
 - A part that's undecided isn't searched again, and the later parts of its violation aren't tried.
 - A shortage of air is shared among the movements that cause it, in proportion to how far each may be reduced. For any other violation, one movement gives way if that's enough. A joint is left out of a shared reduction if timing is found that makes the other joints' shares enough.

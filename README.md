@@ -33,7 +33,7 @@ int main() {
 
 ## What goes in
 
-Numbers are whole, in units that you choose, so choose fine ones. Each joint has a track of poses, and travels at a steady speed from one to the next. It draws `air_per_unit` for each unit of travel, and all the joints together may draw `air_capacity` in a frame. A forbidden combination is a list of zones, such as "arm above 100 and head beyond 25", that mustn't all be occupied in one frame.
+Numbers are whole, in units that you choose, so choose fine ones. Each joint has a track of poses, and travels at a steady speed from one to the next. It draws `air_per_unit` for each unit of travel, and all the joints together may draw `air_capacity` in a frame. A forbidden combination is a list of zones, such as "arm above 100 and head beyond 25", that mustn't all be occupied in one frame. Two joints can still meet between frames, so to rule that out, widen each zone at both ends by its joint's `max_speed`.
 
 Each pose says how far a repair may change it. **By default, it can't be changed at all.**
 
@@ -56,6 +56,12 @@ Each pose says how far a repair may change it. **By default, it can't be changed
 Bad input throws `motion::InvalidInput`, which names the joint or pose. Running out of memory throws `std::runtime_error`.
 
 An hour of 64 joints at 30 frames a second is checked in about 1 s, and its 7,700 violations are repaired in about 6 s. Dozens of joints that are short of air throughout are far slower: each undecided overload takes about a second, so a minute of such a show can take over a minute.
+
+A call has no time limit, and a few shapes of show take time that grows with the square of their length. Each of these takes from 2 to 20 s:
+
+- Four minutes of a track that has a pose in every frame, all free to come earlier. A locked pose every few seconds avoids that.
+- A collision between two such tracks that lasts for 100 s.
+- A 16-minute hold that may be reduced, and that another joint runs into every 2 s.
 
 ## What's proved
 

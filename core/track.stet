@@ -56,7 +56,7 @@ pub fn position_at(poses: [Pose], frame: Int) -> Int {
 }
 
 // A joint that has jumped right over a zone since the last frame counts as occupying it. Otherwise
-// a fast enough movement could hide a collision between two frames.
+// a fast enough movement could pass through a narrow zone unseen.
 pub fn occupies(poses: [Pose], zone: Zone, frame: Int) -> Bool {
   claim if is_ordered(poses) and zone.lowest <= zone.highest {
     result == meaning.is_occupied(poses, zone, frame)
