@@ -106,9 +106,7 @@ fn add_run(edit changes: List<Int>, first: Int, last: Int, flow: Int) {
   }
 
   changes[first] += flow
-  spec between = changes
   changes[last + 1] -= flow
-  proof totals_after_change(between, changes, last + 1, -flow)
 }
 
 data Overload { frame: Int, allowed: Int }

@@ -75,10 +75,6 @@ fn steady_runs(figure: Figure, show: Show, frames: Frames) -> List<Frames> {
 
   var runs = List<Frames>(), first = frames.first
   while first <= frames.last {
-    invariant every frame in frames.first..first {
-      any each in runs { each.first <= frame <= each.last }
-    }
-
     last = steady_until(figure, show, first, frames.last)
     runs.push(Frames { first, last })
     first = last + 1

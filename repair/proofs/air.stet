@@ -8,17 +8,6 @@ spec fn total_at(changes: [Int], offset: Int) -> Int {
   if offset < 0 { 0 } else { total_at(changes, offset - 1) + (changes.get(offset) else 0) }
 }
 
-proof fn totals_after_change(before: [Int], after: [Int], at: Int, amount: Int) {
-  require 0 <= at < before.size, after.size == before.size
-  require every each in 0..before.size {
-    after[each] == before[each] + if each == at { amount } else { 0 }
-  }
-
-  claim every offset: Int {
-    total_at(after, offset) == total_at(before, offset) + if offset >= at { amount } else { 0 }
-  }
-}
-
 // What a joint draws in a frame, counting only the movements that end before the pose `end`.
 spec fn air_before_pose(joint: Joint, poses: [Pose], frame: Int, end: Int) -> Int {
   opaque

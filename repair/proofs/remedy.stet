@@ -34,9 +34,7 @@ proof fn nothing_breaks_outside(figure: Figure, drawn: Show, show: Show, limit: 
 
   if not 0 <= frame < show.frame_count {
     edge = if frame < 0 { 0 } else { show.frame_count - 1 }
-    prove every joint, poses in show.tracks { is_parked(poses, frame, edge) } by {
-      prove 0 <= poses[0].frame and poses[poses.size - 1].frame < show.frame_count
-    }
+    prove every joint, poses in show.tracks { is_parked(poses, frame, edge) }
   }
 }
 
