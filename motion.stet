@@ -3,7 +3,8 @@
 
 import ./core/limits { Limit, Violation, find_violations }
 import ./core/meaning {
-  breaks, have_same_positions, is_exact_report, is_valid_input, passes, reports,
+  breaks, have_same_positions, is_exact_report, is_valid_input, never_collides, passes,
+  passing_show_never_collides, reports,
 }
 import ./core/show { Figure, Show }
 import ./core/validate { InvalidInput, validate }
@@ -16,9 +17,11 @@ import ./repair/remedy { could_pass, is_passing_timing }
 // Examines every frame of a show. It passes if there are no violations.
 export fn check(figure: Figure, show: Show) -> List<Violation> fails InvalidInput {
   claim if succeeds { is_exact_report(result, figure, show) }
+  claim if succeeds and result.is_empty() { never_collides(figure, show) }
   claim if succeeds { is_valid_input(figure, show) }
 
   validate(figure, show)
+  proof passing_show_never_collides(figure, show)
   find_violations(figure, show)
 }
 
@@ -55,6 +58,9 @@ export fn repair(figure: Figure, show: Show, search_limit: u32 = default_search_
       every frame in 0..show.frame_count { not breaks(figure, result.show, limit, frame) }
     }
   }
+
+  // The machinery keeps moving between frames, and a passing show doesn't collide there either.
+  claim if succeeds and result.verdict is :passing { never_collides(figure, result.show) }
 
   claim if succeeds { (result.verdict is :passing) == result.remaining.is_empty() }
   claim if succeeds and passes(figure, result.show) { result.verdict is :passing }
@@ -103,6 +109,7 @@ export fn repair(figure: Figure, show: Show, search_limit: u32 = default_search_
 
   remaining = find_violations(figure, mended.show)
   prove remaining.is_empty() or reports(remaining, remaining[0].limit, remaining[0].first_frame)
+  proof passing_show_never_collides(figure, mended.show)
   verdict: Verdict = if remaining.is_empty() {
     :passing
   } else if mended.reached_limit {

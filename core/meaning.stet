@@ -144,6 +144,46 @@ pub spec fn are_occupied(zones: [Zone], show: Show, frame: Int) -> Bool {
   }
 }
 
+// The instant that's `step / steps` of the way from the frame before `frame` to `frame` itself.
+pub spec data Instant { frame: Int, step: Int, steps: Int }
+
+// A joint that moves steadily from pose to pose is inside the zone at that instant. Nothing is
+// rounded: positions are multiplied by the movement's duration instead.
+pub spec fn is_inside_at(poses: [Pose], zone: Zone, instant: Instant) -> Bool {
+  index = heading(poses, instant.frame)
+  if poses.size == 0 { return false }
+  if index == 0 { return zone.lowest <= poses[0].position <= zone.highest }
+  if index == poses.size {
+    return zone.lowest <= poses[index - 1].position <= zone.highest
+  }
+
+  (start, end) = (poses[index - 1], poses[index])
+  elapsed = (instant.frame - 1 - start.frame) * instant.steps + instant.step
+  duration = (end.frame - start.frame) * instant.steps
+  zone.lowest * duration
+    <= start.position * duration + (end.position - start.position) * elapsed
+    <= zone.highest * duration
+}
+
+pub spec fn collides_at(figure: Figure, show: Show, instant: Instant) -> Bool {
+  any combination in figure.forbidden {
+    every zone in combination.zones {
+      0 <= zone.joint < show.tracks.size and is_inside_at(show.tracks[zone.joint], zone, instant)
+    }
+  }
+}
+
+pub spec fn is_instant_of(show: Show, instant: Instant) -> Bool {
+  0 <= instant.frame < show.frame_count and 0 <= instant.step <= instant.steps and instant.steps > 0
+}
+
+// No forbidden combination occurs at any instant, at a frame or between two.
+pub spec fn never_collides(figure: Figure, show: Show) -> Bool {
+  every instant: Instant {
+    if is_instant_of(show, instant) { not collides_at(figure, show, instant) }
+  }
+}
+
 pub spec fn has_limit(figure: Figure, limit: Limit) -> Bool {
   match limit {
     :range(joint) | :speed(joint) => 0 <= joint < figure.joints.size

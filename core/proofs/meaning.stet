@@ -39,3 +39,66 @@ pub proof fn at_pose(poses: [Pose], index: Int) {
   require is_ordered(poses), 0 <= index < poses.size
   claim position(poses, poses[index].frame) == poses[index].position
 }
+
+pub proof fn passing_show_never_collides(figure: Figure, show: Show) {
+  require is_well_formed(figure, show)
+  claim if passes(figure, show) { never_collides(figure, show) }
+
+  prove every instant: Instant {
+    if is_instant_of(show, instant) and collides_at(figure, show, instant) {
+      not passes(figure, show)
+    }
+  } by {
+    collision_breaks_a_limit(figure, show, instant)
+  }
+}
+
+proof fn collision_breaks_a_limit(figure: Figure, show: Show, instant: Instant) {
+  require is_well_formed(figure, show), is_instant_of(show, instant)
+  require collides_at(figure, show, instant)
+  claim any index in 0..figure.forbidden.size {
+    breaks(figure, show, :forbidden(index), instant.frame)
+  }
+
+  prove every poses in show.tracks {
+    every zone: Zone {
+      if is_inside_at(poses, zone, instant) { is_occupied(poses, zone, instant.frame) }
+    }
+  } by {
+    inside_is_occupied(poses, zone, instant)
+  }
+}
+
+proof fn inside_is_occupied(poses: [Pose], zone: Zone, instant: Instant) {
+  require is_ordered(poses), 0 <= instant.step <= instant.steps, instant.steps > 0
+  require is_inside_at(poses, zone, instant)
+  claim is_occupied(poses, zone, instant.frame)
+
+  index = heading(poses, instant.frame)
+  if 0 < index < poses.size {
+    (start, end) = (poses[index - 1], poses[index])
+    (travel, duration) = (end.position - start.position, end.frame - start.frame)
+    elapsed = instant.frame - 1 - start.frame
+    prove position(poses, instant.frame - 1) == start.position + travel * elapsed / duration
+    rounding_hides_no_edge(travel, elapsed, duration, instant, zone.lowest - start.position)
+    rounding_hides_no_edge(travel, elapsed, duration, instant, zone.highest - start.position)
+  }
+}
+
+// A zone's edge is a whole number. So if a joint is on one side of it at some instant of a frame,
+// one of the frame's two rounded positions is on that side too, or on the edge.
+proof fn rounding_hides_no_edge(
+  travel: Int,
+  elapsed: Int,
+  duration: Int,
+  instant: Instant,
+  edge: Int,
+) {
+  require 0 <= elapsed < duration, 0 <= instant.step <= instant.steps, instant.steps > 0
+
+  spec exact = travel * (elapsed * instant.steps + instant.step)
+  spec before = travel * elapsed / duration
+  spec now = travel * (elapsed + 1) / duration
+  claim if edge * (duration * instant.steps) <= exact { edge <= max(before, now) }
+  claim if exact <= edge * (duration * instant.steps) { min(before, now) <= edge }
+}
