@@ -1,7 +1,6 @@
 # Notes
 
 ## Open questions
-- **Should a collision between two frames count?** The spec speaks of frames, so it doesn't. If one joint leaves its zone and another enters its own between the same two frames, the show passes, although both may be inside for part of that time. Repairs often end up there, since they change as little as they can. Counting a zone as occupied in the frame after a joint leaves it would close the gap, but would refuse some shows that are safe.
 - **Is the air supply's capacity a flow or a tank?** It's taken as a flow: so much air in each frame, with nothing saved up. A figure with a tank may manage bursts that are reported here.
 - **Which timing changes are permitted?** The animator says, pose by pose: an unlocked pose may come up to `max_advance` frames earlier. It never comes later than drawn, or passes another pose of its joint.
 - **May a locked pose be made smaller?** The spec locks only its frame, so it may, if its `max_reduction` allows that.
@@ -17,11 +16,11 @@
 5. A movement is made smaller only after every permitted timing change has failed.
 6. No pose is changed by more than the animator allowed, and no movement grows or turns around.
 7. The proposed edits are the whole difference between the drawn show and the repaired one.
+8. In a passing show, with each joint moving steadily from pose to pose, no forbidden combination occurs at any instant, at a frame or between two.
 
 ## Other rules
 - A movement is under way from the frame after one pose up to the frame of the next. A joint stands at its first pose until that pose's frame, stays at its last, and draws no air while it's still.
 - A movement's speed and air per frame are rounded up. Positions between poses are rounded toward where the movement started.
-- A joint that jumps right over a zone between two frames counts as occupying it in the second.
 - A violation is a run of frames that break the same limit. They're listed, and mended, in the order range, speed, forbidden combination, air.
 - A violation is mended in parts: a pose or a hold that's out of range, a movement that's too fast, or frames in which the same movements draw too much air. A part that can't be wholly cleared gets no edit. If a proposal clears the middle of another part, each side becomes a part of its own.
 - Timing has failed for a part when no permitted timing of the whole show clears it without making something else worse. A reduction is then combined with whatever timing keeps it small.

@@ -33,7 +33,9 @@ int main() {
 
 ## What goes in
 
-Numbers are whole, in units that you choose, so choose fine ones. Each joint has a track of poses, and travels at a steady speed from one to the next. It draws `air_per_unit` for each unit of travel, and all the joints together may draw `air_capacity` in a frame. A forbidden combination is a list of zones, such as "arm above 100 and head beyond 25", that mustn't all be occupied in one frame. Two joints can still meet between frames, so to rule that out, widen each zone at both ends by its joint's `max_speed`.
+Numbers are whole, in units that you choose, so choose fine ones. Each joint has a track of poses, and travels at a steady speed from one to the next. It draws `air_per_unit` for each unit of travel, and all the joints together may draw `air_capacity` in a frame. A forbidden combination is a list of zones, such as "arm above 100 and head beyond 25", that mustn't all be occupied in one frame.
+
+A joint occupies a zone in a frame if any point of its way from its position in the frame before to its position in this one lies in the zone. Both ends of the way count, as do both ends of the zone. In frame 0, only its position counts. So a violation also covers the frame in which a joint gets out, and a near miss within one frame is reported too: an arm that's out at frame 14.5 and a head that's in at 14.8 are a violation in frame 15.
 
 Each pose says how far a repair may change it. **By default, it can't be changed at all.**
 
@@ -71,6 +73,7 @@ These hold for every call that returns a result. [core/meaning.stet](core/meanin
 
 - Every frame that breaks a limit is reported, and no other, both before and after a repair. How the frames are grouped, and the amounts over a limit, are only tested.
 - A repaired show is marked as passing exactly when none of its frames breaks a limit. No joint then has to go farther in one frame than its speed allows.
+- In a show that passes, as drawn or repaired, no forbidden combination occurs at any instant, at a frame or between two. That's for joints that move steadily from pose to pose, with nothing rounded.
 
 **Timing comes first**
 

@@ -132,10 +132,10 @@ pub spec fn is_steady(figure: Figure, show: Show, first: Int, last: Int) -> Bool
   }
 }
 
+// Some point of the joint's way from the frame before to this one lies in the zone.
 pub spec fn is_occupied(poses: [Pose], zone: Zone, frame: Int) -> Bool {
   (before, now) = (position(poses, frame - 1), position(poses, frame))
-  zone.lowest <= now <= zone.highest
-    or (min(before, now) < zone.lowest and zone.highest < max(before, now))
+  zone.lowest <= max(before, now) and min(before, now) <= zone.highest
 }
 
 pub spec fn are_occupied(zones: [Zone], show: Show, frame: Int) -> Bool {

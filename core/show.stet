@@ -17,6 +17,7 @@ pub data Joint {
 pub data Zone { joint: Int, lowest: Int, highest: Int }
 
 // A forbidden combination of poses, which occurs when all its zones are occupied in the same frame.
+// A joint occupies a zone if any point of its way since the frame before lies in the zone.
 pub data Combination { zones: List<Zone> }
 
 pub data Figure {

@@ -55,15 +55,15 @@ pub fn position_at(poses: [Pose], frame: Int) -> Int {
   if frame <= poses[0].frame { poses[0].position } else { poses[poses.size - 1].position }
 }
 
-// A joint that has jumped right over a zone since the last frame counts as occupying it. Otherwise
-// a fast enough movement could pass through a narrow zone unseen.
+// A joint keeps moving between frames, so it occupies every zone that it has touched since the
+// frame before. No pose comes before frame 0, so only its position counts there.
 pub fn occupies(poses: [Pose], zone: Zone, frame: Int) -> Bool {
   claim if is_ordered(poses) and zone.lowest <= zone.highest {
     result == meaning.is_occupied(poses, zone, frame)
   }
 
   position = position_at(poses, frame)
-  if position > zone.highest { return position_at(poses, frame - 1) < zone.lowest }
-  if position < zone.lowest { return position_at(poses, frame - 1) > zone.highest }
+  if position > zone.highest { return position_at(poses, frame - 1) <= zone.highest }
+  if position < zone.lowest { return position_at(poses, frame - 1) >= zone.lowest }
   true
 }

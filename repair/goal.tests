@@ -5,7 +5,7 @@ test "a goal is narrowed to the first run of its frames that still breaks the li
   show = show_of([[cue(10, 0), cue(20, 50), cue(30, 50), cue(40, 0)]])
   listed = Frames { first: 5, last: 45 }
   (goal, narrowed) = each(
-    (Goal.apart(0, listed), Goal.apart(0, Frames { first: 11, last: 19 })),
+    (Goal.apart(0, listed), Goal.apart(0, Frames { first: 11, last: 20 })),
     (Goal.enough_air(listed), Goal.enough_air(Frames { first: 11, last: 20 })),
   )
   expect goal.violation(figure, show) is some(violation) and goal.narrowed_to(violation) == narrowed

@@ -35,7 +35,7 @@ test "air runs short only where movements overlap" {
 test "a combination is forbidden only while all its zones are occupied" {
   figure = figure_of(2, forbidden: [zone(0, 50, 100), zone(1, 30, 100)])
   show = show_of([[pose(0, 0), pose(10, 100)], [pose(0, 100), pose(10, 0)]])
-  expect check(figure, show) == [violation(:forbidden(0), 5, 7, 1)]
+  expect check(figure, show) == [violation(:forbidden(0), 5, 8, 1)]
 }
 
 test "a joint can't slip through a narrow zone between two frames" {

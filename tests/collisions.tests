@@ -1,8 +1,9 @@
 // Tests an arm that leaves its zone at about the time that a head enters its own.
 
 import /core/limits { Violation }
-import /core/show { Combination, Figure, Joint, Pose, Show }
+import /core/show { Combination, Figure, Joint, Pose, PoseId, Show }
 import /motion { check, repair }
+import /repair/proposal { Edit }
 import ./model { play }
 import ./sketch { pose, positions_of, zone }
 
@@ -41,4 +42,35 @@ test "a show fails if it collides only between two frames" {
   expect repaired.verdict == :failing and repaired.proposals == []
   expect repaired.remaining == [collision(15, 15)]
   expect check(pirate(), show) == [collision(15, 15)]
+}
+
+test "one joint may come in just after the frame in which the other gets out" {
+  show = short_show([arm, [pose(11, 0), pose(21, 100)]])
+  expect check(pirate(), show) == []
+  repaired = repair(pirate(), show)
+  expect repaired.verdict == :passing and repaired.proposals == []
+}
+
+test "a near miss within one frame is reported" {
+  // The head is in its zone from frame 14.8.
+  show = short_show([arm, [pose(10, 0), pose(20, 100)]])
+  expect check(pirate(head_zone_start: 48), show) == [collision(15, 15)]
+}
+
+test "a reduction keeps the head away for all of the frame in which the arm gets out" {
+  repaired = repair(pirate(), short_show([arm, [pose(10, 0), pose(20, 100, reduce: 30)]]))
+  last = PoseId { joint: 1, index: 1 }
+  expect repaired.verdict == :passing
+  expect repaired.proposals.flat_map(proposal => proposal.edits)
+    == [Edit { pose: last, old_frame: 20, new_frame: 20, old_position: 100, new_position: 83 }]
+}
+
+test "a reduction isn't proposed if the head would still touch its zone in that frame" {
+  repaired = repair(pirate(), short_show([arm, [pose(10, 0), pose(20, 100, reduce: 16)]]))
+  expect repaired.verdict == :failing and repaired.proposals == []
+}
+
+test "a joint that starts on the edge of its zone occupies it in frames 0 and 1" {
+  expect check(pirate(), short_show([[pose(0, 55), pose(1, 54)], [pose(0, 50)]]))
+    == [collision(0, 1)]
 }

@@ -29,6 +29,7 @@ fn is_in_zone(states: [JointState], zone: Zone, frame: Int) -> Bool {
   now = states[frame].position
   before = states[max(frame - 1, 0)].position
   zone.lowest <= now <= zone.highest
+    or zone.lowest <= before <= zone.highest
     or (min(before, now) < zone.lowest and zone.highest < max(before, now))
 }
 

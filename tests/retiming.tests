@@ -85,8 +85,8 @@ test "the head turns away earlier, before the arm swings through" {
   repaired = repair(figure, show_of([arm, head]))
   expect repaired.verdict == :passing and repaired.show.tracks[0] == arm
 
-  // The arm arrives at frame 25. A head that started at 23 would still be at 50 then.
-  expect frames_of(repaired.show)[1] == [22, 34]
+  // The arm arrives in frame 25. A head that started at 22 would still be at 50 in frame 24.
+  expect frames_of(repaired.show)[1] == [21, 34]
 }
 
 test "a recorded track, with a pose in every frame, is soon found to have no room" {

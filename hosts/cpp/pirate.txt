@@ -1,7 +1,7 @@
 As drawn:
   frames 21-23: jaw is too fast by 3
   frames 56-70: sword arm is too fast by 3
-  frames 68-72: the sword hits the hat
+  frames 68-73: the sword hits the hat
   frames 67-70: the air is short by 9
   frames 136-150: the air is short by 38
 
@@ -12,11 +12,11 @@ To clear frames 21-23: jaw is too fast by 3
   peak air in frames 21-30: 9 -> 6
 
 To clear frames 56-70: sword arm is too fast by 3
-  edit: head pose 0, frame 66 -> 55
+  edit: head pose 0, frame 66 -> 53
   edit: sword arm pose 0, frame 55 -> 46
-  effect: head to pose 1, speed 3 -> 2, air 13 -> 8
+  effect: head to pose 1, speed 3 -> 2, air 13 -> 7
   effect: sword arm to pose 1, speed 8 -> 5, air 96 -> 60
-  peak air in frames 46-82: 109 -> 68
+  peak air in frames 46-82: 109 -> 67
 
 To clear frames 136-150: the air is short by 38
   edit: sword arm pose 2, frame 125 -> 118

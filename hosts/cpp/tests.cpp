@@ -40,7 +40,7 @@ void each_kind_of_violation_arrives() {
   EXPECT(found.size() == 4);
   EXPECT(is(found[0], motion_Limit_range, 10, 19, 10) && found[0].limit.range == 1);
   EXPECT(is(found[1], motion_Limit_speed, 1, 10, 1) && found[1].limit.speed == 1);
-  EXPECT(is(found[2], motion_Limit_forbidden, 2, 3, 1) && found[2].limit.forbidden == 0);
+  EXPECT(is(found[2], motion_Limit_forbidden, 2, 4, 1) && found[2].limit.forbidden == 0);
   EXPECT(is(found[3], motion_Limit_air, 1, 10, 1));
 }
 
