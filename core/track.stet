@@ -26,6 +26,12 @@ pub fn Movement.position_at(self, frame: Int) -> Int {
   @start_position + (@end_position - @start_position) * (frame - @start_frame) / @duration()
 }
 
+// Returns whether the joint touches a zone in a frame in which this movement is under way.
+pub fn Movement.occupies(self, zone: Zone, frame: Int) -> Bool {
+  (before, now) = (@position_at(frame - 1), @position_at(frame))
+  zone.lowest <= max(before, now) and min(before, now) <= zone.highest
+}
+
 // Returns the movement that ends at `poses[index]`.
 pub fn movement_to(poses: [Pose], index: Int) -> Movement {
   Movement {

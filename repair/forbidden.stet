@@ -82,7 +82,7 @@ fn way_out(draft: Draft, zone: Zone, frame: Int) -> Split? {
 
   (start, end) = poses_around(draft, zone.joint, frame)
   if is_moving(draft, zone.joint, frame) {
-    if is_always_inside(draft, zone, end, frame) { return none }
+    if always_occupies(draft, zone, end, frame) { return none }
     return move_earlier(draft, start)
       else move_earlier(draft, end)
       else move_later(draft, start)
@@ -134,13 +134,13 @@ fn is_moving(draft: Draft, joint: Int, frame: Int) -> Bool {
 }
 
 // A movement is furthest along if both its poses are at their earliest, and least far if both are
-// at their latest. Any other timing puts the joint between those two positions.
-fn is_always_inside(draft: Draft, zone: Zone, end: PoseId, frame: Int) -> Bool {
+// at their latest. If it occupies the zone in both those timings, it does in any other.
+fn always_occupies(draft: Draft, zone: Zone, end: PoseId, frame: Int) -> Bool {
   (starts, ends) = (draft.window(end.previous()), draft.window(end))
   if not starts.last < frame <= ends.first { return false }
 
   movement = movement_to(draft.trial.tracks[end.joint], end.index)
   earliest = Movement { ..movement, start_frame: starts.first, end_frame: ends.first }
   latest = Movement { ..movement, start_frame: starts.last, end_frame: ends.last }
-  [earliest, latest].all(timing => zone.lowest <= timing.position_at(frame) <= zone.highest)
+  [earliest, latest].all(timing => timing.occupies(zone, frame))
 }

@@ -74,3 +74,9 @@ test "a joint that starts on the edge of its zone occupies it in frames 0 and 1"
   expect check(pirate(), short_show([[pose(0, 55), pose(1, 54)], [pose(0, 50)]]))
     == [collision(0, 1)]
 }
+
+test "no search is needed to see that every timing has the arm get out in the same frame" {
+  show = short_show([[pose(10, 56, advance: 9), pose(20, 54)], [pose(19, 0), pose(20, 50)]])
+  expect check(pirate(), show) == [collision(20, 20)]
+  expect repair(pirate(), show, search_limit: 0).verdict == :failing
+}

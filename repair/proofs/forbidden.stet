@@ -33,7 +33,22 @@ spec fn partway(poses: [Pose], end: Int, start_frame: Int, end_frame: Int, frame
       / (end_frame - start_frame)
 }
 
-// Neither pose around the frame can cross it, and either neither can move or the joint is in the
+// Given those frames, the movement would occupy the zone at `frame`.
+spec fn would_occupy(
+  poses: [Pose],
+  zone: Zone,
+  start_frame: Int,
+  end_frame: Int,
+  frame: Int,
+) -> Bool {
+  require 0 < heading(poses, frame) < poses.size, start_frame < end_frame
+
+  before = partway(poses, heading(poses, frame), start_frame, end_frame, frame - 1)
+  now = partway(poses, heading(poses, frame), start_frame, end_frame, frame)
+  zone.lowest <= max(before, now) and min(before, now) <= zone.highest
+}
+
+// Neither pose around the frame can cross it, and either neither can move or the joint occupies the
 // zone at both extremes.
 spec fn is_stuck(draft: Draft, zone: Zone, frame: Int) -> Bool {
   if not 0 <= zone.joint < draft.trial.tracks.size { return false }
@@ -45,8 +60,8 @@ spec fn is_stuck(draft: Draft, zone: Zone, frame: Int) -> Bool {
   if end < poses.size and not frame <= ends.first <= ends.last { return false }
   not travels_to(poses, end)
     or (starts.first == starts.last and ends.first == ends.last)
-    or (zone.lowest <= partway(poses, end, starts.first, ends.first, frame) <= zone.highest
-      and zone.lowest <= partway(poses, end, starts.last, ends.last, frame) <= zone.highest)
+    or (would_occupy(poses, zone, starts.first, ends.first, frame)
+      and would_occupy(poses, zone, starts.last, ends.last, frame))
 }
 
 proof fn stuck_in_combination(draft: Draft, goal: Goal, index: Int, frame: Int, dead_end: DeadEnd) {
@@ -117,25 +132,12 @@ proof fn stuck_in_zone(draft: Draft, zone: Zone, frame: Int, timing: Show) {
       and ends.first <= retimed[end].frame <= ends.last
     under_way(poses, frame)
     under_way(retimed, frame)
-    if starts.first < starts.last or ends.first < ends.last {
-      travel = poses[end].position - poses[end - 1].position
-      later_is_behind(
-        travel,
-        starts.first,
-        ends.first,
-        retimed[end - 1].frame,
-        retimed[end].frame,
-        frame,
-      )
-      later_is_behind(
-        travel,
-        retimed[end - 1].frame,
-        retimed[end].frame,
-        starts.last,
-        ends.last,
-        frame,
-      )
-    }
+    (start_frame, end_frame) = (retimed[end - 1].frame, retimed[end].frame)
+    travel = poses[end].position - poses[end - 1].position
+    later_is_behind(travel, starts.first, ends.first, start_frame, end_frame, frame - 1)
+    later_is_behind(travel, starts.first, ends.first, start_frame, end_frame, frame)
+    later_is_behind(travel, start_frame, end_frame, starts.last, ends.last, frame - 1)
+    later_is_behind(travel, start_frame, end_frame, starts.last, ends.last, frame)
   }
 }
 
@@ -158,7 +160,7 @@ proof fn later_is_behind(
   later_end: Int,
   frame: Int,
 ) {
-  require start <= later_start < frame <= end <= later_end
+  require start <= later_start <= frame <= end <= later_end, later_start < end
 
   spec ahead = travel * (frame - start) / (end - start)
   spec behind = travel * (frame - later_start) / (later_end - later_start)
