@@ -1,4 +1,4 @@
-import /core/limits { Limit }
+import /core/limits { Limit, Violation }
 import /core/show { Combination, Figure, Joint, Pose, Show }
 import /motion { repair }
 import ./sketch { cue, figure_of, frames_of, pose, positions_of, show_of, zone }
@@ -48,6 +48,18 @@ test "saving air doesn't leave a joint in a forbidden zone" {
   gesture: List<Pose> = [cue(20, 0), cue(30, 80, reduce: 60)]
   show = show_of([gesture, gesture, [cue(50, 0), cue(60, 10)]])
   expect positions_of(mended(figure, show)) == [[0, 80], [0, 40], [0, 10]]
+}
+
+test "a joint that takes no air isn't reduced to keep another's cut for air small" {
+  var figure = figure_of(2, air_capacity: 6, forbidden: [zone(0, 50, 70), zone(1, 90, 100)])
+  for edit joint in figure.joints { (joint.lowest, joint.max_speed) = (0, 50) }
+  figure.joints[1].air_per_unit = 0
+  gesture: List<Pose> = [pose(10, 0), pose(20, 100, reduce: 100)]
+  repaired = repair(figure, Show { frame_count: 40, tracks: [gesture, gesture] })
+  expect repaired.violations
+    == [Violation { limit: :air, first_frame: 11, last_frame: 20, excess: 4 }]
+  expect repaired.verdict == :passing
+  expect repaired.show.tracks == [[pose(10, 0), pose(20, 49, reduce: 100)], gesture]
 }
 
 test "of two joints that collide, the one that loses less gives way, even from a hold" {
