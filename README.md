@@ -78,7 +78,7 @@ These hold for every call that returns a result. [core/meaning.stet](core/meanin
 **Timing comes first**
 
 - If some permitted timing of the drawn show would pass, no movement is reduced.
-- A proposal changes a position only if no permitted timing of the show, as the earlier proposals left it, clears the violation that it names without making something else worse. For air, that violation covers only frames in which the same movements draw it. Which movements it then reduces, and how far, is only tested. So is that it reduces no joint that timing could have spared, given what it does to the others, and a search for that timing can be cut short.
+- A proposal changes a position only if no permitted timing of the show, as the earlier proposals left it, clears the violation that it names without making something else worse. For air, that violation covers only frames in which the same movements draw it, and the proposal never reduces a joint whose `air_per_unit` is 0. Beyond that, which movements it reduces, and how far, is only tested. So is that it reduces no joint that timing could have spared, given what it does to the others, and a search for that timing can be cut short.
 - A show is marked as failing only if no permitted timing of the repaired show would pass. A reduction that would work can still be missed.
 - A show that doesn't pass is undecided exactly when a part of a violation got no proposal after one of its searches was cut short, and is still broken. That includes the searches for a reduction's timing. That a search isn't cut short before its limit is only tested.
 

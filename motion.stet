@@ -80,6 +80,7 @@ export fn repair(figure: Figure, show: Show, search_limit: u32 = default_search_
 
   // The proposals are the whole difference, and the caller may stop after any of them. Each has
   // the effects that it lists, and reduces a movement only if timing can't clear its violation.
+  // A joint that draws no air is never reduced for a shortage of it.
   claim if succeeds { result.show == show_after(show, result.proposals) }
   claim if succeeds { are_sound(figure, show, result.proposals) }
 

@@ -12,7 +12,7 @@ import /core/show { Figure, Pose, PoseId, Show }
 import /core/track { movement_to }
 import ./audit { change_passes_audit, is_permitted_show }
 import ./goal { Goal }
-import ./remedy { Problem }
+import ./remedy { Problem, spares_bystanders }
 
 pub type Draft {
   pub readonly figure: Figure,
@@ -46,6 +46,11 @@ pub spec fn Draft.is_only_retimed(self) -> Bool { have_same_positions(@accepted,
 // It also has its poses in order.
 pub spec fn Draft.is_retimed_in_order(self) -> Bool {
   @is_only_retimed() and is_well_formed(@figure, @trial)
+}
+
+// The trial reduces only joints that may give way for the goal.
+pub spec fn Draft.spares_bystanders(self, goal: Goal) -> Bool {
+  spares_bystanders(@figure, goal, @accepted, @trial)
 }
 
 // Nothing has been tried yet, and every permitted frame is open.
@@ -93,7 +98,21 @@ pub fn Draft.shift_position(edit self, id: PoseId, offset: Int) {
 
 // Undoes the trial's changes of position, and keeps its timing.
 pub fn Draft.restore_positions(edit self) {
-  for id in @changed.keys() {
+  claim every id: PoseId {
+    if is_pose_of(@trial, id) {
+      pose_of(@trial, id).position == pose_of(@accepted, id).position
+    }
+  }
+
+  ids = @changed.keys()
+  for done, id in ids {
+    invariant @continues(old self)
+    invariant every each: PoseId {
+      if is_pose_of(@trial, each) and not ids[done..].has(each) {
+        pose_of(@trial, each).position == pose_of(@accepted, each).position
+      }
+    }
+
     @shift_position(id, @accepted.pose(id).position - @trial.pose(id).position)
   }
 }

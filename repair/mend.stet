@@ -155,6 +155,7 @@ fn Mender.mend_violation(edit self, goals: [Goal]) {
 fn pursue(edit draft: Draft, goal: Goal, search_limit: Int) -> Outcome {
   claim draft.continues(old draft)
   claim draft.is_only_retimed() or has_no_remedy(draft.problem(goal))
+  claim if result is :found { draft.spares_bystanders(goal) }
   claim if result is :exhausted { has_no_remedy(draft.problem(goal)) }
 
   // No search that was cut short is passed off as a failure, even one for a reduction's timing.

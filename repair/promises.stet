@@ -14,6 +14,7 @@ import ./audit { is_permitted_show }
 import ./proposal { Edit, Effect, Load, Proposal }
 import ./remedy {
   Problem, goal_to_clear, has_timing_failed, is_goal_for, is_passing_timing, passing_is_a_remedy,
+  spares_bystanders,
 }
 
 pub spec fn with_edits(show: Show, edits: [Edit]) -> Show {
@@ -120,12 +121,14 @@ pub spec fn has_one_cause(figure: Figure, show: Show, violation: Violation) -> B
 
 // A proposal for the show `before`, which the earlier proposals have made of `drawn`. It keeps
 // to the animator's allowances, describes itself truly, and moves no position unless timing fails.
+// For a shortage of air, it reduces no joint that draws none.
 pub spec fn is_sound(figure: Figure, drawn: Show, before: Show, proposal: Proposal) -> Bool {
   after = with_edits(before, proposal.edits)
   is_permitted_show(drawn, after)
     and describes(proposal, figure, before, after)
     and is_goal_for(before, goal_to_clear(before, proposal.clears))
     and has_one_cause(figure, before, proposal.clears)
+    and spares_bystanders(figure, goal_to_clear(before, proposal.clears), before, after)
     and (have_same_positions(before, after)
       or has_timing_failed(figure, drawn, before, proposal.clears))
 }

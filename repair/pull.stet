@@ -5,6 +5,7 @@ import /core/show { Pose, PoseId }
 import /core/track { movement_to, next_pose }
 import ./draft { Draft }
 import ./goal { Goal }
+import ./remedy { may_give_way }
 
 // `outward` is the step through a track that leads from this end away from the movement.
 pub table End | outward: Int {
@@ -27,6 +28,8 @@ data Follower { pose: PoseId, slack: Int }
 // Returns as much of `amount` as the animator's allowances and the joint's range permit, and the
 // poses that follow a pull of that length.
 fn Pull.reach(self, draft: Draft, amount: Int) -> (Int, List<Follower>) {
+  claim every follower in result.1 { follower.pose.joint == @pose.joint }
+
   poses = draft.trial.tracks[@pose.joint]
   distance = (poses[@pose.index - @end.outward].position - poses[@pose.index].position).abs()
   var length = min(amount, distance), followers = List<Follower>(), pose = @pose, slack = 0
@@ -55,6 +58,11 @@ fn leeway(draft: Draft, id: PoseId, direction: Int) -> Int {
 
 // Pulls by `amount` in the draft's trial, or as far as there's room.
 pub fn Pull.apply(self, edit draft: Draft, amount: Int) {
+  claim draft.continues(old draft)
+  claim every joint, poses in draft.trial.tracks {
+    joint == @pose.joint or poses == (old draft).trial.tracks[joint]
+  }
+
   (length, followers) = @reach(draft, amount)
   direction = @direction(draft.trial.tracks[@pose.joint])
   for follower in followers {
@@ -64,6 +72,8 @@ pub fn Pull.apply(self, edit draft: Draft, amount: Int) {
 
 // Returns the pulls on the movements that have a part in a goal's violation.
 pub fn pulls_for(draft: Draft, goal: Goal) -> List<Pull> {
+  claim every pull in result { may_give_way(draft.figure, goal, pull.pose.joint) }
+
   show = draft.accepted
   pulls = match goal {
     :in_range(id) => pulls_on_hold(show.tracks[id.joint], id)
@@ -89,6 +99,8 @@ fn pulls_on_movement(end: PoseId) -> List<Pull> {
 
 // Returns the pulls on a joint's movements that are under way in any of the frames.
 fn pulls_on_movements(poses: [Pose], joint: Int, frames: Frames) -> List<Pull> {
+  claim every pull in result { pull.pose.joint == joint }
+
   var pulls = List<Pull>()
   for index in max(1, next_pose(poses, frames.first))..min(
     next_pose(poses, frames.last) + 1,

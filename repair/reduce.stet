@@ -1,13 +1,20 @@
 // Looks for a small reduction that meets a goal, together with whatever timing helps. Unlike the
 // search for a timing, this doesn't try every possibility.
 
+import /core/show { Figure }
 import ./draft { Draft }
 import ./forbidden { forbidden_obstacle }
 import ./goal { Goal }
 import ./pull { Pull, pulls_for }
+import ./remedy { may_give_way }
 import ./timing { Outcome, find_timing, is_solved }
 
 data Cut { pull: Pull, amount: Int }
+
+// Each cut is on a joint that may give way for the goal.
+spec fn are_fair(cuts: [Cut], figure: Figure, goal: Goal) -> Bool {
+  every cut in cuts { may_give_way(figure, goal, cut.pull.pose.joint) }
+}
 
 // A deeper cut isn't always safer, since it may leave a joint in a forbidden zone. So this many
 // depths are tried in turn, before the first that works is refined.
@@ -21,6 +28,7 @@ type Reducer { goal: Goal, search_limit: Int, reached_limit: Bool = false }
 
 // If a reduction is found, it's left in the draft's trial.
 pub fn find_reduction(edit draft: Draft, goal: Goal, search_limit: Int) -> Outcome {
+  claim if result is :found { draft.spares_bystanders(goal) }
   claim if result is not :found {
     (result is :reached_limit) == find_timing returned :reached_limit
   }
@@ -41,6 +49,10 @@ pub fn find_reduction(edit draft: Draft, goal: Goal, search_limit: Int) -> Outco
 // A shortage of air is shared among the movements that cause it. For anything else, one movement
 // gives way if that's enough.
 fn Reducer.choose_cuts(edit self, edit draft: Draft, deepest: [Cut]) -> List<Cut>? {
+  claim if are_fair(deepest, draft.figure, @goal) and result is some(chosen) {
+    are_fair(chosen, draft.figure, @goal)
+  }
+
   if @goal is not :enough_air(_) {
     singles = deepest.filter_map(cut => @scale_down(edit draft, [cut]))
     if singles.min_by(cuts => cuts[0].amount) is some(cuts) { return cuts }
@@ -53,6 +65,8 @@ fn Reducer.choose_cuts(edit self, edit draft: Draft, deepest: [Cut]) -> List<Cut
 
 // Takes cuts that work, and leaves in the trial only those whose joints no timing could spare.
 fn Reducer.make_needed_cuts(edit self, edit draft: Draft, take cuts: List<Cut>) {
+  claim if are_fair(old cuts, draft.figure, @goal) { draft.spares_bystanders(@goal) }
+
   loop {
     made = @make_trimmed_cuts(edit draft, cuts)
     if joints_of(made).size == 1 { return }
@@ -72,6 +86,8 @@ fn Reducer.make_trimmed_cuts(edit self, edit draft: Draft, cuts: [Cut]) -> List<
 
 // Drops the cuts on each joint in turn, if the rest work with some timing.
 fn Reducer.spare_joints(edit self, edit draft: Draft, take cuts: List<Cut>) -> List<Cut> {
+  claim if are_fair(old cuts, draft.figure, @goal) { are_fair(result, draft.figure, @goal) }
+
   for joint in joints_of(cuts) {
     rest = cuts.filter(cut => cut.pull.pose.joint != joint)
     if @try_cuts(edit draft, rest) { cuts = rest }
@@ -84,6 +100,10 @@ fn joints_of(cuts: [Cut]) -> Set<Int> { Set.of(cuts.map(cut => cut.pull.pose.joi
 
 // Returns the smallest share of some cuts that was found to meet the goal.
 fn Reducer.scale_down(edit self, edit draft: Draft, deepest: [Cut]) -> List<Cut>? {
+  claim if are_fair(deepest, draft.figure, @goal) and result is some(chosen) {
+    are_fair(chosen, draft.figure, @goal)
+  }
+
   whole = try deepest.map(cut => cut.amount).max()
   var too_little = 0
   for part in depths_to_try(edit draft, @goal, deepest, whole) {
@@ -134,6 +154,8 @@ fn scaled(cuts: [Cut], part: Int, whole: Int) -> List<Cut> {
 
 // Shortens each cut until it leads to no forbidden combination.
 fn avoiding_zones(edit draft: Draft, goal: Goal, take cuts: List<Cut>) -> List<Cut> {
+  claim if are_fair(old cuts, draft.figure, goal) { are_fair(result, draft.figure, goal) }
+
   draft.discard_trial()
   for index in 0..cuts.size {
     while cuts[index].amount > 0 {
@@ -159,12 +181,20 @@ fn Reducer.try_cuts(edit self, edit draft: Draft, cuts: [Cut]) -> Bool {
 
 // Replaces the trial's cuts, and keeps its timing.
 fn make_cuts(edit draft: Draft, cuts: [Cut]) {
+  claim every goal: Goal {
+    if are_fair(cuts, draft.figure, goal) { draft.spares_bystanders(goal) }
+  }
+
   draft.restore_positions()
   for cut in cuts { cut.pull.apply(edit draft, cut.amount) }
 }
 
 // Gives back as much of each cut as the trial's timing can do without, and returns what's left.
 fn trim(edit draft: Draft, goal: Goal, take cuts: List<Cut>) -> List<Cut> {
+  claim if are_fair(old cuts, draft.figure, goal) {
+    are_fair(result, draft.figure, goal) and draft.spares_bystanders(goal)
+  }
+
   for index in reverse 0..cuts.size {
     needed = bisect(-1, cuts[index].amount, amount => {
       cuts[index].amount = amount

@@ -1,5 +1,5 @@
-// What it means for timing to have failed, in the terms that the claims use. It calls none of the
-// code that it judges.
+// What it means for timing to have failed, and which joints may then give way, in the terms that
+// the claims use. It calls none of the code that it judges.
 
 part proofs/remedy
 
@@ -101,6 +101,23 @@ pub spec fn makes_nothing_worse(figure: Figure, before: Show, after: Show) -> Bo
       air(figure, after, frame, figure.joints.size)
         <= max(figure.air_capacity, air(figure, before, frame, figure.joints.size))
     }
+}
+
+// A joint that draws no air has no part in a shortage of it.
+pub spec fn may_give_way(figure: Figure, goal: Goal, joint: Int) -> Bool {
+  goal is not :enough_air(_)
+    or (0 <= joint < figure.joints.size and figure.joints[joint].air_per_unit > 0)
+}
+
+// A joint keeps all its positions, unless it may give way for the goal.
+pub spec fn spares_bystanders(figure: Figure, goal: Goal, before: Show, after: Show) -> Bool {
+  every id: PoseId {
+    if is_pose_of(before, id)
+        and is_pose_of(after, id)
+        and not may_give_way(figure, goal, id.joint) {
+      pose_of(after, id).position == pose_of(before, id).position
+    }
+  }
 }
 
 pub spec fn speed_to(show: Show, end: PoseId) -> Int {
