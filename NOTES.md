@@ -1,12 +1,7 @@
 # Notes
 
 ## Open questions
-- **Is the air supply's capacity a flow or a tank?** It's taken as a flow: so much air in each frame, with nothing saved up. A figure with a tank may manage bursts that are reported here.
-- **Which timing changes are permitted?** The animator says, pose by pose: an unlocked pose may come up to `max_advance` frames earlier. It never comes later than drawn, or passes another pose of its joint.
-- **May a locked pose be made smaller?** The spec locks only its frame, so it may, if its `max_reduction` allows that.
-- **May a movement be reduced when there are too many timings to rule out?** No: timing hasn't been shown to fail, so the violation remains and the verdict is `undecided`. Allowing it would repair more shows in which dozens of joints are short of air at once.
-- **Should a reduction be taken back if a later one makes it needless?** It isn't, since timing had failed when it was proposed. So an arm can be reduced because another joint has the air that it needs to start earlier, although that joint is reduced next and frees it. Numbering the joints the other way round would spare the arm. Taking reductions back would mean repairing the show again in another order.
-- **Must every repair that needs a reduction be found?** No. Only the movements in a violation are reduced for it, and an earlier reduction isn't reconsidered. So a show can be `failing` although shrinking some other movement would have made room.
+None.
 
 ## Rules that must always hold
 1. A performance is marked as passing only if, in every frame, each joint is within its range and speed, the air is enough, and no forbidden combination occurs.
@@ -17,6 +12,15 @@
 6. No pose is changed by more than the animator allowed, and no movement grows or turns around.
 7. The proposed edits are the whole difference between the drawn show and the repaired one.
 8. In a passing show, with each joint moving steadily from pose to pose, no forbidden combination occurs at any instant, at a frame or between two.
+9. A joint that draws no air is never reduced for a shortage of air.
+
+## Rules that the owner has settled
+- The air's capacity is a flow: so much air in each frame, with nothing saved up.
+- The animator permits changes pose by pose, and none by default. An unlocked pose may come up to `max_advance` frames earlier. It never comes later than drawn, or passes another pose of its joint.
+- A locked pose may be reduced if its own `max_reduction` says so.
+- Nothing is reduced for a search that was cut short. The violation remains, and the verdict is `undecided`.
+- A reduction isn't taken back when a later one makes it needless.
+- A repair that needs a reduction may be missed. Only the movements in a violation are reduced for it, so a show can be `failing` although shrinking some other movement would have made room.
 
 ## Other rules
 - A movement is under way from the frame after one pose up to the frame of the next. A joint stands at its first pose until that pose's frame, stays at its last, and draws no air while it's still.

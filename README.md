@@ -47,7 +47,7 @@ Each pose says how far a repair may change it. **By default, it can't be changed
 
 ## What comes out
 
-`motion::check` returns the violations. `motion::repair` also returns proposals, the repaired show, the violations that remain, and a verdict. A proposal has the violation that it clears, its edits, and their effects on each movement's speed and air. Proposals build on one another, so apply them in order, and stop wherever you like.
+`motion::check` returns the violations. `motion::repair` also returns proposals, the repaired show, the violations that remain, and a verdict. A proposal has the violation that it clears, its edits, and their effects on each movement's speed and air. Proposals build on one another, so apply them in order, and stop wherever you like. A reduction isn't taken back when a later one makes it needless.
 
 | Verdict | Meaning |
 |-|-|
@@ -64,6 +64,7 @@ A call has no time limit, and a few shapes of show take time that grows with the
 - Four minutes of a track that has a pose in every frame, all free to come earlier. A locked pose every few seconds avoids that.
 - A collision between two such tracks that lasts for 100 s.
 - A 16-minute hold that may be reduced, and that another joint runs into every 2 s.
+- Sixteen minutes of a track at top speed, with no rest or cue.
 
 ## What's proved
 
