@@ -79,7 +79,6 @@ proof fn inside_is_occupied(poses: [Pose], zone: Zone, instant: Instant) {
     (start, end) = (poses[index - 1], poses[index])
     (travel, duration) = (end.position - start.position, end.frame - start.frame)
     elapsed = instant.frame - 1 - start.frame
-    prove position(poses, instant.frame - 1) == start.position + travel * elapsed / duration
     rounding_hides_no_edge(travel, elapsed, duration, instant, zone.lowest - start.position)
     rounding_hides_no_edge(travel, elapsed, duration, instant, zone.highest - start.position)
   }
