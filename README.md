@@ -59,7 +59,7 @@ Bad input throws `motion::InvalidInput`, which names the joint or pose. Running 
 
 An hour of 64 joints at 30 frames a second is checked in about 1 s, and its 7,700 violations are repaired in about 6 s. Dozens of joints that are short of air throughout are far slower: each undecided overload takes about a second, so a minute of such a show can take over a minute.
 
-A call has no time limit, and a few shapes of show take time that grows with the square of their length. Each of these takes from 2 to 20 s:
+A call has no time limit, and a few shapes of show take time that grows with the square of their length. Each of these takes from 2 to about 30 s:
 
 - Four minutes of a track that has a pose in every frame, all free to come earlier. A locked pose every few seconds avoids that.
 - A collision between two such tracks that lasts for 100 s.
