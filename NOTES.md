@@ -13,9 +13,15 @@ None.
 7. The proposed edits are the whole difference between the drawn show and the repaired one.
 8. In a passing show, with each joint moving steadily from pose to pose, no forbidden combination occurs at any instant, at a frame or between two.
 9. A joint that draws no air is never reduced for a shortage of air.
+10. A passing show never spends air that it doesn't have: over any run of frames, the joints draw no more than the tank's size plus the supply in those frames.
+11. The smallest tank is exact: with it no frame is short, and with any smaller one some frame is.
 
 ## Rules that the owner has settled
-- The air's capacity is a flow: so much air in each frame, with nothing saved up.
+- The air's capacity is a flow: so much air in each frame. What's left over is saved in the figure's one tank, up to its size, which is 0 by default. The tank is full before frame 0.
+- A frame is short by what it draws beyond the capacity and the tank's level. It leaves the tank empty, and nothing is owed to later frames.
+- No proposal may make any frame short, or add to its shortfall, however long after its edits that frame comes. It may lower the tank's level.
+- The movements that cause a shortage are those that draw air from when the tank was last full to the end of the shortage.
+- The smallest tank doesn't depend on the figure's own tank, or on the show's other violations. One that's too large to count is refused.
 - The animator permits changes pose by pose, and none by default. An unlocked pose may come up to `max_advance` frames earlier. It never comes later than drawn, or passes another pose of its joint.
 - A locked pose may be reduced if its own `max_reduction` says so.
 - Nothing is reduced for a search that was cut short. The violation remains, and the verdict is `undecided`.
