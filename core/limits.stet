@@ -4,6 +4,7 @@ import ./meaning {
   are_occupied, breaks, has_limit, is_exact_report, is_ordered, is_well_formed, reports,
 }
 import ./show { Combination, Figure, Joint, Show }
+import ./tank { air_at, level_after, shortfall_from }
 import ./track { movement_at, occupies, position_at }
 
 // One of a figure's limits. `range` and `speed` hold a joint's index, and `forbidden` holds a
@@ -38,7 +39,7 @@ pub fn find_violations(figure: Figure, show: Show) -> List<Violation> {
       }
     }
 
-    found.append(violations_of(figure, show, limit, 0, show.frame_count - 1))
+    found.append(violations_of(figure, show, limit, 0, show.frame_count - 1, figure.tank_size))
   }
 
   found
@@ -55,26 +56,31 @@ fn limits_of(figure: Figure) -> List<Limit> {
   ranges + speeds + forbidden + [Limit.air]
 }
 
-// Returns the violations of one limit in the frames from `first` to `last`.
+// Returns the violations of one limit in the frames from `first` to `last`, which start with the
+// tank at `first_level`.
 pub fn violations_of(
   figure: Figure,
   show: Show,
   limit: Limit,
   first: Int,
   last: Int,
+  first_level: Int,
 ) -> List<Violation> {
-  claim if is_well_formed(figure, show) { is_report_of(result, figure, show, limit, first, last) }
+  spec is_given = is_well_formed(figure, show)
+    and (limit is not :air or first_level == meaning.level(figure, show, first - 1))
+
+  claim if is_given { is_report_of(result, figure, show, limit, first, last) }
   claim every run in result {
     run.limit == limit and first <= run.first_frame <= run.last_frame <= last
   }
 
-  var found = List<Violation>()
+  var found = List<Violation>(), level = first_level
   for frame in first..last + 1 {
     invariant every run in found {
       run.limit == limit and first <= run.first_frame <= run.last_frame < frame
     }
 
-    excess = excess_at(figure, show, limit, frame)
+    excess = excess_at(figure, show, limit, frame, edit level)
     if excess > 0 { record(edit found, limit, frame, excess) }
   }
 
@@ -117,15 +123,21 @@ fn record(edit found: List<Violation>, limit: Limit, frame: Int, excess: Int) {
   }
 }
 
-// Returns how far one frame is over a limit, which is 0 or less if it keeps to it.
-fn excess_at(figure: Figure, show: Show, limit: Limit, frame: Int) -> Int {
+// Returns how far one frame is over a limit, which is 0 or less if it keeps to it. For the air,
+// it also takes the tank's level from the start of the frame to its end.
+fn excess_at(figure: Figure, show: Show, limit: Limit, frame: Int, edit level: Int) -> Int {
   claim if is_well_formed(figure, show) { (result > 0) == breaks(figure, show, limit, frame) }
 
   match limit {
     :range(joint) => overshoot(figure.joints[joint], position_at(show.tracks[joint], frame))
     :speed(joint) => speed_at(show, joint, frame) - figure.joints[joint].max_speed
     :forbidden(index) => Int(occurs(figure.forbidden[index], show, frame))
-    :air => air_at(figure, show, frame) - figure.air_capacity
+    :air => {
+      air = air_at(figure, show, frame)
+      shortfall = shortfall_from(figure, level, air)
+      level = level_after(figure, level, air)
+      shortfall
+    }
   }
 }
 
@@ -145,19 +157,4 @@ pub fn occurs(combination: Combination, show: Show, frame: Int) -> Bool {
   }
 
   combination.zones.all(zone => occupies(show.tracks[zone.joint], zone, frame))
-}
-
-fn air_at(figure: Figure, show: Show, frame: Int) -> Int {
-  claim if is_well_formed(figure, show) {
-    result == meaning.air(figure, show, frame, show.tracks.size)
-  }
-
-  var total = 0
-  for joint, poses in show.tracks {
-    invariant if is_well_formed(figure, show) { total == meaning.air(figure, show, frame, joint) }
-
-    if movement_at(poses, frame) is some(movement) { total += movement.air(figure.joints[joint]) }
-  }
-
-  total
 }

@@ -24,6 +24,7 @@ pub spec fn is_valid_input(figure: Figure, show: Show) -> Bool {
   is_well_formed(figure, show)
     and show.frame_count > 0
     and figure.air_capacity >= 0
+    and figure.tank_size >= 0
     and every joint in figure.joints { joint.max_speed >= 0 and joint.air_per_unit >= 0 }
     and every poses in show.tracks { are_valid_poses(poses, show.frame_count) }
 }
@@ -121,6 +122,22 @@ pub spec fn air(figure: Figure, show: Show, frame: Int, count: Int) -> Int {
     + rate(show.tracks[count - 1], frame, figure.joints[count - 1].air_per_unit)
 }
 
+// What the tank holds at the end of a frame.
+pub spec fn level(figure: Figure, show: Show, frame: Int) -> Int {
+  decreases max(0, frame + 1)
+  claim if figure.tank_size >= 0 { 0 <= result <= figure.tank_size }
+
+  if frame < 0 { return figure.tank_size }
+  available = figure.air_capacity + level(figure, show, frame - 1)
+  min(max(0, available - air(figure, show, frame, figure.joints.size)), figure.tank_size)
+}
+
+// How much more the joints draw in a frame than the supply and the tank can give.
+pub spec fn shortfall(figure: Figure, show: Show, frame: Int) -> Int {
+  available = figure.air_capacity + level(figure, show, frame - 1)
+  max(0, air(figure, show, frame, figure.joints.size) - available)
+}
+
 // Every movement that draws air in one of these frames is under way in all of them.
 pub spec fn is_steady(figure: Figure, show: Show, first: Int, last: Int) -> Bool {
   every joint in 0..min(show.tracks.size, figure.joints.size) {
@@ -200,7 +217,7 @@ pub spec fn breaks(figure: Figure, show: Show, limit: Limit, frame: Int) -> Bool
       <= figure.joints[joint].highest
     :speed(joint) => rate(show.tracks[joint], frame, 1) > figure.joints[joint].max_speed
     :forbidden(index) => are_occupied(figure.forbidden[index].zones, show, frame)
-    :air => air(figure, show, frame, figure.joints.size) > figure.air_capacity
+    :air => shortfall(figure, show, frame) > 0
   }
 }
 

@@ -25,6 +25,9 @@ pub data Figure {
   forbidden: List<Combination> = [],
   // The air that the supply can deliver in one frame, to all the joints together.
   air_capacity: Int,
+  // The air that the figure's tank holds when it's full, as it is before frame 0. The joints draw
+  // on it when the supply isn't enough, and the supply refills it when there's air to spare.
+  tank_size: Int = 0,
 }
 
 // Where one joint is at one frame, and how far a repair may depart from that.

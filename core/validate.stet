@@ -21,6 +21,7 @@ pub type InvalidInput =
   | pose_out_of_order(PoseId)
   // The joints could together draw more air in a frame than 64 bits can count.
   | air_overflow
+  | negative_tank_size
 
 InvalidInput is Shown {
   fn text(self) -> Text {
@@ -35,6 +36,7 @@ InvalidInput is Shown {
       :pose_outside_show(id) => "{name(id)} is outside the show"
       :pose_out_of_order(id) => "{name(id)} isn't later than the pose before it"
       :air_overflow => "the air that the joints could draw is too much to count: use a larger unit"
+      :negative_tank_size => "the tank's size is negative"
     }
   }
 }
@@ -64,6 +66,7 @@ pub fn validate(figure: Figure, show: Show) fails InvalidInput {
 
 fn validate_figure(figure: Figure) fails InvalidInput {
   if figure.air_capacity < 0 { fail :negative_air_capacity }
+  if figure.tank_size < 0 { fail :negative_tank_size }
   for index, joint in figure.joints {
     if not is_valid_joint(joint) { fail :bad_joint(index) }
   }

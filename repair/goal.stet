@@ -9,6 +9,7 @@ import /core/meaning {
   is_valid_input, is_well_formed, passes,
 }
 import /core/show { Figure, Joint, Pose, PoseId, Show }
+import /core/tank { level_after }
 import /core/track { movement_at, movement_to, next_pose }
 import ./air { air_drawn }
 import ./audit { is_permitted_show }
@@ -130,13 +131,24 @@ pub fn Goal.violation(self, figure: Figure, show: Show) -> Violation? {
     :enough_air(target) => (Limit.air, target)
   }
 
-  run = try violations_of(figure, show, limit, frames.first, frames.last).first()
+  level = if limit is :air { level_before(figure, show, frames.first) } else { 0 }
+  run = try violations_of(figure, show, limit, frames.first, frames.last, level).first()
   if limit is not :air { return run }
 
   // Since the goal was listed, a proposal may have moved the end of a movement into its frames.
   last = steady_until(figure, show, run.first_frame, run.last_frame)
   prove if is_well_formed(figure, show) { breaks(figure, show, limit, run.first_frame) }
-  violations_of(figure, show, limit, run.first_frame, last).first()
+  violations_of(figure, show, limit, frames.first, last, level).first()
+}
+
+fn level_before(figure: Figure, show: Show, frame: Int) -> Int {
+  var level = figure.tank_size
+  if level == 0 { return 0 }
+  for air in air_drawn(figure, show, Frames { first: 0, last: frame - 1 }) {
+    level = level_after(figure, level, air)
+  }
+
+  level
 }
 
 // A proposal can clear the middle of another goal's frames. What's left on each side is then a goal

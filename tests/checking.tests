@@ -75,4 +75,5 @@ test explain {
   :empty_track(2)                                   => "joint 2 has no poses"
   :wrong_track_count                                => "the show must have one track for each joint"
   :air_overflow                                     => "the air that the joints could draw is too much to count: use a larger unit"
+  :negative_tank_size                               => "the tank's size is negative"
 }

@@ -64,9 +64,33 @@ pub fn excesses(figure: Figure, show: Show) -> List<(Limit, List<Int>)> {
     rows.push((:forbidden(index), row))
   }
 
-  air = List.filled_by(show.frame_count, frame => played.sum(states => states[frame].air))
-  rows.push((:air, air.map(drawn => max(drawn - figure.air_capacity, 0))))
+  rows.push((:air, play_air(figure, show).map(state => state.shortfall)))
   rows
+}
+
+pub data AirState { drawn: Int, shortfall: Int, level: Int }
+
+pub fn play_air(figure: Figure, show: Show) -> List<AirState> {
+  var states = List.filled(show.frame_count, AirState { drawn: 0, shortfall: 0, level: 0 })
+  for joint, poses in show.tracks {
+    for frame, state in play(poses, show.frame_count, figure.joints[joint].air_per_unit) {
+      states[frame].drawn += state.air
+    }
+  }
+
+  var level = figure.tank_size
+  for edit state in states {
+    left_over = i128(figure.air_capacity) + level - state.drawn
+    if left_over < 0 {
+      (state.shortfall, level) = (Int(-left_over), 0)
+    } else {
+      level = Int(min(left_over, i128(figure.tank_size)))
+    }
+
+    state.level = level
+  }
+
+  states
 }
 
 pub fn violations(figure: Figure, show: Show) -> List<Violation> {

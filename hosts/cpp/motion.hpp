@@ -27,6 +27,7 @@ struct Figure {
   std::vector<Joint> joints;
   std::vector<std::vector<Zone>> forbidden;
   int64_t air_capacity = 0;
+  int64_t tank_size = 0;
 };
 
 struct Show {
@@ -117,6 +118,7 @@ class Input {
     figure.joints = lend<motion_JointList>(source_figure.joints);
     figure.forbidden = lend<motion_CombinationList>(forbidden_);
     figure.air_capacity = source_figure.air_capacity;
+    figure.tank_size = source_figure.tank_size;
     show.frame_count = source_show.frame_count;
     show.tracks = lend<motion_PoseListList>(tracks_);
   }
