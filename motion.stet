@@ -3,10 +3,11 @@
 
 import ./core/limits { Limit, Violation, find_violations }
 import ./core/meaning {
-  breaks, have_same_positions, is_exact_report, is_valid_input, never_collides, passes,
-  passing_show_never_collides, reports,
+  are_levels_of, breaks, have_same_positions, is_exact_report, is_large_enough, is_valid_input,
+  never_collides, passes, passing_show_never_collides, reports,
 }
 import ./core/show { Figure, Show }
+import ./core/tank { find_levels, find_smallest_tank }
 import ./core/validate { InvalidInput, validate }
 import ./repair/audit { is_permitted_show, passes_audit }
 import ./repair/mend { mend }
@@ -23,6 +24,26 @@ export fn check(figure: Figure, show: Show) -> List<Violation> fails InvalidInpu
   validate(figure, show)
   proof passing_show_never_collides(figure, show)
   find_violations(figure, show)
+}
+
+// Returns what the figure's tank holds at the end of every frame.
+export fn tank_levels(figure: Figure, show: Show) -> List<Int> fails InvalidInput {
+  claim if succeeds { are_levels_of(result, figure, show) }
+
+  validate(figure, show)
+  find_levels(figure, show)
+}
+
+// Returns the size of the smallest tank with which no frame would be short of air. The figure's own
+// tank and the show's other violations make no difference.
+export fn smallest_tank(figure: Figure, show: Show) -> Int fails InvalidInput {
+  claim if succeeds { result >= 0 and is_large_enough(figure, show, result) }
+  claim if succeeds {
+    every smaller in 0..result { not is_large_enough(figure, show, smaller) }
+  }
+
+  validate(figure, show)
+  find_smallest_tank(figure, show) else fail :air_overflow
 }
 
 pub type Verdict =

@@ -138,6 +138,18 @@ pub spec fn shortfall(figure: Figure, show: Show, frame: Int) -> Int {
   max(0, air(figure, show, frame, figure.joints.size) - available)
 }
 
+pub spec fn are_levels_of(levels: [Int], figure: Figure, show: Show) -> Bool {
+  levels.size == show.frame_count
+    and every frame in 0..show.frame_count { levels[frame] == level(figure, show, frame) }
+}
+
+// No frame would be short if the figure had a tank of this size in place of its own.
+pub spec fn is_large_enough(figure: Figure, show: Show, tank_size: Int) -> Bool {
+  require 0 <= tank_size <= Int.max_value()
+
+  every frame in 0..show.frame_count { shortfall(Figure { ..figure, tank_size }, show, frame) == 0 }
+}
+
 // Every movement that draws air in one of these frames is under way in all of them.
 pub spec fn is_steady(figure: Figure, show: Show, first: Int, last: Int) -> Bool {
   every joint in 0..min(show.tracks.size, figure.joints.size) {

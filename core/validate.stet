@@ -19,7 +19,8 @@ pub type InvalidInput =
   | bad_pose(PoseId)
   | pose_outside_show(PoseId)
   | pose_out_of_order(PoseId)
-  // The joints could together draw more air in a frame than 64 bits can count.
+  // The joints could together draw more air in a frame than 64 bits can count, or the smallest tank
+  // that was asked for would hold more.
   | air_overflow
   | negative_tank_size
 

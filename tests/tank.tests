@@ -2,7 +2,7 @@
 
 import /core/limits { Violation }
 import /core/show { Figure, Joint, Pose, Show }
-import /motion { check, repair }
+import /motion { check, repair, smallest_tank, tank_levels }
 import ./model
 import ./random_shows { random_show }
 import ./sketch { cue, pose }
@@ -27,11 +27,19 @@ test "case 1: a tank carries the figure through a burst" {
   repaired = repair(with_tank(50), show)
   expect repaired.verdict == :passing and repaired.proposals == []
   expect check(with_tank(0), show) == [shortage(11, 20, 5)]
+
+  draining = List.filled_by(10, elapsed => 45 - 5 * elapsed)
+  expect tank_levels(with_tank(50), show)
+    == List.filled(11, 50) + draining + [10, 20, 30, 40] + List.filled(35, 50)
+  expect tank_levels(with_tank(0), show) == List.filled(60, 0)
+  expect smallest_tank(with_tank(50), show) == 50
 }
 
 test "case 2: the air is short once the tank has run dry" {
   show = show_of([burst])
   expect check(with_tank(32), show) == [shortage(17, 20, 5)]
+  expect tank_levels(with_tank(32), show)[16..22] == [2, 0, 0, 0, 0, 10]
+  expect smallest_tank(with_tank(32), show) == 50
   expect repair(with_tank(32), show).verdict == :failing
   expect check(with_tank(49), show) == [shortage(20, 20, 1)]
 }
@@ -40,9 +48,41 @@ test "case 8: a tank can't be negative, and may be as large as the capacity may"
   show = show_of([burst])
   expect check(with_tank(-1), show) fails :negative_tank_size
   expect repair(with_tank(-1), show) fails :negative_tank_size
+  expect tank_levels(with_tank(-1), show) fails :negative_tank_size
+  expect smallest_tank(with_tank(-1), show) fails :negative_tank_size
 
   largest = with_tank(most, air_capacity: most)
   expect check(largest, show) == [] and repair(largest, show).verdict == :passing
+  expect tank_levels(largest, show) == List.filled(60, most)
+  expect smallest_tank(largest, show) == 0
+}
+
+test "both questions refuse a bad show, and answer for one that breaks other limits" {
+  unordered = show_of([[pose(5, 0), pose(5, 9)]])
+  expect tank_levels(with_tank(50), unordered) fails :pose_out_of_order(_)
+  expect smallest_tank(with_tank(50), unordered) fails :pose_out_of_order(_)
+
+  wild = show_of([[pose(5, 0), pose(6, 2000)]])
+  expect tank_levels(with_tank(50), wild)[5..8] == [50, 0, 10]
+  expect smallest_tank(with_tank(50), wild) == 1990
+}
+
+test "the smallest tank may be the largest number, and is refused if it's any larger" {
+  // The first two movements draw 2^63 - 2^33 + 2 between them, and the other two 2^33 - 3.
+  top = 2_147_483_647
+  var figure = with_tank(0, 2, air_capacity: 0)
+  figure.joints[0].air_per_unit = top
+  figure.joints[1].air_per_unit = 1
+  var show = show_of([
+    [pose(0, 0), pose(1, top), pose(2, 0)],
+    [pose(2, -top - 1), pose(3, top), pose(4, -top)],
+  ])
+  expect smallest_tank(figure, show) == most
+
+  show.tracks[1][2].position -= 1
+  expect smallest_tank(figure, show) fails :air_overflow
+  expect check(figure, show) succeeds
+  expect tank_levels(figure, show) succeeds
 }
 
 test "a shortage owes nothing to later frames, and a long rest saves no more than the tank holds" {
@@ -50,10 +90,25 @@ test "a shortage owes nothing to later frames, and a long rest saves no more tha
   expect check(with_tank(50), show) == [shortage(31, 31, 40), shortage(34, 34, 1)]
 }
 
-test "with a tank, the violations are exactly the model's" (seeds: [u32; 8]) {
+test "with a tank, the violations and the levels are exactly the model's" (seeds: [u32; 8]) {
   for seed in seeds {
     (figure, show) = random_show(seed, 4, 3 + seed % 4, 0)
     tanked = Figure { ..figure, air_capacity: seed % 5, tank_size: seed % 23 }
     expect check(tanked, show) == model.violations(tanked, show)
+    expect tank_levels(tanked, show) == model.play_air(tanked, show).map(state => state.level)
+  }
+}
+
+fn is_ever_short(figure: Figure, show: Show, tank_size: Int) -> Bool {
+  model.play_air(Figure { ..figure, tank_size }, show).any(state => state.shortfall > 0)
+}
+
+test "the smallest tank is enough in the model, and the next smaller isn't" (seeds: [u32; 8]) {
+  for seed in seeds {
+    (figure, show) = random_show(seed, 4, 3 + seed % 4, 0)
+    tanked = Figure { ..figure, air_capacity: seed % 5, tank_size: seed % 23 }
+    smallest = smallest_tank(tanked, show)
+    expect not is_ever_short(tanked, show, smallest)
+    expect smallest == 0 or is_ever_short(tanked, show, smallest - 1)
   }
 }

@@ -160,6 +160,26 @@ inline std::vector<Violation> check(const Figure &figure, const Show &show) {
   return detail::to_vector(result.ok);
 }
 
+// Returns what the figure's tank holds at the end of every frame.
+inline std::vector<int64_t> tank_levels(const Figure &figure, const Show &show) {
+  detail::Input input(figure, show);
+  detail::Heap heap;
+  auto result =
+      heap.call<motion_IntListOrInvalidInput>(motion_try_tank_levels, &input.figure, &input.show);
+  if (result.kind == motion_IntListOrInvalidInput_failed) detail::refuse(result.failed);
+  return detail::to_vector(result.ok);
+}
+
+// Returns the size of the smallest tank with which no frame would be short of air.
+inline int64_t smallest_tank(const Figure &figure, const Show &show) {
+  detail::Input input(figure, show);
+  detail::Heap heap;
+  auto result =
+      heap.call<motion_IntOrInvalidInput>(motion_try_smallest_tank, &input.figure, &input.show);
+  if (result.kind == motion_IntOrInvalidInput_failed) detail::refuse(result.failed);
+  return result.ok;
+}
+
 // Proposes edits that clear a show's violations, and checks every frame of the result.
 inline Repair repair(const Figure &figure, const Show &show,
                      uint32_t search_limit = motion_default_search_limit) {

@@ -86,6 +86,17 @@ void the_other_verdicts_arrive() {
   EXPECT(hurried.verdict == motion::Verdict::undecided && hurried.proposals.empty());
 }
 
+void the_tank_arrives() {
+  auto figure = figure_of(1, 4);
+  figure.tank_size = 7;
+  motion::Show show{6, {{pose(0, 0), pose(3, 21)}}};
+
+  auto found = motion::check(figure, show);
+  EXPECT(found.size() == 1 && is(found[0], motion_Limit_air, 3, 3, 2));
+  EXPECT(motion::tank_levels(figure, show) == std::vector<int64_t>({7, 4, 1, 0, 4, 7}));
+  EXPECT(motion::smallest_tank(figure, show) == 9);
+}
+
 void threads_can_call_at_once() {
   std::vector<std::jthread> threads;
   for (int thread = 0; thread < 4; thread++) {
@@ -103,7 +114,10 @@ int main() {
   invalid_input_throws(motion::check);
   invalid_input_throws(
       [](motion::Figure figure, motion::Show show) { motion::repair(figure, show); });
+  invalid_input_throws(motion::tank_levels);
+  invalid_input_throws(motion::smallest_tank);
   a_repair_arrives_whole();
   the_other_verdicts_arrive();
+  the_tank_arrives();
   threads_can_call_at_once();
 }
