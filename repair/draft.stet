@@ -9,9 +9,12 @@ import /core/meaning {
   is_valid_input, is_well_formed, lists_differences, pose_of, same_poses_make_same_show,
 }
 import /core/show { Figure, Pose, PoseId, Show }
+import /core/tank { level_after }
 import /core/track { movement_to }
+import ./air { air_drawn }
 import ./audit { change_passes_audit, is_permitted_show }
 import ./goal { Goal }
+import ./ledger { Ledger }
 import ./remedy { Problem, spares_bystanders }
 
 pub type Draft {
@@ -19,6 +22,8 @@ pub type Draft {
   pub readonly drawn: Show,
   pub readonly accepted: Show,
   pub readonly trial: Show,
+  // The air and the tank's levels in `accepted`.
+  pub readonly ledger: Ledger,
   // The poses that differ between `accepted` and `trial`.
   pub readonly changed: Set<PoseId> = Set(),
   windows: Map<PoseId, Frames> = Map(),
@@ -67,7 +72,7 @@ pub spec fn Draft.open_frames(self, id: PoseId) -> Frames { window_in(@windows, 
 pub fn Draft.new(figure: Figure, show: Show) -> Draft {
   proved require is_valid_input(figure, show)
 
-  Draft { figure, drawn: show, accepted: show, trial: show }
+  Draft { figure, drawn: show, accepted: show, trial: show, ledger: Ledger.new(figure, show) }
 }
 
 // Returns the frames that are still open to a pose. Its frame in the trial is always one of them.
@@ -130,6 +135,10 @@ pub fn Draft.accept_trial(edit self) {
     panic("a proposal has an edit that isn't permitted")
   }
 
+  if @figure.tank_size > 0 and @affected_frames(none, _ => true) is some(affected) {
+    @ledger.update(@figure, @trial, affected)
+  }
+
   for id in @changed {
     invariant have_same_shape(@accepted, @trial) and differ_only_at(_rest, @accepted, @trial)
 
@@ -153,6 +162,18 @@ pub fn Draft.discard_trial(edit self) {
   proof same_poses_make_same_show(@accepted, @trial)
   @changed.clear()
   @windows.clear()
+}
+
+// Returns what the tank holds at the end of a frame of the trial.
+pub fn Draft.trial_level(self, frame: Int) -> Int {
+  if @figure.tank_size == 0 { return 0 }
+  first = @affected_frames(Frames.only(frame + 1), _ => true)?.first else panic("there's a target")
+  var level = @ledger.level(@figure, first - 1)
+  for air in air_drawn(@figure, @trial, Frames { first, last: frame }) {
+    level = level_after(@figure, level, air)
+  }
+
+  level
 }
 
 // Returns the changed poses in order of joint, and then of index.

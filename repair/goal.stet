@@ -9,10 +9,10 @@ import /core/meaning {
   is_valid_input, is_well_formed, passes,
 }
 import /core/show { Figure, Joint, Pose, PoseId, Show }
-import /core/tank { level_after }
 import /core/track { movement_at, movement_to, next_pose }
 import ./air { air_drawn }
 import ./audit { is_permitted_show }
+import ./draft { Draft }
 import ./promises { has_one_cause }
 import ./remedy { goal_to_clear, is_goal_for, meets }
 
@@ -113,8 +113,9 @@ fn draws_air(joint: Joint, poses: [Pose], frame: Int) -> Bool {
   movement_at(poses, frame) is some(movement) and movement.air(joint) != 0
 }
 
-// Returns what keeps a show from meeting the goal, or none if it meets it.
-pub fn Goal.violation(self, figure: Figure, show: Show) -> Violation? {
+// Returns what keeps a show from meeting the goal, or none if it meets it. A goal for air needs the
+// `level` of the tank just before its frames.
+pub fn Goal.violation(self, figure: Figure, show: Show, level: Int = 0) -> Violation? {
   claim is_goal_for(show, self)
   claim if is_well_formed(figure, show) { (result is none) == meets(figure, show, self) }
   claim if is_well_formed(figure, show) and result is some(found) {
@@ -131,7 +132,6 @@ pub fn Goal.violation(self, figure: Figure, show: Show) -> Violation? {
     :enough_air(target) => (Limit.air, target)
   }
 
-  level = if limit is :air { level_before(figure, show, frames.first) } else { 0 }
   run = try violations_of(figure, show, limit, frames.first, frames.last, level).first()
   if limit is not :air { return run }
 
@@ -141,14 +141,20 @@ pub fn Goal.violation(self, figure: Figure, show: Show) -> Violation? {
   violations_of(figure, show, limit, frames.first, last, level).first()
 }
 
-fn level_before(figure: Figure, show: Show, frame: Int) -> Int {
-  var level = figure.tank_size
-  if level == 0 { return 0 }
-  for air in air_drawn(figure, show, Frames { first: 0, last: frame - 1 }) {
-    level = level_after(figure, level, air)
+// Returns what keeps a draft's accepted show from meeting the goal.
+pub fn Goal.violation_in(self, draft: Draft) -> Violation? {
+  level = if self is :enough_air(frames) {
+    draft.ledger.level(draft.figure, frames.first - 1)
+  } else {
+    0
   }
 
-  level
+  @violation(draft.figure, draft.accepted, level)
+}
+
+pub fn Goal.is_met_by_trial(self, draft: Draft) -> Bool {
+  level = if self is :enough_air(frames) { draft.trial_level(frames.first - 1) } else { 0 }
+  @violation(draft.figure, draft.trial, level) is none
 }
 
 // A proposal can clear the middle of another goal's frames. What's left on each side is then a goal

@@ -141,7 +141,7 @@ fn depths_to_try(edit draft: Draft, goal: Goal, deepest: [Cut], whole: Int) -> L
 // This doesn't ask whether the cuts make anything else worse.
 fn meets_goal(edit draft: Draft, goal: Goal, cuts: [Cut]) -> Bool {
   make_cuts(edit draft, cuts)
-  goal.violation(draft.figure, draft.trial) is none
+  goal.is_met_by_trial(draft)
 }
 
 fn scaled(cuts: [Cut], part: Int, whole: Int) -> List<Cut> {
