@@ -1,4 +1,5 @@
-// Finds a frame in which a trial draws too much air, and what could be done about it.
+// Finds a frame in which a trial draws too much air even for a full tank, and what could be done
+// about it.
 
 part proofs/air
 
@@ -119,14 +120,16 @@ fn find_overloads(draft: Draft, goal: Goal) -> List<Overload> {
 
   target: Frames? = if goal is :enough_air(frames) { frames } else { none }
   examined = draft.affected_frames(target, _ => true) else return []
-  capacity = draft.figure.air_capacity
+  (capacity, tank_size) = (draft.figure.air_capacity, draft.figure.tank_size)
   before = air_drawn(draft.figure, draft.accepted, examined)
 
   var overloads = List<Overload>()
   for offset, air in air_drawn(draft.figure, draft.trial, examined) {
     frame = examined.first + offset
     allowed = if target?.has(frame) == true { capacity } else { max(capacity, before[offset]) }
-    if air > allowed { overloads.push(Overload { frame, allowed }) }
+    if air - allowed > tank_size {
+      overloads.push(Overload { frame, allowed: allowed + tank_size })
+    }
   }
 
   overloads

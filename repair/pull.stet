@@ -81,8 +81,11 @@ pub fn pulls_for(draft: Draft, goal: Goal) -> List<Pull> {
     :apart(index, frames) => draft.figure.forbidden[index].zones.flat_map(
       zone => pulls_on_position(show.tracks[zone.joint], zone.joint, frames)
     )
-    :enough_air(frames) =>
-      air_joints(draft).flat_map(joint => pulls_on_movements(show.tracks[joint], joint, frames))
+    :enough_air(frames) => {
+      // The movements that drained the tank are among a shortage's causes.
+      drain = Frames { ..frames, first: draft.ledger.start_of_drain(draft.figure, frames.first) }
+      air_joints(draft).flat_map(joint => pulls_on_movements(show.tracks[joint], joint, drain))
+    }
   }
 
   Set.of(pulls).into_list()

@@ -62,7 +62,7 @@ fn obstacle_at(draft: Draft, goal: Goal, end: PoseId) -> Obstacle? {
 }
 
 // A movement that's too fast already may stay so, unless it's the goal.
-fn allowed_speed(draft: Draft, goal: Goal, end: PoseId) -> Int {
+pub fn allowed_speed(draft: Draft, goal: Goal, end: PoseId) -> Int {
   claim if is_pose_of(draft.accepted, end) {
     result == speed_limit(draft.problem(goal), end) and result >= 0
   }
@@ -80,7 +80,7 @@ fn allowed_speed(draft: Draft, goal: Goal, end: PoseId) -> Int {
 }
 
 // Even standing still takes a frame, since two poses can't share one.
-fn frames_needed(distance: Int, speed: Int) -> Int? {
+pub fn frames_needed(distance: Int, speed: Int) -> Int? {
   claim if distance >= 0 and speed >= 0 {
     if result is some(needed) {
       needed == 1 or (needed > 1 and distance > (needed - 1) * speed)

@@ -12,6 +12,7 @@ import /core/meaning { have_same_positions, is_pose_of, pose_of }
 import /core/show { PoseId, Show }
 import ./air { air_obstacle }
 import ./draft { Draft, widest_window }
+import ./drain { drain_obstacle, find_drain }
 import ./forbidden { forbidden_obstacle }
 import ./goal { Goal }
 import ./obstacle { DeadEnd, Obstacle, Split }
@@ -58,9 +59,18 @@ pub fn find_timing(
 }
 
 // Returns whether the trial meets the goal and makes nothing else worse.
-pub fn is_solved(draft: Draft, goal: Goal) -> Bool { find_obstacle(draft, goal) is none }
+pub fn is_solved(draft: Draft, goal: Goal) -> Bool {
+  nearby_obstacle(draft, goal) is none and find_drain(draft, goal) is none
+}
 
 fn find_obstacle(draft: Draft, goal: Goal) -> Obstacle? {
+  claim if draft.is_only_retimed() and result is some(obstacle) { obstacle.is_right(draft, goal) }
+
+  nearby_obstacle(draft, goal) else drain_obstacle(draft, goal)
+}
+
+// Looks at all that doesn't depend on the tank's level.
+fn nearby_obstacle(draft: Draft, goal: Goal) -> Obstacle? {
   claim if draft.is_only_retimed() and result is some(obstacle) { obstacle.is_right(draft, goal) }
 
   // No timing can bring a pose into range.

@@ -2,10 +2,10 @@
 
 import /core/limits { Violation }
 import /core/show { Figure, Joint, Pose, Show }
-import /motion { check, repair, smallest_tank, tank_levels }
+import /motion { Repair, check, repair, smallest_tank, tank_levels }
 import ./model
 import ./random_shows { random_show }
-import ./sketch { cue, pose }
+import ./sketch { cue, pose, positions_of }
 
 const burst: List<Pose> = [pose(10, 0), pose(20, 150)]
 const most = Int.max_value()
@@ -42,6 +42,74 @@ test "case 2: the air is short once the tank has run dry" {
   expect smallest_tank(with_tank(32), show) == 50
   expect repair(with_tank(32), show).verdict == :failing
   expect check(with_tank(49), show) == [shortage(20, 20, 1)]
+}
+
+// Returns the joint, the pose's index, and its new frame and position.
+fn edits_of(repaired: Repair) -> List<(Int, Int, Int, Int)> {
+  repaired.proposals
+    .flat_map(proposal => proposal.edits)
+    .map(change => (change.pose.joint, change.pose.index, change.new_frame, change.new_position))
+}
+
+test "case 3: an earlier burst moves, to give the tank time to refill" {
+  show = show_of([
+    [pose(10, 0, advance: 5), pose(20, 150, advance: 5)],
+    [cue(22, 0), cue(32, 150, reduce: 100)],
+  ])
+  expect check(with_tank(50, 2), show) == [shortage(27, 32, 5)]
+  expect smallest_tank(with_tank(50, 2), show) == 80
+
+  repaired = repair(with_tank(50, 2), show)
+  expect repaired.verdict == :passing and positions_of(repaired.show) == positions_of(show)
+  expect edits_of(repaired).all(change => change.0 == 0)
+}
+
+test "case 4: a movement that drained the tank is reduced, but not one from before it was full" {
+  show = show_of([
+    [pose(10, 0), pose(20, 150, reduce: 100)],
+    [pose(22, 0), pose(32, 150)],
+    [pose(0, 0), pose(5, 100, reduce: 100)],
+  ])
+  levels = tank_levels(with_tank(50, 3), show)
+  expect levels[5] == 0 and levels[10] == 50
+  expect check(with_tank(50, 3), show) == [shortage(27, 32, 5)]
+
+  repaired = repair(with_tank(50, 3), show)
+  expect repaired.verdict == :passing and edits_of(repaired) == [(0, 1, 20, 120)]
+}
+
+fn hasty_start(advance: Int) -> (Figure, Show) {
+  var figure = with_tank(125, 2, air_capacity: 3)
+  figure.joints[0].max_speed = 9
+  (figure, show_of([[pose(10, 0, advance), pose(20, 100)], [pose(25, 0), pose(35, 100)]]))
+}
+
+const too_fast = Violation { limit: :speed(0), first_frame: 11, last_frame: 20, excess: 1 }
+
+test "case 5: a movement starts early enough not to leave a later one short" {
+  (figure, show) = hasty_start(3)
+  expect check(figure, show) == [too_fast]
+  expect check(figure, show_of([[pose(8, 0), pose(20, 100)], show.tracks[1]]))
+    == [shortage(35, 35, 2)]
+
+  repaired = repair(figure, show)
+  expect repaired.verdict == :passing and edits_of(repaired) == [(0, 0, 7, 0)]
+}
+
+test "case 6: nothing is proposed that would leave a later movement short" {
+  (figure, show) = hasty_start(2)
+  repaired = repair(figure, show)
+  expect repaired.verdict == :failing and repaired.proposals == []
+  expect repaired.remaining == [too_fast]
+}
+
+test "case 7: a burst that no timing carries is reduced, and isn't left undecided" {
+  show = show_of(List.filled(4, [pose(30, 0, advance: 10), pose(50, 200, 10, reduce: 200)]))
+  expect check(with_tank(100, 4), show) == [shortage(34, 50, 30)]
+  expect smallest_tank(with_tank(100, 4), show) == 600
+
+  repaired = repair(with_tank(100, 4), show)
+  expect repaired.verdict == :passing and positions_of(repaired.show) != positions_of(show)
 }
 
 test "case 8: a tank can't be negative, and may be as large as the capacity may" {
@@ -88,6 +156,29 @@ test "the smallest tank may be the largest number, and is refused if it's any la
 test "a shortage owes nothing to later frames, and a long rest saves no more than the tank holds" {
   show = show_of([[cue(30, 0), cue(31, 100), cue(32, 100), cue(33, 120), cue(34, 131)]])
   expect check(with_tank(50), show) == [shortage(31, 31, 40), shortage(34, 34, 1)]
+}
+
+test "the movements that drained the tank share a reduction by their allowances" {
+  show = show_of([[cue(10, 0), cue(20, 150, reduce: 100)], [cue(22, 0), cue(32, 150, reduce: 50)]])
+  expect positions_of(repair(with_tank(50, 2), show).show) == [[0, 130], [0, 140]]
+}
+
+test "a burst is decided even if every movement could be out of any one frame" {
+  (joint_count, advance) = (each(4, 12), each(20, 30))
+  show = show_of(List.filled(joint_count, [pose(30, 0, advance), pose(50, 200, advance, 200)]))
+  expect repair(with_tank(100, joint_count), show).verdict == :passing
+}
+
+test "a proposal doesn't add to a shortfall that comes long after its edits" {
+  // The supply is only ever enough for the third joint, so the tank isn't refilled.
+  var (figure, show) = hasty_start(2)
+  figure.joints.push(Joint { lowest: 0, highest: 30_000, max_speed: 3, air_per_unit: 1 })
+  show.frame_count = 10_000
+  show.tracks[1] = [pose(9000, 0), pose(9010, 100)]
+  show.tracks.push([pose(20, 0), pose(9000, 3 * 8980)])
+  figure.tank_size = 135
+  repaired = repair(figure, show)
+  expect repaired.proposals == [] and repaired.remaining == [too_fast, shortage(9010, 9010, 5)]
 }
 
 test "with a tank, the violations and the levels are exactly the model's" (seeds: [u32; 8]) {
