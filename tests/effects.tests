@@ -6,7 +6,7 @@ import /core/track { Movement }
 import /motion { repair }
 import /repair/proposal { Effect, Load }
 import ./model { applied, play }
-import ./random_shows { random_show }
+import ./random_shows { maybe_with_tank, random_show }
 import ./sketch { cue, figure_of, pose, show_of }
 
 fn effects_of(figure: Figure, show: Show) -> List<(Int, Int, Int)> {
@@ -77,8 +77,9 @@ fn changed_frames(figure: Figure, show: Show, next: Show) -> List<Int> {
 
 test "a proposal gives every movement and every frame that it changes" (seeds: [u32; 4]) {
   set_time_limit(120s)
+  has_tank = each(false, true)
   for seed in seeds {
-    (figure, drawn) = random_show(seed, 4, 6, 6)
+    (figure, drawn) = maybe_with_tank(has_tank, seed, random_show(seed, 4, 6, 6))
     var show = copy drawn
     for proposal in repair(figure, drawn, search_limit: 2000).proposals {
       next = applied(show, proposal)

@@ -30,6 +30,15 @@ pub fn random_show(
   (figure, show)
 }
 
+// Can trade some of a figure's supply for a tank, which lasts from one frame to most of a show.
+pub fn maybe_with_tank(has_tank: Bool, seed: u32, take sample: (Figure, Show)) -> (Figure, Show) {
+  if not has_tank { return sample }
+  var rng = random.new(seed +% 1)
+  sample.0.air_capacity = rng.below(sample.0.air_capacity + 1)
+  sample.0.tank_size = 1 + rng.below(if rng.below(2) == 0 { 6 } else { 30 })
+  sample
+}
+
 fn random_track(edit rng: Rng, most_poses: Int, most_advance: Int) -> List<Pose> {
   var poses = List<Pose>(), frame = -1, position = 0
   for _ in 0..most_poses - rng.below(3) {

@@ -3,16 +3,19 @@
 import random
 import /core/limits { Limit, Violation }
 import /core/show { Combination, Figure, Show }
-import /motion { repair }
+import /motion { repair, smallest_tank }
 import /repair/proposal { Proposal }
 import ./model { applied }
-import ./random_shows { random_combination, random_gestures, random_show, random_turns }
+import ./random_shows {
+  maybe_with_tank, random_combination, random_gestures, random_show, random_turns,
+}
 import ./sketch { positions_of }
 
 test "a show that some permitted timing would mend passes, with nothing reduced" (seeds: [u32; 4]) {
   set_time_limit(120s)
+  has_tank = each(false, true)
   for seed in seeds {
-    (figure, show) = random_show(seed, 3, 3, 3)
+    (figure, show) = maybe_with_tank(has_tank, seed, random_show(seed, 3, 3, 3))
     repaired = repair(figure, show)
     only_retimed =
       repaired.verdict == :passing and positions_of(repaired.show) == positions_of(show)
@@ -73,14 +76,15 @@ fn excesses_of(figure: Figure, show: Show, limit: Limit) -> List<Int> {
 }
 
 fn peak_air(figure: Figure, show: Show, proposal: Proposal) -> Int? {
-  air = excesses_of(Figure { ..figure, air_capacity: 0 }, show, :air)
+  air = model.play_air(figure, show).map(state => state.drawn)
   air[proposal.affected.first..proposal.affected.last + 1].max()
 }
 
 test "each proposal is permitted, does what it says and makes nothing worse" (seeds: [u32; 4]) {
   set_time_limit(120s)
+  has_tank = each(false, true)
   for seed in seeds {
-    (figure, drawn) = random_show(seed, 4, 6, 6)
+    (figure, drawn) = maybe_with_tank(has_tank, seed, random_show(seed, 4, 6, 6))
     repaired = repair(figure, drawn, search_limit: if seed % 4 == 0 { 3 } else { 2000 })
     var show = copy drawn
     for proposal in repaired.proposals {
@@ -125,8 +129,9 @@ fn could_timing_clear(
 
 test "no timing would have done what a reduction does" (seeds: [u32; 4]) {
   set_time_limit(120s)
+  has_tank = each(false, true)
   for seed in seeds {
-    (figure, drawn) = random_show(seed, 3, 3, 3)
+    (figure, drawn) = maybe_with_tank(has_tank, seed, random_show(seed, 3, 3, 3))
     var show = copy drawn
     for proposal in repair(figure, drawn).proposals {
       if proposal.edits.any(change => change.new_position != change.old_position) {
@@ -140,8 +145,10 @@ test "no timing would have done what a reduction does" (seeds: [u32; 4]) {
 
 test "no timing would have spared any one of the joints that a proposal reduces" (seeds: [u32; 4]) {
   set_time_limit(120s)
+  has_tank = each(false, true)
   for seed in seeds {
-    (figure, drawn) = if seed % 4 == 0 { random_show(seed, 3, 3, 3) } else { random_gestures(seed) }
+    sample = if seed % 4 == 0 { random_show(seed, 3, 3, 3) } else { random_gestures(seed) }
+    (figure, drawn) = maybe_with_tank(has_tank, seed, sample)
     var show = copy drawn
     for proposal in repair(figure, drawn, search_limit: u32.max_value()).proposals {
       next = applied(show, proposal)
@@ -153,6 +160,28 @@ test "no timing would have spared any one of the joints that a proposal reduces"
       }
 
       show = next
+    }
+  }
+}
+
+test "only a joint that drew air since the tank was last full is reduced for air" (
+  seeds: [u32; 4],
+) {
+  set_time_limit(120s)
+  for seed in seeds {
+    (figure, drawn) = maybe_with_tank(true, seed, random_show(seed, 4, 6, 3))
+    var show = copy drawn
+    for proposal in repair(figure, drawn, search_limit: 2000).proposals {
+      earlier = model.play_air(figure, show)[..proposal.clears.first_frame]
+      last_full = earlier.find_last_where(state => state.level == figure.tank_size) else -1
+      for change in proposal.edits {
+        if proposal.clears.limit != :air or change.new_position == change.old_position { continue }
+        joint = change.pose.joint
+        states = model.play(show.tracks[joint], show.frame_count, figure.joints[joint].air_per_unit)
+        expect states[last_full + 1..proposal.clears.last_frame + 1].any(state => state.air > 0)
+      }
+
+      show = applied(show, proposal)
     }
   }
 }
@@ -189,6 +218,17 @@ test "a show whose poses were only delayed is never reduced" (seeds: [u32; 4]) {
   }
 }
 
+test "a delayed show whose tank was only just large enough is never reduced" (seeds: [u32; 4]) {
+  set_time_limit(120s)
+  for seed in seeds {
+    (loose_figure, show) = random_show(seed, 4, 5, 3)
+    var rng = random.new(seed), figure = fitted_to(show, loose_figure)
+    figure.air_capacity = rng.below(figure.air_capacity + 1)
+    figure.tank_size = smallest_tank(figure, show)
+    expect_delays_undone(edit rng, figure, show, 5)
+  }
+}
+
 test "joints that took turns in one space can do so again after a delay" (seeds: [u32; 4]) {
   set_time_limit(120s)
   for seed in seeds {
@@ -218,6 +258,7 @@ fn expect_delays_undone(edit rng: random.Rng, figure: Figure, take show: Show, m
 fn magnified(take figure: Figure, take show: Show) -> (Figure, Show) {
   scale = 357_913_941
   figure.air_capacity *= scale * 1_000_000
+  figure.tank_size *= scale * 1_000_000
   for edit joint in figure.joints {
     (joint.lowest, joint.highest) = (joint.lowest * scale, joint.highest * scale)
     joint.max_speed = min(joint.max_speed, 6) * scale
@@ -242,7 +283,7 @@ fn magnified(take figure: Figure, take show: Show) -> (Figure, Show) {
 
 test "a show with the largest positions is repaired, and no proposal makes it worse" (seed: u32) {
   set_time_limit(120s)
-  (small_figure, small_show) = random_show(seed, 3, 4, 4)
+  (small_figure, small_show) = maybe_with_tank(each(false, true), seed, random_show(seed, 3, 4, 4))
   (figure, drawn) = magnified(small_figure, small_show)
   repaired = repair(figure, drawn, search_limit: 200)
   var show = copy drawn
