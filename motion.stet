@@ -4,7 +4,8 @@
 import ./core/limits { Limit, Violation, find_violations }
 import ./core/meaning {
   are_levels_of, breaks, have_same_positions, is_exact_report, is_large_enough, is_valid_input,
-  never_collides, passes, passing_show_never_collides, reports,
+  never_collides, never_overspends, passing_show_never_overspends, passes,
+  passing_show_never_collides, reports,
 }
 import ./core/show { Figure, Show }
 import ./core/tank { find_levels, find_smallest_tank }
@@ -19,10 +20,12 @@ import ./repair/remedy { could_pass, is_passing_timing }
 export fn check(figure: Figure, show: Show) -> List<Violation> fails InvalidInput {
   claim if succeeds { is_exact_report(result, figure, show) }
   claim if succeeds and result.is_empty() { never_collides(figure, show) }
+  claim if succeeds and result.is_empty() { never_overspends(figure, show) }
   claim if succeeds { is_valid_input(figure, show) }
 
   validate(figure, show)
   proof passing_show_never_collides(figure, show)
+  proof passing_show_never_overspends(figure, show)
   find_violations(figure, show)
 }
 
@@ -41,6 +44,9 @@ export fn smallest_tank(figure: Figure, show: Show) -> Int fails InvalidInput {
   claim if succeeds {
     every smaller in 0..result { not is_large_enough(figure, show, smaller) }
   }
+
+  // Valid input is only refused if no tank that can be counted would do.
+  claim if fails and validate returned _ { not is_large_enough(figure, show, Int.max_value()) }
 
   validate(figure, show)
   find_smallest_tank(figure, show) else fail :air_overflow
@@ -82,6 +88,9 @@ export fn repair(figure: Figure, show: Show, search_limit: u32 = default_search_
 
   // The machinery keeps moving between frames, and a passing show doesn't collide there either.
   claim if succeeds and result.verdict is :passing { never_collides(figure, result.show) }
+
+  // Nor does it spend air that it doesn't have.
+  claim if succeeds and result.verdict is :passing { never_overspends(figure, result.show) }
 
   claim if succeeds { (result.verdict is :passing) == result.remaining.is_empty() }
   claim if succeeds and passes(figure, result.show) { result.verdict is :passing }
@@ -132,6 +141,7 @@ export fn repair(figure: Figure, show: Show, search_limit: u32 = default_search_
   remaining = find_violations(figure, mended.show)
   prove remaining.is_empty() or reports(remaining, remaining[0].limit, remaining[0].first_frame)
   proof passing_show_never_collides(figure, mended.show)
+  proof passing_show_never_overspends(figure, mended.show)
   verdict: Verdict = if remaining.is_empty() {
     :passing
   } else if mended.reached_limit {

@@ -66,10 +66,11 @@ pub fn violations_of(
   last: Int,
   first_level: Int,
 ) -> List<Violation> {
-  spec is_given = is_well_formed(figure, show)
-    and (limit is not :air or first_level == meaning.level(figure, show, first - 1))
+  require first >= 0
+  claim if can_start(figure, show, limit, first, first_level) {
+    is_report_of(result, figure, show, limit, first, last)
+  }
 
-  claim if is_given { is_report_of(result, figure, show, limit, first, last) }
   claim every run in result {
     run.limit == limit and first <= run.first_frame <= run.last_frame <= last
   }
@@ -80,11 +81,22 @@ pub fn violations_of(
       run.limit == limit and first <= run.first_frame <= run.last_frame < frame
     }
 
+    invariant if can_start(figure, show, limit, first, first_level) {
+      can_start(figure, show, limit, frame, level)
+        and is_report_of(found, figure, show, limit, first, frame - 1)
+    }
+
     excess = excess_at(figure, show, limit, frame, edit level)
     if excess > 0 { record(edit found, limit, frame, excess) }
   }
 
   found
+}
+
+// All that's needed to examine a limit from this frame on is as it should be.
+spec fn can_start(figure: Figure, show: Show, limit: Limit, frame: Int, level: Int) -> Bool {
+  is_well_formed(figure, show)
+    and (limit is not :air or (frame >= 0 and level == meaning.level(figure, show, frame - 1)))
 }
 
 spec fn is_report_of(
@@ -126,7 +138,10 @@ fn record(edit found: List<Violation>, limit: Limit, frame: Int, excess: Int) {
 // Returns how far one frame is over a limit, which is 0 or less if it keeps to it. For the air,
 // it also takes the tank's level from the start of the frame to its end.
 fn excess_at(figure: Figure, show: Show, limit: Limit, frame: Int, edit level: Int) -> Int {
-  claim if is_well_formed(figure, show) { (result > 0) == breaks(figure, show, limit, frame) }
+  claim if can_start(figure, show, limit, frame, old level) {
+    (result > 0) == breaks(figure, show, limit, frame)
+      and can_start(figure, show, limit, frame + 1, level)
+  }
 
   match limit {
     :range(joint) => overshoot(figure.joints[joint], position_at(show.tracks[joint], frame))

@@ -129,13 +129,32 @@ pub spec fn level(figure: Figure, show: Show, frame: Int) -> Int {
 
   if frame < 0 { return figure.tank_size }
   available = figure.air_capacity + level(figure, show, frame - 1)
-  min(max(0, available - air(figure, show, frame, figure.joints.size)), figure.tank_size)
+  left_over = available - air(figure, show, frame, figure.joints.size)
+  if left_over >= figure.tank_size { figure.tank_size } else { max(0, left_over) }
 }
 
 // How much more the joints draw in a frame than the supply and the tank can give.
 pub spec fn shortfall(figure: Figure, show: Show, frame: Int) -> Int {
   available = figure.air_capacity + level(figure, show, frame - 1)
   max(0, air(figure, show, frame, figure.joints.size) - available)
+}
+
+// The air that all the joints draw in the frames from `first` to `last`.
+pub spec fn air_over(figure: Figure, show: Show, first: Int, last: Int) -> Int {
+  decreases max(0, last - first + 1)
+
+  if last < first { return 0 }
+  air_over(figure, show, first, last - 1) + air(figure, show, last, figure.joints.size)
+}
+
+// Over any run of frames, the joints draw no more than a full tank and the supply in those frames.
+pub spec fn never_overspends(figure: Figure, show: Show) -> Bool {
+  every last in 0..show.frame_count {
+    every first in 0..=last {
+      air_over(figure, show, first, last)
+        <= figure.tank_size + figure.air_capacity * (last - first + 1)
+    }
+  }
 }
 
 pub spec fn are_levels_of(levels: [Int], figure: Figure, show: Show) -> Bool {

@@ -1,6 +1,8 @@
 // How the tank drains and refills. The capacity and the tank may each be as large as an Int, so
 // nothing here adds the two.
 
+part proofs/tank
+
 import ./meaning { are_levels_of, is_large_enough, is_valid_input, is_well_formed }
 import ./show { Figure, Show }
 import ./track { movement_at }
@@ -39,6 +41,12 @@ pub fn find_levels(figure: Figure, show: Show) -> List<Int> {
 
   var levels = List<Int>(), level = figure.tank_size
   for frame in 0..show.frame_count {
+    invariant if is_valid_input(figure, show) {
+      levels.size == frame
+        and level == meaning.level(figure, show, frame - 1)
+        and every each in 0..frame { levels[each] == meaning.level(figure, show, each) }
+    }
+
     level = level_after(figure, level, air_at(figure, show, frame))
     levels.push(level)
   }
@@ -57,6 +65,12 @@ pub fn find_smallest_tank(figure: Figure, show: Show) -> Int? {
 
   var used = 0, most_used = 0
   for frame in 0..show.frame_count {
+    invariant if is_valid_input(figure, show) { is_measured(figure, show, frame, used, most_used) }
+
+    proof {
+      if is_valid_input(figure, show) { one_more_frame(figure, show, frame, used, most_used) }
+    }
+
     used = max(0, try used.checked_add(air_at(figure, show, frame) - figure.air_capacity))
     most_used = max(most_used, used)
   }

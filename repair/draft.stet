@@ -14,7 +14,7 @@ import /core/track { movement_to }
 import ./air { air_drawn }
 import ./audit { change_passes_audit, is_permitted_show }
 import ./goal { Goal }
-import ./ledger { Ledger }
+import ./ledger { Ledger, alike_joints_draw_alike, draws_alike_outside }
 import ./remedy { Problem, spares_bystanders }
 
 pub type Draft {
@@ -32,6 +32,7 @@ pub type Draft {
   claim have_same_allowances(@drawn, @accepted) and have_same_allowances(@drawn, @trial)
   claim is_permitted_show(@drawn, @accepted)
   claim lists_differences(@changed, @accepted, @trial)
+  claim @ledger.is_of(@figure, @accepted)
   claim every id: PoseId {
     if is_pose_of(@trial, id) {
       window_in(@windows, @drawn, id).first
@@ -135,8 +136,10 @@ pub fn Draft.accept_trial(edit self) {
     panic("a proposal has an edit that isn't permitted")
   }
 
-  if @figure.tank_size > 0 and @affected_frames(none, _ => true) is some(affected) {
-    @ledger.update(@figure, @trial, affected)
+  if @figure.tank_size > 0 {
+    affected = @affected_frames(none, _ => true) else panic("a proposal changes something")
+    proof unaffected_frames_draw_alike(self, affected)
+    @ledger.update(@figure, proof_only(@accepted), @trial, affected)
   }
 
   for id in @changed {

@@ -1,22 +1,33 @@
 // Finds a frame in which a trial has run the tank dry, and what could be done about it. What counts
 // is all the air that's drawn since the tank was last full, and not just that frame's.
 
+part proofs/drain
+
 import /core/frames { Frames }
-import /core/show { PoseId }
+import /core/meaning {
+  air_over, have_same_positions, heading, is_ordered, is_pose_of, is_well_formed, pose_of, rate,
+  rate_in_movement,
+}
+import /core/show { Figure, PoseId, Show }
 import /core/tank { level_after, shortfall_from }
 import /core/track { movement_to, next_pose }
-import ./air { air_drawn }
-import ./draft { Draft }
+import ./air { air_drawn, rate_is_not_negative }
+import ./draft { Draft, widest_window }
 import ./goal { Goal }
-import ./leeway { Leeway, frames_in }
+import ./leeway { Leeway, air_in, flow_of, frames_in, overlap_of }
 import ./obstacle { DeadEnd, Obstacle, Split, move_to_or_after, move_to_or_before }
-import ./speed { allowed_speed, frames_needed }
+import ./remedy { Problem, is_remedy }
+import ./speed { allowed_speed, distance_to, frames_needed, remedy_keeps_speed, speed_limit }
 
 // Frames that start with the tank full, and end in one that's shorter of air than it may be.
 // `excess` is how far their shortfalls add up to more than is allowed.
 pub data Drain { frames: Frames, excess: i128 }
 
 pub fn drain_obstacle(draft: Draft, goal: Goal) -> Obstacle? {
+  claim if draft.is_retimed_in_order() and result is some(obstacle) {
+    obstacle.is_right(draft, goal)
+  }
+
   drain = try find_drain(draft, goal)
   relief = relieve(draft, goal, drain.frames)
   spare = drain.excess - relief.savings - 1
@@ -38,6 +49,8 @@ pub fn drain_obstacle(draft: Draft, goal: Goal) -> Obstacle? {
 
 // Returns the trial's drain with the most excess. A figure that has no tank has only overloads.
 pub fn find_drain(draft: Draft, goal: Goal) -> Drain? {
+  claim result is none or draft.figure.tank_size > 0
+
   (figure, ledger) = (draft.figure, draft.ledger)
   if figure.tank_size == 0 { return none }
   target: Frames? = if goal is :enough_air(frames) { frames } else { none }
@@ -70,6 +83,8 @@ pub fn find_drain(draft: Draft, goal: Goal) -> Drain? {
 
 // A frame that's short already may stay as short, unless it's part of the goal.
 fn allowed_shortfall(draft: Draft, goal: Goal, frame: Int) -> Int {
+  claim if draft.figure.tank_size > 0 { result == shortfall_limit(draft.problem(goal), frame) }
+
   if goal is :enough_air(frames) and frames.has(frame) { return 0 }
   draft.ledger.shortfall(draft.figure, frame)
 }
@@ -91,24 +106,134 @@ fn stages_of(draft: Draft, goal: Goal, frames: Frames) -> List<Frames> {
 // stage as it can. It's a dead end if the last frame is too short even then. Up to `spare` more air
 // is given away, so that the dead end assumes less.
 fn dead_end_in(draft: Draft, goal: Goal, stages: [Frames], take spare: i128) -> DeadEnd? {
+  require draft.figure.tank_size > 0, stages.size > 0
+  require every index, stage in stages {
+    0 <= stage.first <= stage.last and (index == 0 or stage.first == stages[index - 1].last + 1)
+  }
+
+  claim if draft.is_retimed_in_order() and result is some(found) {
+    found.covers_windows(draft) and found.is_hopeless(draft.problem(goal))
+  }
+
   tank_size = i128(draft.figure.tank_size)
   var dead_end = DeadEnd {}, left = tank_size
-  for stage in stages {
-    left = min(max(0, left), tank_size) + i128(draft.figure.air_capacity) * stage.count()
-    for frame in stage.first..stage.last { left += allowed_shortfall(draft, goal, frame) }
-    for end in movements_in(draft, stage) {
-      leeway = widened(draft, end, leeway_of(draft, goal, end), stage, edit spare)
-      left -= leeway.cheapest(stage).air
-      assume_within(edit dead_end, draft, end.previous(), leeway.starts)
-      assume_within(edit dead_end, draft, end, leeway.ends)
+  for done, stage in stages {
+    invariant dead_end.covers_windows(draft)
+    invariant if done == 0 {
+      left == tank_size
+    } else if draft.is_retimed_in_order() {
+      leaves_at_most(draft.problem(goal), dead_end, stages[done - 1].last, left)
+    } else {
+      true
+    }
+
+    spec (earlier, earlier_left) = (dead_end, left)
+    level = min(max(0, left), tank_size)
+    supply = i128(draft.figure.air_capacity) * stage.count()
+    excused = excused_before_last(draft, goal, stage)
+    drawn = least_air(draft, goal, stage, edit dead_end, edit spare)
+    left = level + supply + excused - drawn
+    proof {
+      if draft.is_retimed_in_order() {
+        one_more_stage(draft.problem(goal), earlier, dead_end, stage, earlier_left, drawn)
+      }
     }
   }
 
-  last = try stages.last()
-  if -left > allowed_shortfall(draft, goal, last.last) { dead_end } else { none }
+  last = stages[stages.size - 1].last
+  if -left <= allowed_shortfall(draft, goal, last) { return none }
+  proof {
+    if draft.is_retimed_in_order() { too_little_left(draft.problem(goal), dead_end, last, left) }
+  }
+
+  dead_end
+}
+
+// Air that a frame is allowed to be short by doesn't come out of the tank.
+fn excused_before_last(draft: Draft, goal: Goal, frames: Frames) -> i128 {
+  claim if draft.figure.tank_size > 0 {
+    result == total_limit(draft.problem(goal), frames.first, frames.last - 1)
+  }
+
+  var total = i128(0)
+  for frame in frames.first..frames.last {
+    invariant if draft.figure.tank_size > 0 {
+      total == total_limit(draft.problem(goal), frames.first, frame - 1)
+    }
+
+    total += allowed_shortfall(draft, goal, frame)
+  }
+
+  total
+}
+
+// Returns air that every remedy draws in the frames, and has the dead end assume what that relies
+// on.
+fn least_air(
+  draft: Draft,
+  goal: Goal,
+  frames: Frames,
+  edit dead_end: DeadEnd,
+  edit spare: i128,
+) -> i128 {
+  claim narrows(dead_end, old dead_end)
+  claim if (old dead_end).covers_windows(draft) { dead_end.covers_windows(draft) }
+  claim if draft.is_retimed_in_order() {
+    draws_at_least(draft.problem(goal), dead_end, frames, result)
+  }
+
+  var total = i128(0)
+  ends = movements_in(draft, frames)
+  for done, end in ends {
+    invariant narrows(dead_end, old dead_end)
+    invariant if (old dead_end).covers_windows(draft) { dead_end.covers_windows(draft) }
+    invariant if draft.is_retimed_in_order() {
+      listed_draw_at_least(draft.problem(goal), dead_end, ends[..done], frames, total)
+    }
+
+    spec earlier = dead_end
+    leeway = widened(draft, end, leeway_of(draft, goal, end), frames, edit spare)
+    assume_within(edit dead_end, draft, end.previous(), leeway.starts)
+    assume_within(edit dead_end, draft, end, leeway.ends)
+    least = leeway.cheapest(frames).air
+    proof {
+      if draft.is_retimed_in_order() {
+        movement_draws_its_least(draft, goal, dead_end, end, leeway, frames, least)
+        one_more_listed(
+          draft.problem(goal),
+          earlier,
+          dead_end,
+          ends[..done + 1],
+          frames,
+          total,
+          least,
+        )
+      }
+    }
+
+    total += least
+  }
+
+  proof {
+    if draft.is_retimed_in_order() {
+      listed_are_part_of_all(draft, goal, dead_end, ends, frames, total)
+    }
+  }
+
+  total
 }
 
 fn assume_within(edit dead_end: DeadEnd, draft: Draft, id: PoseId, frames: Frames) {
+  claim every each: PoseId {
+    every frame: Int {
+      dead_end.allows(each, frame)
+        == ((old dead_end).allows(each, frame)
+          and (each != id
+            or frames == widest_window(draft.drawn, id)
+            or frames.first <= frame <= frames.last))
+    }
+  }
+
   if frames != draft.drawn.pose(id).permitted_frames() { dead_end.assume(id, frames) }
 }
 
@@ -120,15 +245,19 @@ fn widened(
   frames: Frames,
   edit spare: i128,
 ) -> Leeway {
+  claim is_wider(result, old leeway)
+
   starts = draft.drawn.pose(end.previous()).permitted_frames()
   ends = draft.drawn.pose(end).permitted_frames()
   for side in 0..4 {
+    invariant is_wider(leeway, old leeway)
+
     var wider = leeway
     match side {
-      0 => wider.starts.last = starts.last
-      1 => wider.ends.last = ends.last
-      2 => wider.ends.first = ends.first
-      else => wider.starts.first = starts.first
+      0 => wider.starts.last = max(leeway.starts.last, starts.last)
+      1 => wider.ends.last = max(leeway.ends.last, ends.last)
+      2 => wider.ends.first = min(leeway.ends.first, ends.first)
+      else => wider.starts.first = min(leeway.starts.first, starts.first)
     }
 
     if wider == leeway { continue }
@@ -141,10 +270,17 @@ fn widened(
 
 // Returns the last pose of each movement that draws air in some of the frames.
 fn movements_in(draft: Draft, frames: Frames) -> List<PoseId> {
+  claim are_movements_in_order(draft.trial, result)
+
   var ends = List<PoseId>()
   for joint, poses in draft.trial.tracks {
+    invariant are_movements_in_order(draft.trial, ends) and every end in ends { end.joint < joint }
+
     if draft.figure.joints[joint].air_per_unit == 0 { continue }
     for index in max(1, next_pose(poses, frames.first))..poses.size {
+      invariant are_movements_in_order(draft.trial, ends)
+        and every end in ends { comes_before(end, PoseId { joint, index }) }
+
       if poses[index - 1].frame >= frames.last { break }
       if poses[index - 1].position != poses[index].position { ends.push(PoseId { joint, index }) }
     }
@@ -154,6 +290,10 @@ fn movements_in(draft: Draft, frames: Frames) -> List<PoseId> {
 }
 
 fn leeway_of(draft: Draft, goal: Goal, end: PoseId) -> Leeway {
+  claim result.starts == draft.open_frames(PoseId { ..end, index: end.index - 1 })
+    and result.ends == draft.open_frames(end)
+  claim if draft.is_only_retimed() { is_leeway_for(result, draft, goal, end) }
+
   distance = movement_to(draft.trial.tracks[end.joint], end.index).distance()
   Leeway {
     air: distance * draft.figure.joints[end.joint].air_per_unit,
@@ -168,6 +308,8 @@ fn leeway_of(draft: Draft, goal: Goal, end: PoseId) -> Leeway {
 data Relief { savings: i128 = 0, split: Split? = none }
 
 fn relieve(draft: Draft, goal: Goal, frames: Frames) -> Relief {
+  claim if result.split is some(split) { split.divides(draft.open_frames(split.pose)) }
+
   var relief = Relief {}, most = 0
   for end in movements_in(draft, frames) {
     movement = movement_to(draft.trial.tracks[end.joint], end.index)
@@ -188,6 +330,8 @@ fn relieve(draft: Draft, goal: Goal, frames: Frames) -> Relief {
 
 // Returns none if the pose is there already.
 fn move_to(draft: Draft, id: PoseId, frame: Int) -> Split? {
+  claim if result is some(split) { split.divides(draft.open_frames(split.pose)) }
+
   now = draft.trial.pose(id).frame
   if frame == now { return none }
   if frame < now { move_to_or_before(draft, id, frame) } else { move_to_or_after(draft, id, frame) }

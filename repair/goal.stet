@@ -115,48 +115,44 @@ fn draws_air(joint: Joint, poses: [Pose], frame: Int) -> Bool {
   movement_at(poses, frame) is some(movement) and movement.air(joint) != 0
 }
 
-// Returns what keeps a show from meeting the goal, or none if it meets it. A goal for air needs the
-// `level` of the tank just before its frames.
-pub fn Goal.violation(self, figure: Figure, show: Show, level: Int = 0) -> Violation? {
-  claim is_goal_for(show, self)
-  claim if is_well_formed(figure, show) { (result is none) == meets(figure, show, self) }
-  claim if is_well_formed(figure, show) and result is some(found) {
-    @narrowed_to(found) == goal_to_clear(show, found)
-      and not meets(figure, show, @narrowed_to(found))
-      and has_one_cause(figure, show, found)
+// Returns what keeps a draft's accepted show from meeting the goal, or none if it meets it.
+pub fn Goal.violation(self, draft: Draft) -> Violation? {
+  claim is_goal_for(draft.accepted, self)
+  claim (result is none) == meets(draft.figure, draft.accepted, self)
+  claim if result is some(found) {
+    @narrowed_to(found) == goal_to_clear(draft.accepted, found)
+      and not meets(draft.figure, draft.accepted, @narrowed_to(found))
+      and has_one_cause(draft.figure, draft.accepted, found)
   }
 
-  (limit, frames) = match self {
+  (figure, show) = (draft.figure, draft.accepted)
+  (limit, frames) = @scope(show)
+  level = draft.ledger.level(figure, frames.first - 1)
+  run = try violations_of(figure, show, limit, frames.first, frames.last, level).first()
+  prove breaks(figure, show, limit, run.first_frame)
+  if limit is not :air { return run }
+
+  // Since the goal was listed, a proposal may have moved the end of a movement into its frames.
+  last = steady_until(figure, show, run.first_frame, run.last_frame)
+  run_level = draft.ledger.level(figure, run.first_frame - 1)
+  violations_of(figure, show, limit, run.first_frame, last, run_level).first()
+}
+
+pub fn Goal.is_met_by_trial(self, draft: Draft) -> Bool {
+  (limit, frames) = @scope(draft.trial)
+  level = if limit is :air { draft.trial_level(frames.first - 1) } else { 0 }
+  violations_of(draft.figure, draft.trial, limit, frames.first, frames.last, level).is_empty()
+}
+
+// Returns the limit that the goal is about, and the frames in which a show has to keep to it.
+fn Goal.scope(self, show: Show) -> (Limit, Frames) {
+  match self {
     :in_range(id) => (Limit.range(id.joint), Frames.only(show.pose(id).frame))
     :slow_enough(id) =>
       (Limit.speed(id.joint), movement_to(show.tracks[id.joint], id.index).frames())
     :apart(index, target) => (Limit.forbidden(index), target)
     :enough_air(target) => (Limit.air, target)
   }
-
-  run = try violations_of(figure, show, limit, frames.first, frames.last, level).first()
-  if limit is not :air { return run }
-
-  // Since the goal was listed, a proposal may have moved the end of a movement into its frames.
-  last = steady_until(figure, show, run.first_frame, run.last_frame)
-  prove if is_well_formed(figure, show) { breaks(figure, show, limit, run.first_frame) }
-  violations_of(figure, show, limit, frames.first, last, level).first()
-}
-
-// Returns what keeps a draft's accepted show from meeting the goal.
-pub fn Goal.violation_in(self, draft: Draft) -> Violation? {
-  level = if self is :enough_air(frames) {
-    draft.ledger.level(draft.figure, frames.first - 1)
-  } else {
-    0
-  }
-
-  @violation(draft.figure, draft.accepted, level)
-}
-
-pub fn Goal.is_met_by_trial(self, draft: Draft) -> Bool {
-  level = if self is :enough_air(frames) { draft.trial_level(frames.first - 1) } else { 0 }
-  @violation(draft.figure, draft.trial, level) is none
 }
 
 // A proposal can clear the middle of another goal's frames. What's left on each side is then a goal

@@ -8,7 +8,8 @@ test "a goal is narrowed to the first run of its frames that still breaks the li
     (Goal.apart(0, listed), Goal.apart(0, Frames { first: 11, last: 20 })),
     (Goal.enough_air(listed), Goal.enough_air(Frames { first: 11, last: 20 })),
   )
-  expect goal.violation(figure, show) is some(violation) and goal.narrowed_to(violation) == narrowed
+  expect goal.violation(Draft.new(figure, show)) is some(violation)
+    and goal.narrowed_to(violation) == narrowed
 }
 
 test "an overload is divided where a movement starts or ends, and the worst part comes first" {
@@ -24,6 +25,6 @@ test "an overload is divided where a movement starts or ends, and the worst part
 
 test "a goal for air is narrowed to one set of movements, and a hold's poses don't divide it" {
   show = show_of([[cue(10, 0), cue(20, 50), cue(30, -10)], [cue(12, 0), cue(14, 0)]])
-  expect Goal.enough_air(Frames { first: 11, last: 30 }).violation(figure_of(2, 4), show)
+  expect Goal.enough_air(Frames { first: 11, last: 30 }).violation(Draft.new(figure_of(2, 4), show))
     == Violation { limit: :air, first_frame: 11, last_frame: 20, excess: 1 }
 }

@@ -93,7 +93,7 @@ pub fn mend(
   }
 
   repaired = mender.draft.accepted
-  reached_limit = mender.undecided.any(goal => goal.violation_in(mender.draft) is not none)
+  reached_limit = mender.undecided.any(goal => goal.violation(mender.draft) is not none)
   prove reached_limit == any goal in mender.undecided { not meets(figure, repaired, goal) }
   Mended { show: repaired, proposals: mender.proposals, reached_limit }
 }
@@ -124,7 +124,7 @@ fn Mender.mend_violation(edit self, goals: [Goal]) {
             and every goal in goals[..done] { meets(@draft.figure, @draft.accepted, goal) }))
     }
 
-    violation = listed.violation_in(@draft) else continue
+    violation = listed.violation(@draft) else continue
     goal = listed.narrowed_to(violation)
     if @undecided.has(goal) { return }
     match pursue(edit @draft, goal, @search_limit) {

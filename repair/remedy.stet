@@ -6,8 +6,8 @@ part proofs/remedy
 import /core/frames { Frames }
 import /core/limits { Limit, Violation }
 import /core/meaning {
-  air, breaks, have_same_positions, heading, is_pose_of, is_valid_input, passes, pose_of, position,
-  rate,
+  breaks, have_same_positions, heading, is_pose_of, is_valid_input, passes, pose_of, position, rate,
+  shortfall,
 }
 import /core/show { Figure, Pose, PoseId, Show }
 import ./audit { is_permitted_show }
@@ -98,8 +98,7 @@ pub spec fn makes_nothing_worse(figure: Figure, before: Show, after: Show) -> Bo
       }
     }
     and every frame: Int {
-      air(figure, after, frame, figure.joints.size)
-        <= max(figure.air_capacity, air(figure, before, frame, figure.joints.size))
+      shortfall(figure, after, frame) <= shortfall(figure, before, frame)
     }
 }
 

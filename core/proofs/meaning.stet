@@ -101,3 +101,33 @@ proof fn rounding_hides_no_edge(
   claim if edge * (duration * instant.steps) <= exact { edge <= max(before, now) }
   claim if exact <= edge * (duration * instant.steps) { min(before, now) <= edge }
 }
+
+pub proof fn passing_show_never_overspends(figure: Figure, show: Show) {
+  require figure.tank_size >= 0, show.tracks.size == figure.joints.size
+  claim if passes(figure, show) { never_overspends(figure, show) }
+
+  if passes(figure, show) {
+    prove every frame in 0..show.frame_count { shortfall(figure, show, frame) == 0 } by {
+      prove not breaks(figure, show, :air, frame)
+    }
+
+    prove every last in 0..show.frame_count {
+      every first in 0..=last {
+        air_over(figure, show, first, last)
+          <= figure.tank_size + figure.air_capacity * (last - first + 1)
+      }
+    } by {
+      spends_what_it_has(figure, show, first, last)
+    }
+  }
+}
+
+proof fn spends_what_it_has(figure: Figure, show: Show, first: Int, last: Int) {
+  require figure.tank_size >= 0, 0 <= first <= last + 1
+  require every frame in first..=last { shortfall(figure, show, frame) == 0 }
+  decreases last - first + 1
+  claim air_over(figure, show, first, last) + level(figure, show, last)
+    <= figure.tank_size + figure.air_capacity * (last - first + 1)
+
+  if first <= last { spends_what_it_has(figure, show, first, last - 1) }
+}

@@ -34,12 +34,13 @@ proof fn one_more_movement(joint: Joint, poses: [Pose], end: Int, flow: Int) {
 
 // The most air that a remedy may draw in a frame.
 spec fn air_limit(problem: Problem, frame: Int) -> Int {
-  capacity = problem.figure.air_capacity
+  (capacity, tank_size) = (problem.figure.air_capacity, problem.figure.tank_size)
   if problem.goal is :enough_air(frames) and frames.first <= frame <= frames.last {
-    return capacity
+    return capacity + tank_size
   }
 
   max(capacity, meaning.air(problem.figure, problem.show, frame, problem.figure.joints.size))
+    + tank_size
 }
 
 // The window of a pose, or one that holds no frame if there's no such pose.
@@ -215,7 +216,7 @@ proof fn draws_its_floor(draft: Draft, joint: Int, frame: Int, timing: Show) {
   }
 }
 
-proof fn rate_is_not_negative(poses: [Pose], frame: Int, per_unit: Int) {
+pub proof fn rate_is_not_negative(poses: [Pose], frame: Int, per_unit: Int) {
   require per_unit >= 0
   claim rate(poses, frame, per_unit) >= 0
 }

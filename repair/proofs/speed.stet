@@ -27,7 +27,7 @@ proof fn trial_is_in_order(draft: Draft) {
 }
 
 // The most that a remedy may ask of the joint in the movement to `end`.
-spec fn speed_limit(problem: Problem, end: PoseId) -> Int {
+pub spec fn speed_limit(problem: Problem, end: PoseId) -> Int {
   if not is_pose_of(problem.show, end) or end.joint >= problem.figure.joints.size { return 0 }
   max_speed = problem.figure.joints[end.joint].max_speed
   if problem.goal == :slow_enough(end) {
@@ -37,7 +37,7 @@ spec fn speed_limit(problem: Problem, end: PoseId) -> Int {
   }
 }
 
-spec fn distance_to(show: Show, end: PoseId) -> Int {
+pub spec fn distance_to(show: Show, end: PoseId) -> Int {
   require is_pose_of(show, end), end.index > 0
 
   (pose_of(show, end).position - show.tracks[end.joint][end.index - 1].position).abs()
@@ -67,7 +67,7 @@ proof fn too_little_time(draft: Draft, goal: Goal, end: PoseId, dead_end: DeadEn
   }
 }
 
-proof fn remedy_keeps_speed(draft: Draft, goal: Goal, timing: Show, end: PoseId) {
+pub proof fn remedy_keeps_speed(draft: Draft, goal: Goal, timing: Show, end: PoseId) {
   require is_remedy(draft.problem(goal), timing), is_pose_of(draft.accepted, end), end.index > 0
 
   spec duration = pose_of(timing, end).frame - timing.tracks[end.joint][end.index - 1].frame
