@@ -19,3 +19,7 @@ diff hosts/cpp/pirate.txt dist/pirate.txt
 
 compile long_show
 dist/long_show 60 64 1100
+
+# A tank that holds half a second of a smaller supply, and then one that's never refilled.
+dist/long_show 60 64 680 10200
+dist/long_show 60 64 500 11000000

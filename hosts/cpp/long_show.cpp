@@ -1,6 +1,6 @@
 // Times a long, busy show, and tests that it's repaired with its cues in place.
 //
-//     long_show MINUTES JOINTS AIR_CAPACITY
+//     long_show MINUTES JOINTS AIR_CAPACITY [TANK_SIZE]
 
 #include <chrono>
 #include <iostream>
@@ -53,14 +53,15 @@ auto timed(const char *name, Work work) {
 }  // namespace
 
 int main(int argc, char **argv) {
-  if (argc != 4) {
-    std::cerr << "usage: long_show MINUTES JOINTS AIR_CAPACITY\n";
+  if (argc != 4 && argc != 5) {
+    std::cerr << "usage: long_show MINUTES JOINTS AIR_CAPACITY [TANK_SIZE]\n";
     return 2;
   }
 
   std::mt19937 random(1);
   motion::Show show{.frame_count = std::stoll(argv[1]) * frames_per_minute, .tracks = {}};
   motion::Figure figure{.joints = {}, .forbidden = {}, .air_capacity = std::stoll(argv[3])};
+  if (argc == 5) figure.tank_size = std::stoll(argv[4]);
   for (int64_t joint = 0; joint < std::stoll(argv[2]); joint++) {
     figure.joints.push_back(
         {.lowest = -495, .highest = 495, .max_speed = 40, .air_per_unit = 1 + joint % 3});

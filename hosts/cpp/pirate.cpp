@@ -1,4 +1,5 @@
-// A small caller. It has a pirate's greeting repaired, and prints what an animator would be shown.
+// A small caller. It has a pirate's greeting repaired, and prints what an animator would be shown,
+// first with no tank and then with one.
 
 #include <iostream>
 
@@ -79,10 +80,9 @@ void print(const motion::Proposal &proposal) {
             << ": " << proposal.peak_air_before << " -> " << proposal.peak_air_after << "\n";
 }
 
-}  // namespace
-
-int main() {
-  const motion::Repair repair = motion::repair(pirate, greeting);
+// Returns whether the repaired greeting passes.
+bool print_repair(const motion::Figure &figure) {
+  const motion::Repair repair = motion::repair(figure, greeting);
 
   std::cout << "As drawn:\n";
   for (const auto &violation : repair.violations) std::cout << "  " << violation << "\n";
@@ -91,5 +91,22 @@ int main() {
   const bool passes = repair.verdict == motion::Verdict::passing;
   std::cout << "\nWith these edits, the show " << (passes ? "passes." : "doesn't pass:") << "\n";
   for (const auto &violation : repair.remaining) std::cout << "  " << violation << "\n";
-  return passes ? 0 : 1;
+  return passes;
+}
+
+}  // namespace
+
+int main() {
+  if (!print_repair(pirate)) return 1;
+
+  motion::Figure with_tank = pirate;
+  with_tank.tank_size = motion::smallest_tank(pirate, greeting);
+  std::cout << "\nA tank of " << with_tank.tank_size << " ml would carry him through the bow:\n";
+  const std::vector<int64_t> levels = motion::tank_levels(with_tank, greeting);
+  for (int64_t frame = 135; frame <= 165; frame += 5) {
+    std::cout << "  frame " << frame << ": " << levels[frame] << " ml\n";
+  }
+
+  std::cout << "\nHere is the greeting again, with that tank.\n\n";
+  return print_repair(with_tank) ? 0 : 1;
 }
