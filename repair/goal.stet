@@ -68,8 +68,7 @@ fn poses_in(show: Show, joint: Int, frames: Frames) -> List<PoseId> {
 }
 
 // Divides frames into runs in which the same movements draw the air. The worst comes first, since
-// mending it often mends the others. With a tank they stay in order, since air that's saved earlier
-// only reaches a run once the runs before it aren't short.
+// mending it often mends the others.
 fn steady_runs(figure: Figure, show: Show, frames: Frames) -> List<Frames> {
   claim every frame in frames.first..=frames.last {
     any run in result { run.first <= frame <= run.last }
@@ -82,7 +81,6 @@ fn steady_runs(figure: Figure, show: Show, frames: Frames) -> List<Frames> {
     first = last + 1
   }
 
-  if figure.tank_size > 0 { return runs }
   air = air_drawn(figure, show, frames)
   runs.sorted_by(run => -air[run.first - frames.first])
 }

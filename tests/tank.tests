@@ -163,6 +163,11 @@ test "the movements that drained the tank share a reduction by their allowances"
   expect positions_of(repair(with_tank(50, 2), show).show) == [[0, 130], [0, 140]]
 }
 
+test "a movement that joins in once the tank is dry takes its share too" {
+  show = show_of([[cue(10, 0), cue(30, 400, reduce: 400)], [cue(25, 0), cue(30, 100, reduce: 100)]])
+  expect positions_of(repair(with_tank(50, 2), show).show) == [[0, 200], [0, 50]]
+}
+
 test "a burst is decided even if every movement could be out of any one frame" {
   (joint_count, advance) = (each(4, 12), each(20, 30))
   show = show_of(List.filled(joint_count, [pose(30, 0, advance), pose(50, 200, advance, 200)]))
