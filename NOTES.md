@@ -37,7 +37,7 @@ None.
 - Range and speed are compared pose by pose, and air and forbidden combinations frame by frame. So if a pose stays out of range, a proposal may leave its joint out of range for longer, though no farther.
 - The search for a reduction's timing also gives up after `search_limit` / 100 dead ends, or 200 if that's more. The reduction may then be deeper than it has to be, and if none is found, the part is undecided.
 - A part that's undecided isn't searched again, and the later parts of its violation aren't tried.
-- A shortage of air is shared among the movements that cause it, in proportion to how far each may be reduced. For any other violation, one movement gives way if that's enough. A joint is left out of a shared reduction if timing is found that makes the other joints' shares enough.
+- A shortage of air is shared among the movements that cause it, in proportion to how far each may be reduced. For one part of a shortage, those are the movements up to that part's last frame. For any other violation, one movement gives way if that's enough. A joint is left out of a shared reduction if timing is found that makes the other joints' shares enough.
 - When a movement is reduced, the poses beyond it follow as far as they must for no other movement to grow. Each of those needs its own `max_reduction`.
 - A later proposal may take back an earlier one's change of timing, but doesn't restore a movement's size.
 - Frames, positions, allowances and a joint's limits have to fit in 32 bits.

@@ -9,7 +9,7 @@ A library for a show editor written in C++. It checks every frame of a mechanica
     c++ -std=c++20 -Idist/c -Ihosts/cpp hosts/cpp/pirate.cpp dist/c/*.o dist/c/libmotion.a -pthread -o dist/pirate
     dist/pirate
 
-That repairs a pirate's greeting, and prints [this report](hosts/cpp/pirate.txt). Build your own program the same way:
+That repairs a pirate's greeting, without a tank and then with one, and prints [this report](hosts/cpp/pirate.txt). Build your own program the same way:
 
 ```cpp
 #include <iostream>
@@ -33,7 +33,7 @@ int main() {
 
 ## What goes in
 
-Numbers are whole, in units that you choose, so choose fine ones. Each joint has a track of poses, and travels at a steady speed from one to the next. It draws `air_per_unit` for each unit of travel, and all the joints together may draw `air_capacity` in a frame. A forbidden combination is a list of zones, such as "arm above 100 and head beyond 25", that mustn't all be occupied in one frame.
+Numbers are whole, in units that you choose, so choose fine ones. Each joint has a track of poses, and travels at a steady speed from one to the next. It draws `air_per_unit` for each unit of travel, and all the joints together may draw `air_capacity` in a frame, plus whatever is in [the tank](#the-tank). A forbidden combination is a list of zones, such as "arm above 100 and head beyond 25", that mustn't all be occupied in one frame.
 
 A joint occupies a zone in a frame if any point of its way from its position in the frame before to its position in this one lies in the zone. Both ends of the way count, as do both ends of the zone. In frame 0, only its position counts. So a violation also covers the frame in which a joint gets out, and a near miss within one frame is reported too: an arm that's out at frame 14.5 and a head that's in at 14.8 are a violation in frame 15.
 
@@ -44,6 +44,26 @@ Each pose says how far a repair may change it. **By default, it can't be changed
 | `max_advance` | The pose may come this many frames earlier. |
 | `is_locked` | It's tied to speech or music, and keeps its frame whatever `max_advance` says. |
 | `max_reduction` | Its position may shift this far to make a movement smaller. Give it to both poses of a hold. |
+
+## The tank
+
+A figure may have one tank, which all its joints share. Its `tank_size` is 0 by default, and it's full before frame 0. In each frame, the joints may draw the capacity plus what the tank held at the end of the frame before. What's left over is the tank's new level, up to its size. If they draw more, the frame is short by the difference and leaves the tank empty, and nothing is owed to later frames.
+
+```cpp
+motion::Joint arm{.lowest = 0, .highest = 1000, .max_speed = 100, .air_per_unit = 1};
+motion::Figure figure{.joints = {arm}, .air_capacity = 10, .tank_size = 32};
+motion::Show show{.frame_count = 60,
+                  .tracks = {{{.frame = 10, .position = 0}, {.frame = 20, .position = 150}}}};
+
+// The arm draws 15 in each of frames 11 to 20, which is 5 more than the supply.
+motion::check(figure, show);          // The air is short by 5 in frames 17 to 20.
+motion::tank_levels(figure, show);    // 32 up to frame 10, then 27, 22, 17, 12, 7, 2, 0, 0, 0, 0, 10, ...
+motion::smallest_tank(figure, show);  // 50
+```
+
+`tank_levels` gives the level at the end of every frame. `smallest_tank` gives the smallest tank with which no frame would be short, whatever the figure's own tank and the show's other violations. Both refuse bad input as the check does, and `smallest_tank` also refuses an answer that doesn't fit in 64 bits.
+
+A repair may move an earlier burst to give the tank time to refill. If no timing will do, the reduction is shared by the movements that have drawn air since the tank was last full. A proposal may lower the tank's level, even outside its `affected` frames, but it leaves no frame shorter of air, however much later that frame comes.
 
 ## What comes out
 
@@ -57,7 +77,7 @@ Each pose says how far a repair may change it. **By default, it can't be changed
 
 Bad input throws `motion::InvalidInput`, which names the joint or pose. Running out of memory throws `std::runtime_error`.
 
-An hour of 64 joints at 30 frames a second is checked in about 1 s, and its 7,700 violations are repaired in about 6 s. Dozens of joints that are short of air throughout are far slower: each undecided overload takes about a second, so a minute of such a show can take over a minute.
+An hour of 64 joints at 30 frames a second is checked in about 1 s, and its 7,700 violations are repaired in about 6 s. That's so with a tank and occasional shortages too. Dozens of joints that are short of air throughout are far slower: each undecided overload takes about a second, so a minute of such a show can take over a minute.
 
 A call has no time limit, and a few shapes of show take time that grows with the square of their length. Each of these takes from 2 to about 30 s:
 
@@ -66,15 +86,26 @@ A call has no time limit, and a few shapes of show take time that grows with the
 - A 16-minute hold that may be reduced, and that another joint runs into every 2 s.
 - Sixteen minutes of a track at top speed, with no rest or cue.
 
+A tank adds three slow shapes. A larger capacity avoids them all.
+
+- A shortage that needs a reduction, long after the tank was last full. Every movement since then shares it, so the time grows with the square of their number. After ten minutes of 8 joints, or one minute of 64, each part of the shortage takes 2 to 4 s.
+- A tank that stays dry. The time grows with the square of how long, and four minutes of a track with a pose in every frame take about 8 s.
+- A shortage among many joints that timing can nearly clear, or that has other violations inside it. Each part that's left undecided takes about 10 s with 64 joints, and longer if the tank has been draining for minutes. A show whose supply is below its average draw can take many minutes once its tank has run dry.
+
+With a tank, a repair also keeps 16 bytes for each frame.
+
 ## What's proved
 
-These hold for every call that returns a result. [core/meaning.stet](core/meaning.stet) defines what breaking a limit means, [repair/remedy.stet](repair/remedy.stet) what it means for timing to fail, and [repair/promises.stet](repair/promises.stet) what a proposal promises.
+These hold for every call that returns a result, with a tank or without. [core/meaning.stet](core/meaning.stet) defines what breaking a limit means, [repair/remedy.stet](repair/remedy.stet) what it means for timing to fail, and [repair/promises.stet](repair/promises.stet) what a proposal promises.
 
 **Checking**
 
 - Every frame that breaks a limit is reported, and no other, both before and after a repair. How the frames are grouped, and the amounts over a limit, are only tested.
 - A repaired show is marked as passing exactly when none of its frames breaks a limit. No joint then has to go farther in one frame than its speed allows.
 - In a show that passes, as drawn or repaired, no forbidden combination occurs at any instant, at a frame or between two. That's for joints that move steadily from pose to pose, with nothing rounded.
+- A show that passes, as drawn or repaired, never spends air that it doesn't have: over any run of frames, the joints draw no more than the tank's size plus the supply in those frames.
+- `tank_levels` gives the right level for every frame.
+- The smallest tank is exact: with it no frame is short, and with any smaller one some frame is. Once the input has been accepted, the question is only refused if no tank that fits in 64 bits would do.
 
 **Timing comes first**
 
@@ -92,6 +123,6 @@ These hold for every call that returns a result. [core/meaning.stet](core/meanin
 
 **Only tested,** besides what's named above:
 
-- Each proposal clears what it says and makes nothing else worse. This is compared with a plain model on random shows.
+- Each proposal clears what it says and makes nothing else worse, which includes any later frame's shortfall. This is compared with a plain model on random shows.
 - Edits are small, and `affected` is narrow. They aren't always the smallest possible.
 - Valid input is accepted, a refusal names what's at fault, calls finish without throwing, and the C++ interface passes everything through.
