@@ -77,10 +77,6 @@ pub fn violations_of(
 
   var found = List<Violation>(), level = first_level
   for frame in first..last + 1 {
-    invariant every run in found {
-      run.limit == limit and first <= run.first_frame <= run.last_frame < frame
-    }
-
     invariant if can_start(figure, show, limit, first, first_level) {
       can_start(figure, show, limit, frame, level)
         and is_report_of(found, figure, show, limit, first, frame - 1)

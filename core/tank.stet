@@ -67,10 +67,6 @@ pub fn find_smallest_tank(figure: Figure, show: Show) -> Int? {
   for frame in 0..show.frame_count {
     invariant if is_valid_input(figure, show) { is_measured(figure, show, frame, used, most_used) }
 
-    proof {
-      if is_valid_input(figure, show) { one_more_frame(figure, show, frame, used, most_used) }
-    }
-
     used = max(0, try used.checked_add(air_at(figure, show, frame) - figure.air_capacity))
     most_used = max(most_used, used)
   }

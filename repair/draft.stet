@@ -14,7 +14,7 @@ import /core/track { movement_to }
 import ./air { air_drawn }
 import ./audit { change_passes_audit, is_permitted_show }
 import ./goal { Goal }
-import ./ledger { Ledger, alike_joints_draw_alike, draws_alike_outside }
+import ./ledger { Ledger, draws_alike_outside }
 import ./remedy { Problem, spares_bystanders }
 
 pub type Draft {

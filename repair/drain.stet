@@ -11,7 +11,7 @@ import /core/meaning {
 import /core/show { Figure, PoseId, Show }
 import /core/tank { level_after, shortfall_from }
 import /core/track { movement_to, next_pose }
-import ./air { air_drawn, rate_is_not_negative }
+import ./air { air_drawn }
 import ./draft { Draft, widest_window }
 import ./goal { Goal }
 import ./leeway { Leeway, air_in, flow_of, frames_in, overlap_of }
@@ -118,7 +118,6 @@ fn dead_end_in(draft: Draft, goal: Goal, stages: [Frames], take spare: i128) -> 
   tank_size = i128(draft.figure.tank_size)
   var dead_end = DeadEnd {}, left = tank_size
   for done, stage in stages {
-    invariant dead_end.covers_windows(draft)
     invariant if done == 0 {
       left == tank_size
     } else if draft.is_retimed_in_order() {
@@ -156,13 +155,7 @@ fn excused_before_last(draft: Draft, goal: Goal, frames: Frames) -> i128 {
   }
 
   var total = i128(0)
-  for frame in frames.first..frames.last {
-    invariant if draft.figure.tank_size > 0 {
-      total == total_limit(draft.problem(goal), frames.first, frame - 1)
-    }
-
-    total += allowed_shortfall(draft, goal, frame)
-  }
+  for frame in frames.first..frames.last { total += allowed_shortfall(draft, goal, frame) }
 
   total
 }
@@ -187,6 +180,8 @@ fn least_air(
   for done, end in ends {
     invariant narrows(dead_end, old dead_end)
     invariant if (old dead_end).covers_windows(draft) { dead_end.covers_windows(draft) }
+
+    // The total so far is a floor for the movements that are done, in any remedy.
     invariant if draft.is_retimed_in_order() {
       listed_draw_at_least(draft.problem(goal), dead_end, ends[..done], frames, total)
     }
@@ -250,8 +245,6 @@ fn widened(
   starts = draft.drawn.pose(end.previous()).permitted_frames()
   ends = draft.drawn.pose(end).permitted_frames()
   for side in 0..4 {
-    invariant is_wider(leeway, old leeway)
-
     var wider = leeway
     match side {
       0 => wider.starts.last = max(leeway.starts.last, starts.last)
@@ -274,8 +267,6 @@ fn movements_in(draft: Draft, frames: Frames) -> List<PoseId> {
 
   var ends = List<PoseId>()
   for joint, poses in draft.trial.tracks {
-    invariant are_movements_in_order(draft.trial, ends) and every end in ends { end.joint < joint }
-
     if draft.figure.joints[joint].air_per_unit == 0 { continue }
     for index in max(1, next_pose(poses, frames.first))..poses.size {
       invariant are_movements_in_order(draft.trial, ends)

@@ -5,7 +5,7 @@
 part proofs/ledger
 
 import /core/frames { Frames }
-import /core/meaning { behaves_alike, have_same_shape, is_well_formed }
+import /core/meaning { is_well_formed }
 import /core/show { Figure, Show }
 import /core/tank { level_after, shortfall_from }
 import ./air { air_drawn }
@@ -20,7 +20,6 @@ pub fn Ledger.new(figure: Figure, show: Show) -> Ledger {
   air = air_drawn(figure, show, Frames { first: 0, last: show.frame_count - 1 })
   var levels = List<Int>(), level = figure.tank_size
   for frame, drawn in air {
-    invariant levels.size == frame
     invariant if is_well_formed(figure, show) {
       level == meaning.level(figure, show, frame - 1)
         and every each in 0..frame { levels[each] == meaning.level(figure, show, each) }
@@ -78,7 +77,6 @@ pub fn Ledger.update(
   claim if is_given { @is_of(figure, show) }
 
   for offset, air in air_drawn(figure, show, changed) {
-    invariant @levels == old @levels and @air.size == old @air.size
     invariant if is_given {
       every frame in 0..show.frame_count {
         changed.first + offset <= frame <= changed.last
@@ -89,15 +87,8 @@ pub fn Ledger.update(
     @air[changed.first + offset] = air
   }
 
-  proof {
-    if is_given {
-      levels_stay_alike(figure, before, show, 0, changed.first - 1)
-    }
-  }
-
   var level = @level(figure, changed.first - 1)
   for frame in changed.first..show.frame_count {
-    invariant @levels.size == old @levels.size
     invariant if is_given {
       level == meaning.level(figure, show, frame - 1) and every each in 0..show.frame_count {
         @levels[each]

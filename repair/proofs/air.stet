@@ -216,7 +216,7 @@ proof fn draws_its_floor(draft: Draft, joint: Int, frame: Int, timing: Show) {
   }
 }
 
-pub proof fn rate_is_not_negative(poses: [Pose], frame: Int, per_unit: Int) {
+proof fn rate_is_not_negative(poses: [Pose], frame: Int, per_unit: Int) {
   require per_unit >= 0
   claim rate(poses, frame, per_unit) >= 0
 }

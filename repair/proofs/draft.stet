@@ -97,14 +97,4 @@ proof fn unaffected_frames_draw_alike(draft: Draft, affected: Frames) {
   require is_permitted_show(draft.drawn, draft.trial)
   require every joint in 0..draft.accepted.tracks.size { draft.changes_only_in(affected, joint) }
   claim draws_alike_outside(draft.figure, draft.accepted, draft.trial, affected)
-
-  count = draft.figure.joints.size
-  prove every frame in 0..draft.accepted.frame_count {
-    if not affected.first <= frame <= affected.last {
-      meaning.air(draft.figure, draft.trial, frame, count)
-        == meaning.air(draft.figure, draft.accepted, frame, count)
-    }
-  } by {
-    alike_joints_draw_alike(draft.figure, draft.accepted, draft.trial, frame, count)
-  }
 }

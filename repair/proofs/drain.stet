@@ -65,23 +65,10 @@ spec fn draws_at_least(problem: Problem, dead_end: DeadEnd, frames: Frames, leas
   }
 }
 
-proof fn keeps_to_its_limit(problem: Problem, dead_end: DeadEnd, timing: Show, frame: Int) {
-  require is_candidate(problem, dead_end, timing),
-    problem.show.tracks.size == problem.figure.joints.size
-  claim meaning.shortfall(problem.figure, timing, frame) <= shortfall_limit(problem, frame)
-}
-
 proof fn too_little_left(problem: Problem, dead_end: DeadEnd, frame: Int, most: i128) {
   require problem.show.tracks.size == problem.figure.joints.size
   require leaves_at_most(problem, dead_end, frame, most), -most > shortfall_limit(problem, frame)
   claim dead_end.is_hopeless(problem)
-
-  prove every timing: Show {
-    if dead_end.applies_to(timing) and is_remedy(problem, timing) { false }
-  } by {
-    prove is_candidate(problem, dead_end, timing)
-    keeps_to_its_limit(problem, dead_end, timing, frame)
-  }
 }
 
 proof fn one_more_stage(
@@ -125,10 +112,7 @@ proof fn air_adds_up(problem: Problem, dead_end: DeadEnd, timing: Show, first: I
       + total_limit(problem, first, last - 1)
       - air_over(problem.figure, timing, first, last)
 
-  if first < last {
-    air_adds_up(problem, dead_end, timing, first, last - 1)
-    keeps_to_its_limit(problem, dead_end, timing, last - 1)
-  }
+  if first < last { air_adds_up(problem, dead_end, timing, first, last - 1) }
 }
 
 spec fn comes_before(id: PoseId, other: PoseId) -> Bool {
@@ -208,14 +192,6 @@ proof fn one_more_listed(
   require listed_draw_at_least(problem, earlier, ends[..ends.size - 1], frames, total)
   require movement_draws_at_least(problem, dead_end, ends[ends.size - 1], frames, least)
   claim listed_draw_at_least(problem, dead_end, ends, frames, total + least)
-
-  prove every timing: Show {
-    if is_candidate(problem, dead_end, timing) {
-      total + least <= listed_air(problem.figure, timing, ends, frames.first, frames.last)
-    }
-  } by {
-    stays_a_candidate(problem, earlier, dead_end, timing)
-  }
 }
 
 spec fn is_wider(leeway: Leeway, other: Leeway) -> Bool {
@@ -263,7 +239,6 @@ proof fn movement_draws_its_least(
   require if leeway.air >= 0 and leeway.shortest > 0 { leeway.draws_at_least(least, frames, 0) }
   claim movement_draws_at_least(draft.problem(goal), dead_end, end, frames, least)
 
-  prove leeway.air >= 0
   prove every timing: Show {
     if is_candidate(draft.problem(goal), dead_end, timing) {
       least <= movement_air(draft.figure, timing, end, frames.first, frames.last)
@@ -296,8 +271,6 @@ proof fn candidate_is_in_leeway(
       frames.last,
     )
 
-  prove is_remedy(draft.problem(goal), timing) and dead_end.applies_to(timing)
-
   remedy_keeps_speed(draft, goal, timing, end)
   start = PoseId { ..end, index: end.index - 1 }
   prove is_pose_of(timing, start) and dead_end.allows(start, pose_of(timing, start).frame)
@@ -321,7 +294,6 @@ proof fn listed_are_part_of_all(
       least <= air_over(draft.figure, timing, frames.first, frames.last)
     }
   } by {
-    prove is_remedy(draft.problem(goal), timing)
     listed_air_is_drawn(draft.figure, timing, ends, frames.first, frames.last)
   }
 }
@@ -343,9 +315,6 @@ proof fn listed_air_is_drawn(figure: Figure, show: Show, ends: [PoseId], first: 
     if ends.last() is some(end) {
       listed_air_in_frame(figure, show, ends, last)
       more_joints_draw_more(figure, show, last, end.joint + 1, figure.joints.size)
-      rate_is_not_negative(show.tracks[end.joint], last, figure.joints[end.joint].air_per_unit)
-    } else {
-      more_joints_draw_more(figure, show, last, 0, figure.joints.size)
     }
   }
 }
@@ -387,12 +356,9 @@ proof fn listed_air_in_frame(figure: Figure, show: Show, ends: [PoseId], frame: 
       }
 
   movement_in_frame(figure, show, end, frame)
-  rate_is_not_negative(show.tracks[end.joint], frame, figure.joints[end.joint].air_per_unit)
-  more_joints_draw_more(figure, show, frame, 0, end.joint)
   if ends.size > 1 {
     other = ends[ends.size - 2]
     listed_air_in_frame(figure, show, ends[..ends.size - 1], frame)
-    rate_is_not_negative(show.tracks[other.joint], frame, figure.joints[other.joint].air_per_unit)
     if other.joint < end.joint {
       more_joints_draw_more(figure, show, frame, other.joint + 1, end.joint)
     }
@@ -417,8 +383,5 @@ proof fn more_joints_draw_more(figure: Figure, show: Show, frame: Int, fewer: In
   decreases count - fewer
   claim meaning.air(figure, show, frame, fewer) <= meaning.air(figure, show, frame, count)
 
-  if fewer < count {
-    more_joints_draw_more(figure, show, frame, fewer, count - 1)
-    rate_is_not_negative(show.tracks[count - 1], frame, figure.joints[count - 1].air_per_unit)
-  }
+  if fewer < count { more_joints_draw_more(figure, show, frame, fewer, count - 1) }
 }

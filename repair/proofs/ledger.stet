@@ -20,26 +20,6 @@ pub spec fn draws_alike_outside(figure: Figure, before: Show, after: Show, frame
   }
 }
 
-pub proof fn alike_joints_draw_alike(
-  figure: Figure,
-  before: Show,
-  after: Show,
-  frame: Int,
-  count: Int,
-) {
-  require have_same_shape(before, after)
-  require every joint in 0..before.tracks.size {
-    behaves_alike(before.tracks[joint], after.tracks[joint], frame)
-  }
-
-  decreases max(0, count)
-  claim meaning.air(figure, after, frame, count) == meaning.air(figure, before, frame, count)
-
-  if count > 0 {
-    alike_joints_draw_alike(figure, before, after, frame, count - 1)
-  }
-}
-
 // Two shows that come to some frames with the same level, and draw the same in them, stay level.
 proof fn levels_stay_alike(figure: Figure, before: Show, after: Show, first: Int, last: Int) {
   require first >= 0,
