@@ -15,6 +15,9 @@ None.
 9. A joint that draws no air is never reduced for a shortage of air.
 10. A passing show never spends air that it doesn't have: over any run of frames, the joints draw no more than the tank's size plus the supply in those frames.
 11. The smallest tank is exact: with it no frame is short, and with any smaller one some frame is.
+12. For a shortage of air, an unmarked joint is made smaller only if no reduction of the background joints alone was found to be enough.
+13. With every joint marked as background, every answer is the same as with none marked, and no slower.
+14. The mark never changes what the check reports, the tank's levels or the smallest tank.
 
 ## Rules that the owner has settled
 - The air's capacity is a flow: so much air in each frame. What's left over is saved in the figure's one tank, up to its size, which is 0 by default. The tank is full before frame 0.
@@ -27,6 +30,8 @@ None.
 - Nothing is reduced for a search that was cut short. The violation remains, and the verdict is `undecided`.
 - A reduction isn't taken back when a later one makes it needless.
 - A repair that needs a reduction may be missed. Only the movements in a violation are reduced for it, so a show can be `failing` although shrinking some other movement would have made room.
+- Any joint may be marked as background, and none is by default. For each part of a shortage of air, the background joints give way first. If they aren't enough, they give all that helps, and the others share what's still short. If no repair is found in that way, they all share it as if none were marked.
+- The mark makes no difference to which joint gives way for range, speed or a forbidden combination.
 
 ## Other rules
 - A movement is under way from the frame after one pose up to the frame of the next. A joint stands at its first pose until that pose's frame, stays at its last, and draws no air while it's still.
@@ -37,7 +42,8 @@ None.
 - Range and speed are compared pose by pose, and air and forbidden combinations frame by frame. So if a pose stays out of range, a proposal may leave its joint out of range for longer, though no farther.
 - The search for a reduction's timing also gives up after `search_limit` / 100 dead ends, or 200 if that's more. The reduction may then be deeper than it has to be, and if none is found, the part is undecided.
 - A part that's undecided isn't searched again, and the later parts of its violation aren't tried.
-- A shortage of air is shared among the movements that cause it, in proportion to how far each may be reduced. For one part of a shortage, those are the movements up to that part's last frame. For any other violation, one movement gives way if that's enough. A joint is left out of a shared reduction if timing is found that makes the other joints' shares enough.
+- A shortage of air is shared among the movements that cause it, in proportion to how far each may be reduced. The background joints share their portion in that way, and the others theirs. For one part of a shortage, those are the movements up to that part's last frame. For any other violation, one movement gives way if that's enough. A joint is left out of a shared reduction if timing is found that makes the other joints' shares enough.
+- The mark doesn't affect timing: an unmarked joint's poses may come earlier to spare a background joint.
 - When a movement is reduced, the poses beyond it follow as far as they must for no other movement to grow. Each of those needs its own `max_reduction`.
 - A later proposal may take back an earlier one's change of timing, but doesn't restore a movement's size.
 - Frames, positions, allowances and a joint's limits have to fit in 32 bits.
