@@ -11,6 +11,8 @@ pub data Joint {
   max_speed: Int,
   // The air that one unit of travel takes. It's 0 for an electric joint.
   air_per_unit: Int,
+  // When air is short, a background joint's movements are made smaller before any other's.
+  is_background: Bool = false,
 }
 
 // The positions of one joint from `lowest` to `highest`, inclusive.

@@ -39,6 +39,13 @@ pub fn maybe_with_tank(has_tank: Bool, seed: u32, take sample: (Figure, Show)) -
   sample
 }
 
+// Marks each joint as background or not, by the toss of a coin.
+pub fn with_marks(seed: u32, take sample: (Figure, Show)) -> (Figure, Show) {
+  var rng = random.new(seed +% 2)
+  for edit joint in sample.0.joints { joint.is_background = rng.below(2) == 0 }
+  sample
+}
+
 fn random_track(edit rng: Rng, most_poses: Int, most_advance: Int) -> List<Pose> {
   var poses = List<Pose>(), frame = -1, position = 0
   for _ in 0..most_poses - rng.below(3) {

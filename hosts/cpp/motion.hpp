@@ -13,7 +13,6 @@
 
 namespace motion {
 
-using Joint = motion_Joint;
 using Zone = motion_Zone;
 using Pose = motion_Pose;
 using Limit = motion_Limit;
@@ -22,6 +21,15 @@ using Frames = motion_Frames;
 using Edit = motion_Edit;
 using Load = motion_Load;
 using Effect = motion_Effect;
+
+// This is motion_Joint with a default, so that code which doesn't mention the mark leaves it off.
+struct Joint {
+  int64_t lowest;
+  int64_t highest;
+  int64_t max_speed;
+  int64_t air_per_unit;
+  bool is_background = false;
+};
 
 struct Figure {
   std::vector<Joint> joints;
@@ -111,11 +119,16 @@ auto to_vector(const List &list) {
 class Input {
  public:
   Input(const Figure &source_figure, const Show &source_show) {
+    for (auto &joint : source_figure.joints) {
+      joints_.push_back({.lowest = joint.lowest, .highest = joint.highest,
+                         .max_speed = joint.max_speed, .air_per_unit = joint.air_per_unit,
+                         .is_background = joint.is_background});
+    }
     for (auto &zones : source_figure.forbidden) {
       forbidden_.push_back({lend<motion_ZoneList>(zones)});
     }
     for (auto &poses : source_show.tracks) tracks_.push_back(lend<motion_PoseList>(poses));
-    figure.joints = lend<motion_JointList>(source_figure.joints);
+    figure.joints = lend<motion_JointList>(joints_);
     figure.forbidden = lend<motion_CombinationList>(forbidden_);
     figure.air_capacity = source_figure.air_capacity;
     figure.tank_size = source_figure.tank_size;
@@ -130,6 +143,7 @@ class Input {
   motion_Show show{};
 
  private:
+  std::vector<motion_Joint> joints_;
   std::vector<motion_Combination> forbidden_;
   std::vector<motion_PoseList> tracks_;
 };
