@@ -11,6 +11,10 @@ import ./timing { Outcome, find_timing, is_solved }
 
 data Cut { pull: Pull, amount: Int }
 
+fn Cut.is_on_background(self, figure: Figure) -> Bool {
+  figure.joints[@pull.pose.joint].is_background
+}
+
 // Each cut is on a joint that may give way for the goal.
 spec fn are_fair(cuts: [Cut], figure: Figure, goal: Goal) -> Bool {
   every cut in cuts { may_give_way(figure, goal, cut.pull.pose.joint) }
@@ -38,12 +42,21 @@ pub fn find_reduction(edit draft: Draft, goal: Goal, search_limit: Int) -> Outco
     .map(pull => Cut { pull, amount: pull.room(draft) })
     .filter(cut => cut.amount > 0)
   var reducer = Reducer { goal, search_limit }
-  cuts = reducer.choose_cuts(edit draft, deepest) else {
-    return if reducer.reached_limit { :reached_limit } else { :exhausted }
-  }
+  cuts = reducer.put_background_first(edit draft, deepest)
+    else reducer.choose_cuts(edit draft, deepest)
+    else return if reducer.reached_limit { :reached_limit } else { :exhausted }
 
   reducer.make_needed_cuts(edit draft, cuts)
   :found
+}
+
+// Returns none unless the goal is for air, and both background joints and others can give way.
+fn Reducer.put_background_first(edit self, edit draft: Draft, deepest: [Cut]) -> List<Cut>? {
+  if @goal is not :enough_air(_) { return none }
+  background = deepest.filter(cut => cut.is_on_background(draft.figure))
+  others = deepest.filter(cut => not cut.is_on_background(draft.figure))
+  if background.is_empty() or others.is_empty() { return none }
+  @choose_cuts(edit draft, background)
 }
 
 // A shortage of air is shared among the movements that cause it. For anything else, one movement

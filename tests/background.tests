@@ -1,7 +1,92 @@
 // Tests background joints. The numbered cases are their ticket's.
 
-import /motion { check, smallest_tank, tank_levels }
+import /core/limits { Violation }
+import /core/show { Combination, Figure, Joint, Pose, Show }
+import /motion { check, repair, smallest_tank, tank_levels }
 import ./random_shows { maybe_with_tank, random_show, with_marks }
+import ./sketch { pose, zone }
+
+const plain = Joint { lowest: 0, highest: 1000, max_speed: 100, air_per_unit: 1 }
+const marked = Joint { ..plain, is_background: true }
+
+fn show_of(take tracks: List<List<Pose>>) -> Show { Show { frame_count: 60, tracks } }
+
+fn gesture(reduce: Int = 100, size: Int = 100, start: Int = 10) -> List<Pose> {
+  [pose(start, 0), pose(start + 10, size, reduce: reduce)]
+}
+
+fn shortage(first_frame: Int, last_frame: Int, excess: Int) -> Violation {
+  Violation { limit: :air, first_frame, last_frame, excess }
+}
+
+// Expects a repair to pass with one proposal. Returns the joint, and the new frame and position, of
+// each pose that it edits.
+fn edits_for(figure: Figure, show: Show) -> List<(Int, Int, Int)> {
+  repaired = repair(figure, show)
+  expect repaired.verdict == :passing and repaired.proposals.size == 1
+  repaired.proposals[0].edits.map(each => (each.pose.joint, each.new_frame, each.new_position))
+}
+
+test "case 1: a background joint bears a shortage alone" {
+  figure = Figure { joints: [plain, marked], air_capacity: 14 }
+  show = show_of([gesture(), gesture()])
+  expect check(figure, show) == [shortage(11, 20, 6)]
+  expect edits_for(figure, show) == [(1, 20, 40)]
+}
+
+test "case 2: joints that are marked alike share a shortage" {
+  figure = Figure { joints: List.filled(2, each(plain, marked)), air_capacity: 14 }
+  expect edits_for(figure, show_of([gesture(), gesture()])) == [(0, 20, 70), (1, 20, 70)]
+}
+
+test "case 4: nothing is proposed if all the joints together can't give enough" {
+  figure = Figure { joints: [plain, marked], air_capacity: 14 }
+  repaired = repair(figure, show_of([gesture(30), gesture(20)]))
+  expect repaired.verdict == :failing and repaired.proposals == []
+}
+
+test "case 5: background joints share a shortage by their allowances" {
+  figure = Figure { joints: [plain, marked, marked], air_capacity: 24 }
+  expect edits_for(figure, show_of([gesture(), gesture(60), gesture(30)]))
+    == [(1, 20, 60), (2, 20, 80)]
+}
+
+test "case 6: a background movement that drained the tank gives way for a later one" {
+  figure = Figure { joints: [marked, plain], air_capacity: 10, tank_size: 50 }
+  show = show_of([gesture(size: 150), gesture(size: 150, start: 22)])
+  expect check(figure, show) == [shortage(27, 32, 5)]
+  expect edits_for(figure, show) == [(0, 20, 120)]
+}
+
+test "case 7: a background movement that has no part in a shortage keeps its size" {
+  figure = Figure { joints: [plain, marked], air_capacity: 10 }
+  show = show_of([gesture(size: 150), gesture(size: 50, start: 30)])
+  expect edits_for(figure, show) == [(0, 20, 100)]
+}
+
+test "case 8: the mark doesn't choose who gives way for a forbidden combination" {
+  figure = Figure {
+    joints: [plain, each(marked, plain)],
+    forbidden: [Combination { zones: [zone(0, 95, 1000), zone(1, 60, 1000)] }],
+    air_capacity: 100,
+  }
+
+  show = show_of([gesture(), gesture()])
+  expect check(figure, show)
+    == [Violation { limit: :forbidden(0), first_frame: 20, last_frame: 59, excess: 1 }]
+  expect edits_for(figure, show) == [(0, 20, 94)]
+}
+
+test "a background joint isn't reduced if retiming another joint will do" {
+  figure = Figure { joints: [plain, marked], air_capacity: 15 }
+  show = show_of([[pose(10, 0, advance: 10), pose(20, 100)], gesture()])
+  expect edits_for(figure, show) == [(0, 0, 0)]
+}
+
+test "a background joint that takes no air keeps its size" {
+  figure = Figure { joints: [plain, Joint { ..marked, air_per_unit: 0 }], air_capacity: 6 }
+  expect edits_for(figure, show_of([gesture(), gesture()])) == [(0, 20, 60)]
+}
 
 test "the mark changes neither the check, the tank's levels nor the smallest tank" (seed: u32) {
   (figure, show) = maybe_with_tank(each(false, true), seed, random_show(seed, 4, 6, 3))
