@@ -9,7 +9,12 @@ import ./pull { Pull, pulls_for }
 import ./remedy { may_give_way }
 import ./timing { Outcome, find_timing, is_solved }
 
-data Cut { pull: Pull, amount: Int }
+// A cut that's fixed keeps its amount while the others are scaled, trimmed or dropped.
+data Cut { pull: Pull, amount: Int, is_fixed: Bool = false }
+
+fn fixed(cuts: [Cut]) -> List<Cut> { cuts.map(cut => Cut { ..cut, is_fixed: true }) }
+fn released(cuts: [Cut]) -> List<Cut> { cuts.map(cut => Cut { ..cut, is_fixed: false }) }
+fn adjustable(cuts: [Cut]) -> List<Cut> { cuts.filter(cut => not cut.is_fixed) }
 
 fn Cut.is_on_background(self, figure: Figure) -> Bool {
   figure.joints[@pull.pose.joint].is_background
@@ -46,7 +51,7 @@ pub fn find_reduction(edit draft: Draft, goal: Goal, search_limit: Int) -> Outco
     else reducer.choose_cuts(edit draft, deepest)
     else return if reducer.reached_limit { :reached_limit } else { :exhausted }
 
-  reducer.make_needed_cuts(edit draft, cuts)
+  _ = reducer.make_needed_cuts(edit draft, cuts)
   :found
 }
 
@@ -56,7 +61,17 @@ fn Reducer.put_background_first(edit self, edit draft: Draft, deepest: [Cut]) ->
   background = deepest.filter(cut => cut.is_on_background(draft.figure))
   others = deepest.filter(cut => not cut.is_on_background(draft.figure))
   if background.is_empty() or others.is_empty() { return none }
-  @choose_cuts(edit draft, background)
+  @choose_cuts(edit draft, background) else @top_up(edit draft, background, others)
+}
+
+// The background joints give all that they can, and the others share what's still short. The others
+// come last in the result, so that they're trimmed first.
+fn Reducer.top_up(edit self, edit draft: Draft, background: [Cut], others: [Cut]) -> List<Cut>? {
+  cuts = try @choose_cuts(edit draft, fixed(background) + others)
+  rest = adjustable(@make_needed_cuts(edit draft, cuts))
+
+  // Not all of that may help, so the background joints share just what does.
+  released(@scale_down(edit draft, background + fixed(rest)) else cuts)
 }
 
 // A shortage of air is shared among the movements that cause it. For anything else, one movement
@@ -77,19 +92,20 @@ fn Reducer.choose_cuts(edit self, edit draft: Draft, deepest: [Cut]) -> List<Cut
 }
 
 // Takes cuts that work, and leaves in the trial only those whose joints no timing could spare.
-fn Reducer.make_needed_cuts(edit self, edit draft: Draft, take cuts: List<Cut>) {
+// Returns the cuts that it made.
+fn Reducer.make_needed_cuts(edit self, edit draft: Draft, take cuts: List<Cut>) -> List<Cut> {
   claim if are_fair(old cuts, draft.figure, @goal) { draft.spares_bystanders(@goal) }
 
   loop {
     made = @make_trimmed_cuts(edit draft, cuts)
-    if joints_of(made).size == 1 { return }
+    if joints_of(made).size == 1 { return made }
     fewer = @spare_joints(edit draft, made)
     if fewer == made { break }
     cuts = fewer
   }
 
   // Trying to spare a joint has replaced the trial.
-  _ = @make_trimmed_cuts(edit draft, cuts)
+  @make_trimmed_cuts(edit draft, cuts)
 }
 
 fn Reducer.make_trimmed_cuts(edit self, edit draft: Draft, cuts: [Cut]) -> List<Cut> {
@@ -101,7 +117,7 @@ fn Reducer.make_trimmed_cuts(edit self, edit draft: Draft, cuts: [Cut]) -> List<
 fn Reducer.spare_joints(edit self, edit draft: Draft, take cuts: List<Cut>) -> List<Cut> {
   claim if are_fair(old cuts, draft.figure, @goal) { are_fair(result, draft.figure, @goal) }
 
-  for joint in joints_of(cuts) {
+  for joint in joints_of(adjustable(cuts)) {
     rest = cuts.filter(cut => cut.pull.pose.joint != joint)
     if @try_cuts(edit draft, rest) { cuts = rest }
   }
@@ -117,7 +133,7 @@ fn Reducer.scale_down(edit self, edit draft: Draft, deepest: [Cut]) -> List<Cut>
     are_fair(chosen, draft.figure, @goal)
   }
 
-  whole = try deepest.map(cut => cut.amount).max()
+  whole = try adjustable(deepest).map(cut => cut.amount).max()
   var too_little = 0
   for part in depths_to_try(edit draft, @goal, deepest, whole) {
     if @try_cuts(edit draft, scaled(deepest, part, whole)) {
@@ -159,6 +175,7 @@ fn meets_goal(edit draft: Draft, goal: Goal, cuts: [Cut]) -> Bool {
 
 fn scaled(cuts: [Cut], part: Int, whole: Int) -> List<Cut> {
   cuts.map(cut => {
+    if cut.is_fixed { return cut }
     amount =
       cut.amount.mul_div(part, whole, :ceiling) else panic("a part is no larger than the whole")
     Cut { ..cut, amount }
@@ -171,7 +188,7 @@ fn avoiding_zones(edit draft: Draft, goal: Goal, take cuts: List<Cut>) -> List<C
 
   draft.discard_trial()
   for index in 0..cuts.size {
-    while cuts[index].amount > 0 {
+    while cuts[index].amount > 0 and not cuts[index].is_fixed {
       make_cuts(edit draft, cuts[..index + 1])
       if forbidden_obstacle(draft, goal) is none { break }
       cuts[index].amount /= 2
@@ -209,6 +226,7 @@ fn trim(edit draft: Draft, goal: Goal, take cuts: List<Cut>) -> List<Cut> {
   }
 
   for index in reverse 0..cuts.size {
+    if cuts[index].is_fixed { continue }
     needed = bisect(-1, cuts[index].amount, amount => {
       cuts[index].amount = amount
       make_cuts(edit draft, cuts)

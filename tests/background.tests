@@ -39,6 +39,11 @@ test "case 2: joints that are marked alike share a shortage" {
   expect edits_for(figure, show_of([gesture(), gesture()])) == [(0, 20, 70), (1, 20, 70)]
 }
 
+test "case 3: a background joint gives all that it may, and the other gives the rest" {
+  figure = Figure { joints: [plain, marked], air_capacity: 14 }
+  expect edits_for(figure, show_of([gesture(), gesture(20)])) == [(0, 20, 60), (1, 20, 80)]
+}
+
 test "case 4: nothing is proposed if all the joints together can't give enough" {
   figure = Figure { joints: [plain, marked], air_capacity: 14 }
   repaired = repair(figure, show_of([gesture(30), gesture(20)]))
@@ -86,6 +91,33 @@ test "a background joint isn't reduced if retiming another joint will do" {
 test "a background joint that takes no air keeps its size" {
   figure = Figure { joints: [plain, Joint { ..marked, air_per_unit: 0 }], air_capacity: 6 }
   expect edits_for(figure, show_of([gesture(), gesture()])) == [(0, 20, 60)]
+}
+
+test "the other joints share what's still short by their allowances" {
+  figure = Figure { joints: [plain, marked, plain], air_capacity: 22 }
+  expect edits_for(figure, show_of([gesture(60), gesture(20), gesture(30)]))
+    == [(0, 20, 60), (1, 20, 80), (2, 20, 80)]
+}
+
+test "a background joint gives no more than helps" {
+  // Air is rounded up in each frame, so only a whole 10 units save any.
+  figure = Figure { joints: [plain, marked, marked], air_capacity: 24 }
+  expect edits_for(figure, show_of([gesture(), gesture(25), gesture(9)]))
+    == [(0, 20, 60), (1, 20, 80)]
+}
+
+test "background joints that refill the tank share just what that takes" {
+  // They leave the tank 40 below full, and the third joint needs 30 more than even a full one has.
+  figure = Figure { joints: [marked, marked, plain], air_capacity: 10, tank_size: 50 }
+  show = show_of([gesture(size: 70), gesture(size: 70), gesture(size: 180, start: 20)])
+  expect edits_for(figure, show) == [(0, 20, 50), (1, 20, 50), (2, 30, 150)]
+}
+
+test "a joint that can get out of the way isn't asked to share what's still short" {
+  figure = Figure { joints: [plain, marked, plain], air_capacity: 14 }
+  nod: List<Pose> = [pose(10, 0, advance: 10), pose(20, 10, advance: 10, reduce: 10)]
+  edits = edits_for(figure, show_of([gesture(), gesture(20), nod]))
+  expect edits[..2] == [(0, 20, 60), (1, 20, 80)] and edits.last() == (2, 10, 10)
 }
 
 test "the mark changes neither the check, the tank's levels nor the smallest tank" (seed: u32) {
