@@ -61,10 +61,38 @@ fn Reducer.put_background_first(edit self, edit draft: Draft, deepest: [Cut]) ->
   background = deepest.filter(cut => cut.is_on_background(draft.figure))
   others = deepest.filter(cut => not cut.is_on_background(draft.figure))
   if background.is_empty() or others.is_empty() { return none }
-  @choose_cuts(edit draft, background) else @top_up(edit draft, background, others)
+  @choose_cuts(edit draft, background) else @ask_others(edit draft, background, others)
 }
 
-// The background joints give all that they can, and the others share what's still short. The others
+// The deepest cuts on the background joints may lead to a forbidden combination, which the others
+// can't avoid or have to give more to avoid. Cuts that stop just short of it are then tried too.
+fn Reducer.ask_others(
+  edit self,
+  edit draft: Draft,
+  background: [Cut],
+  others: [Cut],
+) -> List<Cut>? {
+  first = @top_up(edit draft, background, others)
+  asked = if first is some(cuts) { @asked_of_others(edit draft, cuts) } else { [] }
+  harmless = adjustable(up_to_zones(edit draft, @goal, fixed(asked) + background))
+  if harmless == background { return first }
+
+  second = @top_up(edit draft, harmless, others) else return first
+  if first is none or total(@asked_of_others(edit draft, second)) < total(asked) {
+    second
+  } else {
+    first
+  }
+}
+
+// Takes cuts that work, and returns what's needed of those on unmarked joints.
+fn Reducer.asked_of_others(edit self, edit draft: Draft, cuts: [Cut]) -> List<Cut> {
+  @make_trimmed_cuts(edit draft, cuts).filter(cut => not cut.is_on_background(draft.figure))
+}
+
+fn total(cuts: [Cut]) -> Int { cuts.sum(cut => cut.amount) }
+
+// The background joints give all of their cuts, and the others share what's still short. The others
 // come last in the result, so that they're trimmed first.
 fn Reducer.top_up(edit self, edit draft: Draft, background: [Cut], others: [Cut]) -> List<Cut>? {
   cuts = try @choose_cuts(edit draft, fixed(background) + others)
@@ -189,13 +217,33 @@ fn avoiding_zones(edit draft: Draft, goal: Goal, take cuts: List<Cut>) -> List<C
   draft.discard_trial()
   for index in 0..cuts.size {
     while cuts[index].amount > 0 and not cuts[index].is_fixed {
-      make_cuts(edit draft, cuts[..index + 1])
-      if forbidden_obstacle(draft, goal) is none { break }
+      if not is_forbidden(edit draft, goal, cuts[..index + 1]) { break }
       cuts[index].amount /= 2
     }
   }
 
   cuts
+}
+
+// This is like `avoiding_zones`, but leaves each cut so deep that one unit more would be forbidden.
+fn up_to_zones(edit draft: Draft, goal: Goal, take cuts: List<Cut>) -> List<Cut> {
+  draft.discard_trial()
+  for index in 0..cuts.size {
+    if cuts[index].is_fixed or not is_forbidden(edit draft, goal, cuts[..index + 1]) { continue }
+    too_deep = bisect(0, cuts[index].amount, amount => {
+      cuts[index].amount = amount
+      is_forbidden(edit draft, goal, cuts[..index + 1])
+    })
+
+    cuts[index].amount = too_deep - 1
+  }
+
+  cuts
+}
+
+fn is_forbidden(edit draft: Draft, goal: Goal, cuts: [Cut]) -> Bool {
+  make_cuts(edit draft, cuts)
+  forbidden_obstacle(draft, goal) is not none
 }
 
 // A goal may need dozens of these searches, so each gives up after fairly few dead ends. That still

@@ -1,7 +1,7 @@
 // Tests background joints. The numbered cases are their ticket's.
 
 import /core/limits { Violation }
-import /core/show { Combination, Figure, Joint, Pose, Show }
+import /core/show { Combination, Figure, Joint, Pose, Show, Zone }
 import /motion { check, repair, smallest_tank, tank_levels }
 import ./random_shows { maybe_with_tank, random_show, with_marks }
 import ./sketch { pose, zone }
@@ -118,6 +118,55 @@ test "a joint that can get out of the way isn't asked to share what's still shor
   nod: List<Pose> = [pose(10, 0, advance: 10), pose(20, 10, advance: 10, reduce: 10)]
   edits = edits_for(figure, show_of([gesture(), gesture(20), nod]))
   expect edits[..2] == [(0, 20, 60), (1, 20, 80)] and edits.last() == (2, 10, 10)
+}
+
+// Adds a joint that takes no air, and that forbids some zones once the gestures are over.
+fn forbidding_at_end(
+  take zones: List<Zone>,
+  take figure: Figure,
+  take show: Show,
+) -> (Figure, Show) {
+  zones.push(zone(figure.joints.size, 1, 100))
+  figure.forbidden.push(Combination { zones })
+  figure.joints.push(Joint { ..plain, air_per_unit: 0 })
+  show.tracks.push(gesture(0, start: 40))
+  (figure, show)
+}
+
+test "a background joint gives way right up to a forbidden zone" {
+  (figure, show) = forbidding_at_end(
+    [zone(1, 0, 69)],
+    Figure { joints: [plain, marked], air_capacity: 14 },
+    show_of([gesture(each(30, 100)), gesture()]),
+  )
+  expect edits_for(figure, show) == [(0, 20, 70), (1, 20, 70)]
+}
+
+test "background joints that are just enough short of a forbidden zone spare the other" {
+  (figure, show) = forbidding_at_end(
+    [zone(1, 0, 69)],
+    Figure { joints: [plain, marked, marked], air_capacity: 24 },
+    show_of([gesture(), gesture(), gesture(30)]),
+  )
+  expect edits_for(figure, show) == [(1, 20, 70), (2, 20, 70)]
+}
+
+test "the other joint isn't driven past a zone that the background joint could stay out of" {
+  (figure, show) = forbidding_at_end(
+    [zone(0, 30, 65), zone(1, 75, 85)],
+    Figure { joints: [plain, marked], air_capacity: 14 },
+    show_of([gesture(), gesture(20)]),
+  )
+  expect edits_for(figure, show) == [(0, 20, 50), (1, 20, 90)]
+}
+
+test "a shortage is shared as with no mark if putting the background first finds no repair" {
+  (figure, show) = forbidding_at_end(
+    [zone(0, 0, 75), zone(1, 65, 75)],
+    Figure { joints: [plain, each(marked, plain)], air_capacity: 14 },
+    show_of([gesture(), gesture(30)]),
+  )
+  expect edits_for(figure, show) == [(0, 20, 50), (1, 20, 90)]
 }
 
 test "the mark changes neither the check, the tank's levels nor the smallest tank" (seed: u32) {
