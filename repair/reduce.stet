@@ -61,7 +61,10 @@ fn Reducer.put_background_first(edit self, edit draft: Draft, deepest: [Cut]) ->
   background = deepest.filter(cut => cut.is_on_background(draft.figure))
   others = deepest.filter(cut => not cut.is_on_background(draft.figure))
   if background.is_empty() or others.is_empty() { return none }
-  @choose_cuts(edit draft, background) else @ask_others(edit draft, background, others)
+  if @choose_cuts(edit draft, background) is some(cuts) { return cuts }
+
+  // A joint's movements can share one allowance, and its latest is the likeliest to help.
+  @ask_others(edit draft, background.reversed(), others)
 }
 
 // The deepest cuts on the background joints may lead to a forbidden combination, which the others

@@ -120,6 +120,16 @@ test "a joint that can get out of the way isn't asked to share what's still shor
   expect edits[..2] == [(0, 20, 60), (1, 20, 80)] and edits.last() == (2, 10, 10)
 }
 
+test "a background joint's allowance isn't spent on an earlier movement that doesn't help" {
+  // The first movement is short too, so shrinking it leaves the tank as dry for the second.
+  figure = Figure { joints: [plain, marked], air_capacity: 10, tank_size: 10 }
+  reach: List<Pose> = [pose(0, 0), pose(10, 150, reduce: 20), pose(20, 250, reduce: 20)]
+  proposal = repair(figure, show_of([gesture(), reach])).proposals[0]
+  expect proposal.clears == shortage(11, 20, 10)
+  expect proposal.edits.map(each => (each.pose.joint, each.pose.index, each.new_position))
+    == [(0, 1, 20), (1, 2, 230)]
+}
+
 // Adds a joint that takes no air, and that forbids some zones once the gestures are over.
 fn forbidding_at_end(
   take zones: List<Zone>,
