@@ -1,9 +1,10 @@
 // Tests background joints. The numbered cases are their ticket's.
 
+import random
 import /core/limits { Violation }
 import /core/show { Combination, Figure, Joint, Pose, Show, Zone }
 import /motion { check, repair, smallest_tank, tank_levels }
-import ./random_shows { maybe_with_tank, random_show, with_marks }
+import ./random_shows { maybe_with_tank, random_gestures, random_show, with_marks }
 import ./sketch { pose, zone }
 
 const plain = Joint { lowest: 0, highest: 1000, max_speed: 100, air_per_unit: 1 }
@@ -185,4 +186,80 @@ test "the mark changes neither the check, the tank's levels nor the smallest tan
   expect check(with_background, show) == check(figure, show)
   expect tank_levels(with_background, show) == tank_levels(figure, show)
   expect smallest_tank(with_background, show) == smallest_tank(figure, show)
+}
+
+test "marking every joint is the same as marking none" (seed: u32) {
+  set_time_limit(120s)
+  (figure, show) = maybe_with_tank(each(false, true), seed, random_show(seed, 4, 5, 3))
+  all = Figure {
+    ..figure,
+    joints: figure.joints.map(joint => Joint { ..joint, is_background: true }),
+  }
+
+  expect repair(all, show, search_limit: 2000) == repair(figure, show, search_limit: 2000)
+}
+
+test "the mark makes no difference if there's plenty of air" (seed: u32) {
+  set_time_limit(120s)
+  var (figure, show) = random_show(seed, 4, 5, 3)
+  figure.air_capacity = 1000
+  expect repair(with_marks(seed, (figure, show)).0, show) == repair(figure, show)
+}
+
+// Takes from each unmarked joint its allowance for being reduced.
+fn with_only_background_reducible(figure: Figure, take show: Show) -> Show {
+  for index, joint in figure.joints {
+    if joint.is_background { continue }
+    for edit each in show.tracks[index] { each.max_reduction = 0 }
+  }
+
+  show
+}
+
+test "what the background joints can mend alone is mended without reducing the others" (
+  seeds: [u32; 4],
+) {
+  set_time_limit(120s)
+  has_tank = each(false, true)
+  for seed in seeds {
+    (figure, show) = with_marks(seed, maybe_with_tank(has_tank, seed, random_gestures(seed)))
+    alone = repair(figure, with_only_background_reducible(figure, show))
+    if alone.violations.any(violation => violation.limit != :air) { continue }
+
+    // A part that they can't mend is where the two repairs may go their own ways.
+    first = repair(figure, show).proposals.first() else {
+      expect alone.proposals == []
+      continue
+    }
+
+    if alone.proposals.first() is some(wanted) and wanted.clears == first.clears {
+      expect first == wanted
+    }
+  }
+}
+
+test "an unmarked joint saves just the air that the background joints can't" (seed: u32) {
+  var rng = random.new(seed), figure = Figure { joints: [], air_capacity: 0 }, show = show_of([])
+  var (background_room, other_room) = (0, 0)
+  for _ in 0..2 + rng.below(4) {
+    (joint, reduce) = (if rng.below(2) == 0 { marked } else { plain }, rng.below(101))
+    figure.joints.push(joint)
+    show.tracks.push(gesture(reduce))
+    if joint.is_background { background_room += reduce / 10 } else { other_room += reduce / 10 }
+  }
+
+  // Each joint draws 10 in a frame, and saves 1 for each whole 10 units that it gives.
+  short = rng.below(background_room + other_room + 1)
+  figure.air_capacity = 10 * figure.joints.size - short
+  repaired = repair(figure, show)
+  expect repaired.verdict == :passing
+
+  var (background_lost, others_lost) = (0, 0)
+  for index, joint in figure.joints {
+    lost = 100 - repaired.show.tracks[index][1].position
+    if joint.is_background { background_lost += lost } else { others_lost += lost }
+  }
+
+  expect background_lost == 10 * min(short, background_room)
+  expect others_lost == 10 * max(0, short - background_room)
 }

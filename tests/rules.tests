@@ -7,7 +7,7 @@ import /motion { repair, smallest_tank }
 import /repair/proposal { Proposal }
 import ./model { applied }
 import ./random_shows {
-  maybe_with_tank, random_combination, random_gestures, random_show, random_turns,
+  maybe_with_tank, random_combination, random_gestures, random_show, random_turns, with_marks,
 }
 import ./sketch { positions_of }
 
@@ -83,8 +83,10 @@ fn peak_air(figure: Figure, show: Show, proposal: Proposal) -> Int? {
 test "each proposal is permitted, does what it says and makes nothing worse" (seeds: [u32; 4]) {
   set_time_limit(120s)
   has_tank = each(false, true)
+  has_marks = each(false, true)
   for seed in seeds {
-    (figure, drawn) = maybe_with_tank(has_tank, seed, random_show(seed, 4, 6, 6))
+    sample = maybe_with_tank(has_tank, seed, random_show(seed, 4, 6, 6))
+    (figure, drawn) = if has_marks { with_marks(seed, sample) } else { sample }
     repaired = repair(figure, drawn, search_limit: if seed % 4 == 0 { 3 } else { 2000 })
     var show = copy drawn
     for proposal in repaired.proposals {
@@ -146,9 +148,11 @@ test "no timing would have done what a reduction does" (seeds: [u32; 4]) {
 test "no timing would have spared any one of the joints that a proposal reduces" (seeds: [u32; 4]) {
   set_time_limit(120s)
   has_tank = each(false, true)
+  has_marks = each(false, true)
   for seed in seeds {
     sample = if seed % 4 == 0 { random_show(seed, 3, 3, 3) } else { random_gestures(seed) }
-    (figure, drawn) = maybe_with_tank(has_tank, seed, sample)
+    tanked = maybe_with_tank(has_tank, seed, sample)
+    (figure, drawn) = if has_marks { with_marks(seed, tanked) } else { tanked }
     var show = copy drawn
     for proposal in repair(figure, drawn, search_limit: u32.max_value()).proposals {
       next = applied(show, proposal)
@@ -283,7 +287,8 @@ fn magnified(take figure: Figure, take show: Show) -> (Figure, Show) {
 
 test "a show with the largest positions is repaired, and no proposal makes it worse" (seed: u32) {
   set_time_limit(120s)
-  (small_figure, small_show) = maybe_with_tank(each(false, true), seed, random_show(seed, 3, 4, 4))
+  sample = maybe_with_tank(each(false, true), seed, random_show(seed, 3, 4, 4))
+  (small_figure, small_show) = if each(false, true) { with_marks(seed, sample) } else { sample }
   (figure, drawn) = magnified(small_figure, small_show)
   repaired = repair(figure, drawn, search_limit: 200)
   var show = copy drawn

@@ -97,6 +97,20 @@ void the_tank_arrives() {
   EXPECT(motion::smallest_tank(figure, show) == 9);
 }
 
+void the_mark_arrives_and_is_off_by_default() {
+  auto figure = figure_of(2, 14);
+  motion::Show show{60, std::vector(2, std::vector{pose(10, 0), pose(20, 100, 0, 100)})};
+  auto shared = motion::repair(figure, show).show.tracks;
+  EXPECT(shared.at(0).at(1).position == 70 && shared.at(1).at(1).position == 70);
+
+  figure.joints[1].is_background = true;
+  auto spared = motion::repair(figure, show).show.tracks;
+  EXPECT(spared.at(0).at(1).position == 100 && spared.at(1).at(1).position == 40);
+
+  motion::Joint unset;
+  EXPECT(!unset.is_background);
+}
+
 void threads_can_call_at_once() {
   std::vector<std::jthread> threads;
   for (int thread = 0; thread < 4; thread++) {
@@ -119,5 +133,6 @@ int main() {
   a_repair_arrives_whole();
   the_other_verdicts_arrive();
   the_tank_arrives();
+  the_mark_arrives_and_is_off_by_default();
   threads_can_call_at_once();
 }
