@@ -23,3 +23,10 @@ dist/long_show 60 64 1100
 # A tank that holds half a second of a smaller supply, and then one that's never refilled.
 dist/long_show 60 64 680 10200
 dist/long_show 60 64 500 11000000
+
+# No pose may come earlier, so every shortage takes a reduction. Half of the joints can bear them
+# all, and four need help from the others.
+dist/long_show 60 64 1100 0 0 32 > dist/long_show.txt
+grep 'air: [1-9][0-9]* background, 0 unmarked' dist/long_show.txt
+dist/long_show 60 64 1100 0 0 4 > dist/long_show.txt
+grep 'air: [1-9][0-9]* background, [1-9][0-9]* unmarked' dist/long_show.txt

@@ -1,5 +1,5 @@
 // A small caller. It has a pirate's greeting repaired, and prints what an animator would be shown,
-// first with no tank and then with one.
+// first with no tank, then with one, and then with a parrot that takes some of his air.
 
 #include <iostream>
 
@@ -8,7 +8,7 @@
 namespace {
 
 enum : int64_t { jaw, head, sword_arm, torso };
-const char *const joint_names[] = {"jaw", "head", "sword arm", "torso"};
+const char *const joint_names[] = {"jaw", "head", "sword arm", "torso", "parrot's wing"};
 const char *const combination_names[] = {"the sword hits the hat"};
 
 // Positions are in degrees, and air is in milliliters.
@@ -94,6 +94,28 @@ bool print_repair(const motion::Figure &figure) {
   return passes;
 }
 
+// Prints which gestures are made smaller for want of air, if a parrot flaps during the bow. Returns
+// whether the repaired greeting passes.
+bool print_parrot(bool is_background) {
+  motion::Figure figure = pirate;
+  figure.joints.push_back({.lowest = 0, .highest = 90, .max_speed = 6, .air_per_unit = 10,
+                           .is_background = is_background});
+  motion::Show show = greeting;
+  show.tracks.push_back({cue(135, 0), cue(150, 90, 80), cue(175, 0)});
+
+  const motion::Repair repair = motion::repair(figure, show);
+  for (const motion::Proposal &proposal : repair.proposals) {
+    if (proposal.clears.limit.kind != motion_Limit_air) continue;
+    for (const motion::Edit &edit : proposal.edits) {
+      if (edit.new_position == edit.old_position) continue;
+      std::cout << "  " << joint_names[edit.pose.joint] << " pose " << edit.pose.index;
+      print_change("position", edit.old_position, edit.new_position);
+      std::cout << "\n";
+    }
+  }
+  return repair.verdict == motion::Verdict::passing;
+}
+
 }  // namespace
 
 int main() {
@@ -108,5 +130,10 @@ int main() {
   }
 
   std::cout << "\nHere is the greeting again, with that tank.\n\n";
-  return print_repair(with_tank) ? 0 : 1;
+  if (!print_repair(with_tank)) return 1;
+
+  std::cout << "\nWith a parrot and no tank, these give way for air:\n";
+  if (!print_parrot(false)) return 1;
+  std::cout << "With its wing marked as background:\n";
+  return print_parrot(true) ? 0 : 1;
 }

@@ -57,3 +57,9 @@ To clear frames 56-70: sword arm is too fast by 3
   peak air in frames 46-82: 109 -> 67
 
 With these edits, the show passes.
+
+With a parrot and no tank, these give way for air:
+  torso pose 1, position 30 -> 24
+  parrot's wing pose 1, position 90 -> 48
+With its wing marked as background:
+  parrot's wing pose 1, position 90 -> 36
