@@ -1,7 +1,12 @@
-// What a passing show means for the machinery, stated without the rules' own terms.
+// What a passing show means for the machinery, stated without the rules' own terms, and what
+// marking a joint as background leaves alone.
 
-import ./core/meaning { breaks, heading, is_ordered, is_well_formed, position, rate }
-import ./core/show { Figure, Pose, Show }
+import ./core/limits { Limit }
+import ./core/meaning {
+  air, is_large_enough, level, shortfall, breaks, heading, is_ordered, is_well_formed, position,
+  rate,
+}
+import ./core/show { Figure, Joint, Pose, Show }
 
 // However positions are rounded, no joint is sent farther in one frame than it can go.
 pub proof fn no_joint_is_jerked(figure: Figure, show: Show, joint: Int, frame: Int) {
@@ -17,6 +22,68 @@ pub proof fn no_joint_is_jerked(figure: Figure, show: Show, joint: Int, frame: I
 pub proof fn every_pose_is_struck(poses: [Pose], index: Int) {
   require is_ordered(poses), 0 <= index < poses.size
   claim position(poses, poses[index].frame) == poses[index].position
+}
+
+// The check, the tank's levels and the smallest tank are proved exact in these terms, so none of
+// them depends on which joints are background.
+pub proof fn marks_change_no_limit(figure: Figure, marked: Figure, show: Show) {
+  require differ_only_in_marks(figure, marked)
+  claim every limit: Limit {
+    every frame: Int {
+      breaks(marked, show, limit, frame) == breaks(figure, show, limit, frame)
+    }
+  }
+
+  claim every frame: Int { level(marked, show, frame) == level(figure, show, frame) }
+  claim every size in 0..=Int.max_value() {
+    is_large_enough(marked, show, size) == is_large_enough(figure, show, size)
+  }
+
+  prove every frame: Int {
+    level(marked, show, frame) == level(figure, show, frame)
+      and shortfall(marked, show, frame) == shortfall(figure, show, frame)
+  } by {
+    marks_change_no_level(figure, marked, show, frame)
+  }
+
+  prove every tank_size in 0..=Int.max_value() {
+    every frame: Int {
+      shortfall(Figure { ..marked, tank_size }, show, frame)
+        == shortfall(Figure { ..figure, tank_size }, show, frame)
+    }
+  } by {
+    marks_change_no_level(
+      Figure { ..figure, tank_size },
+      Figure { ..marked, tank_size },
+      show,
+      frame,
+    )
+  }
+}
+
+pub spec fn differ_only_in_marks(figure: Figure, marked: Figure) -> Bool {
+  marked == Figure { ..figure, joints: marked.joints }
+    and marked.joints.size == figure.joints.size
+    and every index, joint in figure.joints {
+      marked.joints[index] == Joint { ..joint, is_background: marked.joints[index].is_background }
+    }
+}
+
+proof fn marks_change_no_level(figure: Figure, marked: Figure, show: Show, frame: Int) {
+  require differ_only_in_marks(figure, marked)
+  decreases max(0, frame + 1)
+  claim level(marked, show, frame) == level(figure, show, frame)
+  claim shortfall(marked, show, frame) == shortfall(figure, show, frame)
+
+  marks_change_no_air(figure, marked, show, frame, figure.joints.size)
+  if frame >= 0 { marks_change_no_level(figure, marked, show, frame - 1) }
+}
+
+proof fn marks_change_no_air(figure: Figure, marked: Figure, show: Show, frame: Int, count: Int) {
+  require differ_only_in_marks(figure, marked)
+  claim air(marked, show, frame, count) == air(figure, show, frame, count)
+
+  if count > 0 { marks_change_no_air(figure, marked, show, frame, count - 1) }
 }
 
 proof fn step_is_within_rate(poses: [Pose], frame: Int) {

@@ -59,6 +59,15 @@ pub spec fn Draft.spares_bystanders(self, goal: Goal) -> Bool {
   spares_bystanders(@figure, goal, @accepted, @trial)
 }
 
+// The trial reduces only background joints.
+pub spec fn Draft.spares_unmarked(self) -> Bool {
+  every id: PoseId {
+    if is_pose_of(@trial, id) and not @figure.joints[id.joint].is_background {
+      pose_of(@trial, id).position == pose_of(@accepted, id).position
+    }
+  }
+}
+
 // Nothing has been tried yet, and every permitted frame is open.
 pub spec fn Draft.is_untried(self) -> Bool {
   @trial == @accepted and every id: PoseId { @open_frames(id) == widest_window(@drawn, id) }

@@ -1,12 +1,12 @@
 // Looks for a small reduction that meets a goal, together with whatever timing helps. Unlike the
 // search for a timing, this doesn't try every possibility.
 
-import /core/show { Figure }
+import /core/meaning { is_pose_of, pose_of }
+import /core/show { Figure, PoseId }
 import ./draft { Draft }
 import ./forbidden { forbidden_obstacle }
 import ./goal { Goal }
 import ./pull { Pull, pulls_for }
-import ./remedy { may_give_way }
 import ./timing { Outcome, find_timing, is_solved }
 
 // A cut that's fixed keeps its amount while the others are scaled, trimmed or dropped.
@@ -20,9 +20,36 @@ fn Cut.is_on_background(self, figure: Figure) -> Bool {
   figure.joints[@pull.pose.joint].is_background
 }
 
-// Each cut is on a joint that may give way for the goal.
-spec fn are_fair(cuts: [Cut], figure: Figure, goal: Goal) -> Bool {
-  every cut in cuts { may_give_way(figure, goal, cut.pull.pose.joint) }
+fn on_background(cuts: [Cut], figure: Figure) -> List<Cut> {
+  claim every cut: Cut {
+    result.has(cut) == (cuts.has(cut) and figure.joints[cut.pull.pose.joint].is_background)
+  }
+
+  cuts.filter(cut => cut.is_on_background(figure))
+}
+
+fn on_others(cuts: [Cut], figure: Figure) -> List<Cut> {
+  cuts.filter(cut => not cut.is_on_background(figure))
+}
+
+spec fn spares(cuts: [Cut], joint: Int) -> Bool {
+  every cut in cuts { cut.pull.pose.joint != joint }
+}
+
+// The cuts are on no joint that the wider ones spare.
+spec fn are_within(cuts: [Cut], wider: [Cut]) -> Bool {
+  every joint: Int {
+    if spares(wider, joint) { spares(cuts, joint) }
+  }
+}
+
+// The trial reduces no joint that the cuts spare.
+spec fn reduces_only(draft: Draft, cuts: [Cut]) -> Bool {
+  every id: PoseId {
+    if is_pose_of(draft.trial, id) and spares(cuts, id.joint) {
+      pose_of(draft.trial, id).position == pose_of(draft.accepted, id).position
+    }
+  }
 }
 
 // A deeper cut isn't always safer, since it may leave a joint in a forbidden zone. So this many
@@ -42,29 +69,51 @@ pub fn find_reduction(edit draft: Draft, goal: Goal, search_limit: Int) -> Outco
     (result is :reached_limit) == find_timing returned :reached_limit
   }
 
-  draft.discard_trial()
-  deepest = pulls_for(draft, goal)
-    .map(pull => Cut { pull, amount: pull.room(draft) })
-    .filter(cut => cut.amount > 0)
-  var reducer = Reducer { goal, search_limit }
-  cuts = reducer.put_background_first(edit draft, deepest)
-    else reducer.choose_cuts(edit draft, deepest)
-    else return if reducer.reached_limit { :reached_limit } else { :exhausted }
+  // An unmarked joint is reduced for air only if all the background joints' cuts weren't enough.
+  claim if result is :found and goal is :enough_air(_) and not draft.spares_unmarked() {
+    any deepest_cuts returned deepest {
+      any Reducer.choose_cuts(_, _, tried) returned none {
+        tried == on_background(deepest, draft.figure)
+      }
+    }
+  }
 
+  draft.discard_trial()
+  deepest = deepest_cuts(draft, goal)
+  var reducer = Reducer { goal, search_limit }
+  chosen = if goal is :enough_air(_) {
+    reducer.put_background_first(edit draft, deepest)
+  } else {
+    reducer.choose_cuts(edit draft, deepest)
+  }
+
+  cuts = chosen else return if reducer.reached_limit { :reached_limit } else { :exhausted }
   _ = reducer.make_needed_cuts(edit draft, cuts)
   :found
 }
 
-// Returns none unless the goal is for air, and both background joints and others can give way.
+fn deepest_cuts(draft: Draft, goal: Goal) -> List<Cut> {
+  pulls_for(draft, goal)
+    .map(pull => Cut { pull, amount: pull.room(draft) })
+    .filter(cut => cut.amount > 0)
+}
+
+// The background joints bear a shortage alone if they can, or else with the others' help. If that
+// fails too, all the joints share it alike. With only one kind of joint, there's only one search.
 fn Reducer.put_background_first(edit self, edit draft: Draft, deepest: [Cut]) -> List<Cut>? {
-  if @goal is not :enough_air(_) { return none }
-  background = deepest.filter(cut => cut.is_on_background(draft.figure))
-  others = deepest.filter(cut => not cut.is_on_background(draft.figure))
-  if background.is_empty() or others.is_empty() { return none }
+  claim if result is some(chosen) { are_within(chosen, deepest) }
+  claim (result is some(chosen) and are_within(chosen, on_background(deepest, draft.figure)))
+    or any Reducer.choose_cuts(_, _, tried) returned none {
+      tried == on_background(deepest, draft.figure)
+    }
+
+  (background, others) = (on_background(deepest, draft.figure), on_others(deepest, draft.figure))
   if @choose_cuts(edit draft, background) is some(cuts) { return cuts }
+  if others.is_empty() { return none }
+  if background.is_empty() { return @choose_cuts(edit draft, others) }
 
   // A joint's movements can share one allowance, and its latest is the likeliest to help.
-  @ask_others(edit draft, background.reversed(), others)
+  @ask_others(edit draft, background.reversed(), others) else @choose_cuts(edit draft, deepest)
 }
 
 // The deepest cuts on the background joints may lead to a forbidden combination, which the others
@@ -75,6 +124,8 @@ fn Reducer.ask_others(
   background: [Cut],
   others: [Cut],
 ) -> List<Cut>? {
+  claim if result is some(chosen) { are_within(chosen, background + others) }
+
   first = @top_up(edit draft, background, others)
   asked = if first is some(cuts) { @asked_of_others(edit draft, cuts) } else { [] }
   harmless = adjustable(up_to_zones(edit draft, @goal, fixed(asked) + background))
@@ -90,7 +141,8 @@ fn Reducer.ask_others(
 
 // Takes cuts that work, and returns what's needed of those on unmarked joints.
 fn Reducer.asked_of_others(edit self, edit draft: Draft, cuts: [Cut]) -> List<Cut> {
-  @make_trimmed_cuts(edit draft, cuts).filter(cut => not cut.is_on_background(draft.figure))
+  made = @make_trimmed_cuts(edit draft, cuts)
+  on_others(made, draft.figure)
 }
 
 fn total(cuts: [Cut]) -> Int { cuts.sum(cut => cut.amount) }
@@ -98,6 +150,8 @@ fn total(cuts: [Cut]) -> Int { cuts.sum(cut => cut.amount) }
 // The background joints give all of their cuts, and the others share what's still short. The others
 // come last in the result, so that they're trimmed first.
 fn Reducer.top_up(edit self, edit draft: Draft, background: [Cut], others: [Cut]) -> List<Cut>? {
+  claim if result is some(chosen) { are_within(chosen, background + others) }
+
   cuts = try @choose_cuts(edit draft, fixed(background) + others)
   rest = adjustable(@make_needed_cuts(edit draft, cuts))
 
@@ -108,9 +162,7 @@ fn Reducer.top_up(edit self, edit draft: Draft, background: [Cut], others: [Cut]
 // A shortage of air is shared among the movements that cause it. For anything else, one movement
 // gives way if that's enough.
 fn Reducer.choose_cuts(edit self, edit draft: Draft, deepest: [Cut]) -> List<Cut>? {
-  claim if are_fair(deepest, draft.figure, @goal) and result is some(chosen) {
-    are_fair(chosen, draft.figure, @goal)
-  }
+  claim if result is some(chosen) { are_within(chosen, deepest) }
 
   if @goal is not :enough_air(_) {
     singles = deepest.filter_map(cut => @scale_down(edit draft, [cut]))
@@ -125,7 +177,7 @@ fn Reducer.choose_cuts(edit self, edit draft: Draft, deepest: [Cut]) -> List<Cut
 // Takes cuts that work, and leaves in the trial only those whose joints no timing could spare.
 // Returns the cuts that it made.
 fn Reducer.make_needed_cuts(edit self, edit draft: Draft, take cuts: List<Cut>) -> List<Cut> {
-  claim if are_fair(old cuts, draft.figure, @goal) { draft.spares_bystanders(@goal) }
+  claim are_within(result, old cuts) and reduces_only(draft, old cuts)
 
   loop {
     made = @make_trimmed_cuts(edit draft, cuts)
@@ -146,7 +198,7 @@ fn Reducer.make_trimmed_cuts(edit self, edit draft: Draft, cuts: [Cut]) -> List<
 
 // Drops the cuts on each joint in turn, if the rest work with some timing.
 fn Reducer.spare_joints(edit self, edit draft: Draft, take cuts: List<Cut>) -> List<Cut> {
-  claim if are_fair(old cuts, draft.figure, @goal) { are_fair(result, draft.figure, @goal) }
+  claim are_within(result, old cuts)
 
   for joint in joints_of(adjustable(cuts)) {
     rest = cuts.filter(cut => cut.pull.pose.joint != joint)
@@ -160,9 +212,7 @@ fn joints_of(cuts: [Cut]) -> Set<Int> { Set.of(cuts.map(cut => cut.pull.pose.joi
 
 // Returns the smallest share of some cuts that was found to meet the goal.
 fn Reducer.scale_down(edit self, edit draft: Draft, deepest: [Cut]) -> List<Cut>? {
-  claim if are_fair(deepest, draft.figure, @goal) and result is some(chosen) {
-    are_fair(chosen, draft.figure, @goal)
-  }
+  claim if result is some(chosen) { are_within(chosen, deepest) }
 
   whole = try adjustable(deepest).map(cut => cut.amount).max()
   var too_little = 0
@@ -215,7 +265,7 @@ fn scaled(cuts: [Cut], part: Int, whole: Int) -> List<Cut> {
 
 // Shortens each cut until it leads to no forbidden combination.
 fn avoiding_zones(edit draft: Draft, goal: Goal, take cuts: List<Cut>) -> List<Cut> {
-  claim if are_fair(old cuts, draft.figure, goal) { are_fair(result, draft.figure, goal) }
+  claim are_within(result, old cuts)
 
   draft.discard_trial()
   for index in 0..cuts.size {
@@ -262,9 +312,7 @@ fn Reducer.try_cuts(edit self, edit draft: Draft, cuts: [Cut]) -> Bool {
 
 // Replaces the trial's cuts, and keeps its timing.
 fn make_cuts(edit draft: Draft, cuts: [Cut]) {
-  claim every goal: Goal {
-    if are_fair(cuts, draft.figure, goal) { draft.spares_bystanders(goal) }
-  }
+  claim reduces_only(draft, cuts)
 
   draft.restore_positions()
   for cut in cuts { cut.pull.apply(edit draft, cut.amount) }
@@ -272,9 +320,7 @@ fn make_cuts(edit draft: Draft, cuts: [Cut]) {
 
 // Gives back as much of each cut as the trial's timing can do without, and returns what's left.
 fn trim(edit draft: Draft, goal: Goal, take cuts: List<Cut>) -> List<Cut> {
-  claim if are_fair(old cuts, draft.figure, goal) {
-    are_fair(result, draft.figure, goal) and draft.spares_bystanders(goal)
-  }
+  claim are_within(result, old cuts) and reduces_only(draft, old cuts)
 
   for index in reverse 0..cuts.size {
     if cuts[index].is_fixed { continue }
