@@ -1,7 +1,7 @@
 # Notes
 
 ## Open questions
-None.
+- Should a show that passes with no marks always pass with them? Today the fallback to sharing applies to each part of a shortage, and not to the whole show, which keeps rule 12. So a background joint can spend on one part an allowance that a later part needed, and the show then fails. That happened to about 1 in 1,000 small random shows, and about as many passed only with their marks.
 
 ## Rules that must always hold
 1. A performance is marked as passing only if, in every frame, each joint is within its range and speed, the air is enough, and no forbidden combination occurs.
@@ -44,6 +44,7 @@ None.
 - A part that's undecided isn't searched again, and the later parts of its violation aren't tried.
 - A shortage of air is shared among the movements that cause it, in proportion to how far each may be reduced. The background joints share their portion in that way, and the others theirs. For one part of a shortage, those are the movements up to that part's last frame. For any other violation, one movement gives way if that's enough. A joint is left out of a shared reduction if timing is found that makes the other joints' shares enough.
 - The mark doesn't affect timing: an unmarked joint's poses may come earlier to spare a background joint.
+- When background joints need help, one whose movements share an allowance spends it on the latest of them first.
 - When a movement is reduced, the poses beyond it follow as far as they must for no other movement to grow. Each of those needs its own `max_reduction`.
 - A later proposal may take back an earlier one's change of timing, but doesn't restore a movement's size.
 - Frames, positions, allowances and a joint's limits have to fit in 32 bits.

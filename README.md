@@ -9,7 +9,7 @@ A library for a show editor written in C++. It checks every frame of a mechanica
     c++ -std=c++20 -Idist/c -Ihosts/cpp hosts/cpp/pirate.cpp dist/c/*.o dist/c/libmotion.a -pthread -o dist/pirate
     dist/pirate
 
-That repairs a pirate's greeting, without a tank and then with one, and prints [this report](hosts/cpp/pirate.txt). Build your own program the same way:
+That repairs a pirate's greeting, without a tank, with one, and with a parrot in the background, and prints [this report](hosts/cpp/pirate.txt). Build your own program the same way:
 
 ```cpp
 #include <iostream>
@@ -65,6 +65,32 @@ motion::smallest_tank(figure, show);  // 50
 
 A repair may move an earlier burst to give the tank time to refill. If no timing will do, the reduction is shared by the movements that have drawn air since the tank was last full. A proposal may lower the tank's level, even outside its `affected` frames, but it leaves no frame shorter of air, however much later that frame comes.
 
+## Background joints
+
+Set a joint's `is_background` to have it give way first when air is short. No joint is marked by default.
+
+```cpp
+motion::Joint arm{.lowest = 0, .highest = 1000, .max_speed = 100, .air_per_unit = 1};
+motion::Joint wing = arm;
+wing.is_background = true;
+motion::Figure figure{.joints = {arm, wing}, .air_capacity = 14};
+std::vector<motion::Pose> gesture{{.frame = 10, .position = 0},
+                                  {.frame = 20, .position = 100, .max_reduction = 100}};
+
+// The arm still reaches 100, and the wing 40. With no mark, both would reach 70.
+motion::repair(figure, {.frame_count = 60, .tracks = {gesture, gesture}});
+```
+
+Timing still comes first, for any joint. Then each part of a shortage gets the first of these that's found to work:
+
+1. The background joints share it, in proportion to how far each may be reduced.
+2. They give all that helps, and the other joints share what's still short.
+3. All the joints share it, as if none were marked.
+
+A background joint still needs its `max_reduction`, and only counts if it has drawn air between when the tank was last full and the part's last frame. The mark makes no difference to the check, the tank's levels or the smallest tank, or to which joint gives way for range, speed or a forbidden combination. Marking every joint is the same as marking none.
+
+A reduction that would work can be missed, with marks as without. So once in a while they change a verdict, either way, as when one part of a shortage uses up an allowance that the next one needed.
+
 ## What comes out
 
 `motion::check` returns the violations. `motion::repair` also returns proposals, the repaired show, the violations that remain, and a verdict. A proposal has the violation that it clears, its edits, and their effects on each movement's speed and air. Proposals build on one another, so apply them in order, and stop wherever you like. A reduction isn't taken back when a later one makes it needless.
@@ -77,7 +103,7 @@ A repair may move an earlier burst to give the tank time to refill. If no timing
 
 Bad input throws `motion::InvalidInput`, which names the joint or pose. Running out of memory throws `std::runtime_error`.
 
-An hour of 64 joints at 30 frames a second is checked in about 1 s, and its 7,700 violations are repaired in about 6 s. That's so with a tank and occasional shortages too. Dozens of joints that are short of air throughout are far slower: each undecided overload takes about a second, so a minute of such a show can take over a minute.
+An hour of 64 joints at 30 frames a second is checked in about 1 s, and its 7,700 violations are repaired in about 6 s. That's so with a tank and occasional shortages too, and with half of the joints marked as background. A reduction that background joints can't bear alone takes up to about twice as long as with no marks. Dozens of joints that are short of air throughout are far slower: each undecided overload takes about a second, so a minute of such a show can take over a minute.
 
 A call has no time limit, and a few shapes of show take time that grows with the square of their length. Each of these takes from 2 to about 30 s:
 
@@ -114,6 +140,11 @@ These hold for every call that returns a result, with a tank or without. [core/m
 - A show is marked as failing only if no permitted timing of the repaired show would pass. A reduction that would work can still be missed.
 - A show that doesn't pass is undecided exactly when a part of a violation got no proposal after one of its searches was cut short, and is still broken. That includes the searches for a reduction's timing. That a search isn't cut short before its limit is only tested.
 
+**Background joints**
+
+- The search for a reduction for air makes an unmarked joint smaller only after it has tried the background joints alone, with all their movements that count for that part, and found nothing. Which movements count, that it finds what they could bear, and that they otherwise give all that helps, are only tested.
+- The mark never changes which frames the check reports, the tank's levels or the smallest tank. That it doesn't change the amounts over a limit is only tested.
+
 **Proposals**
 
 - Applying the proposals' edits in order to the drawn show gives exactly the repaired one. Each edit is a real change, and gives the frame and position that its pose had before.
@@ -124,5 +155,6 @@ These hold for every call that returns a result, with a tank or without. [core/m
 **Only tested,** besides what's named above:
 
 - Each proposal clears what it says and makes nothing else worse, which includes any later frame's shortfall. This is compared with a plain model on random shows.
+- Marking every joint gives the same repair as marking none, and so does marking any joints of a figure that has plenty of air.
 - Edits are small, and `affected` is narrow. They aren't always the smallest possible.
 - Valid input is accepted, a refusal names what's at fault, calls finish without throwing, and the C++ interface passes everything through.
