@@ -39,13 +39,6 @@ pub proof fn marks_change_no_limit(figure: Figure, marked: Figure, show: Show) {
     is_large_enough(marked, show, size) == is_large_enough(figure, show, size)
   }
 
-  prove every frame: Int {
-    level(marked, show, frame) == level(figure, show, frame)
-      and shortfall(marked, show, frame) == shortfall(figure, show, frame)
-  } by {
-    marks_change_no_level(figure, marked, show, frame)
-  }
-
   prove every tank_size in 0..=Int.max_value() {
     every frame: Int {
       shortfall(Figure { ..marked, tank_size }, show, frame)
@@ -75,15 +68,7 @@ proof fn marks_change_no_level(figure: Figure, marked: Figure, show: Show, frame
   claim level(marked, show, frame) == level(figure, show, frame)
   claim shortfall(marked, show, frame) == shortfall(figure, show, frame)
 
-  marks_change_no_air(figure, marked, show, frame, figure.joints.size)
   if frame >= 0 { marks_change_no_level(figure, marked, show, frame - 1) }
-}
-
-proof fn marks_change_no_air(figure: Figure, marked: Figure, show: Show, frame: Int, count: Int) {
-  require differ_only_in_marks(figure, marked)
-  claim air(marked, show, frame, count) == air(figure, show, frame, count)
-
-  if count > 0 { marks_change_no_air(figure, marked, show, frame, count - 1) }
 }
 
 proof fn step_is_within_rate(poses: [Pose], frame: Int) {

@@ -178,7 +178,6 @@ fn least_air(
   var total = i128(0)
   ends = movements_in(draft, frames)
   for done, end in ends {
-    invariant narrows(dead_end, old dead_end)
     invariant if (old dead_end).covers_windows(draft) { dead_end.covers_windows(draft) }
 
     // The total so far is a floor for the movements that are done, in any remedy.

@@ -357,11 +357,7 @@ proof fn listed_air_in_frame(figure: Figure, show: Show, ends: [PoseId], frame: 
 
   movement_in_frame(figure, show, end, frame)
   if ends.size > 1 {
-    other = ends[ends.size - 2]
     listed_air_in_frame(figure, show, ends[..ends.size - 1], frame)
-    if other.joint < end.joint {
-      more_joints_draw_more(figure, show, frame, other.joint + 1, end.joint)
-    }
   }
 }
 
