@@ -3,8 +3,7 @@
 
 import ./core/limits { Limit }
 import ./core/meaning {
-  air, is_large_enough, level, shortfall, breaks, heading, is_ordered, is_well_formed, position,
-  rate,
+  breaks, heading, is_large_enough, is_ordered, is_well_formed, level, position, rate, shortfall,
 }
 import ./core/show { Figure, Joint, Pose, Show }
 
