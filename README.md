@@ -124,6 +124,8 @@ With a tank, a repair also keeps 16 bytes for each frame.
 
 These hold for every call that returns a result, with a tank or without. [core/meaning.stet](core/meaning.stet) defines what breaking a limit means, [repair/remedy.stet](repair/remedy.stet) what it means for timing to fail, and [repair/promises.stet](repair/promises.stet) what a proposal promises.
 
+The proofs count air and speed as the check does, with each movement's share of a frame rounded up. A violation is mended in *parts*, such as one movement that's too fast, or a run of frames in which the same movements draw too much air.
+
 **Checking**
 
 - Every frame that breaks a limit is reported, and no other, both before and after a repair. How the frames are grouped, and the amounts over a limit, are only tested.
@@ -131,18 +133,19 @@ These hold for every call that returns a result, with a tank or without. [core/m
 - In a show that passes, as drawn or repaired, no forbidden combination occurs at any instant, at a frame or between two. That's for joints that move steadily from pose to pose, with nothing rounded.
 - A show that passes, as drawn or repaired, never spends air that it doesn't have: over any run of frames, the joints draw no more than the tank's size plus the supply in those frames.
 - `tank_levels` gives the right level for every frame.
-- The smallest tank is exact: with it no frame is short, and with any smaller one some frame is. Once the input has been accepted, the question is only refused if no tank that fits in 64 bits would do.
+- The smallest tank is exact: with it no frame is short, and with any smaller one some frame is. For input that the check accepts, `smallest_tank` refuses only an answer that doesn't fit in 64 bits.
 
 **Timing comes first**
 
 - If some permitted timing of the drawn show would pass, no movement is reduced.
-- A proposal changes a position only if no permitted timing of the show, as the earlier proposals left it, clears the violation that it names without making something else worse. For air, that violation covers only frames in which the same movements draw it, and the proposal never reduces a joint whose `air_per_unit` is 0. Beyond that, which movements it reduces, and how far, is only tested. So is that it reduces no joint that timing could have spared, given what it does to the others, and a search for that timing can be cut short.
+- A proposal reduces a movement only if no permitted timing clears its part without making something else worse. That's judged on the show as the earlier proposals left it.
+- A joint whose `air_per_unit` is 0 is never reduced for a shortage of air.
 - A show is marked as failing only if no permitted timing of the repaired show would pass. A reduction that would work can still be missed.
-- A show that doesn't pass is undecided exactly when a part of a violation got no proposal after one of its searches was cut short, and is still broken. That includes the searches for a reduction's timing. That a search isn't cut short before its limit is only tested.
+- A show is undecided exactly when a part that's still broken was given up after one of its searches was cut short. That a search isn't cut short before its limit is only tested.
 
 **Background joints**
 
-- The search for a reduction for air makes an unmarked joint smaller only after it has tried the background joints alone, with all their movements that count for that part, and found nothing. Which movements count, that it finds what they could bear, and that they otherwise give all that helps, are only tested.
+- For each part of a shortage, an unmarked joint is made smaller only after the background joints were tried alone, and nothing was found. That doesn't prove that they couldn't have borne it: the search can miss a reduction, or be cut short. The verdict can then still be `passing`, although a larger `search_limit` might have spared the joint.
 - The mark never changes which frames the check reports, the tank's levels or the smallest tank. That it doesn't change the amounts over a limit is only tested.
 
 **Proposals**
@@ -156,5 +159,6 @@ These hold for every call that returns a result, with a tank or without. [core/m
 
 - Each proposal clears what it says and makes nothing else worse, which includes any later frame's shortfall. This is compared with a plain model on random shows.
 - Marking every joint gives the same repair as marking none, and so does marking any joints of a figure that has plenty of air.
+- Which movements are reduced, and how far. That includes sparing a joint if timing makes the others' reductions enough, and having the background joints give all that helps. In rare shows with a tank or a forbidden combination, they give less than they would unmarked ([REVIEWS.md](REVIEWS.md)).
 - Edits are small, and `affected` is narrow. They aren't always the smallest possible.
 - Valid input is accepted, a refusal names what's at fault, calls finish without throwing, and the C++ interface passes everything through.
