@@ -38,3 +38,53 @@ Bugs 2 and 3 are rare. Of the shows of round numbers in which an unmarked joint 
 - **Should the background joints be tried on a whole shortage before any part of it reduces another joint?** Take capacity 8. The arm has (0, 0, r 150), (20, 100, r 150), (50, 300), and the wing (background) has (0, 100), (10, 200, r 200), (40, 300, r 200). The arm from 100 to 150 with the wing from 160 to 220 is forbidden. The repair shifts two of the arm's poses by 126. Take away the arm's allowances, and it passes by reducing the wing alone. About 1 in 20,000 small random shows was like that, with a zone or without.
 - **Should a show that passes unmarked always pass when marked?** This is NOTES.md's open question, and it needs no tank or zone. Take capacity 6. The arm has (11, 0, a 1, r 100), (15, 72), and the wing (1, 0, r 100), (15, 9, r 100), (25, 161). It passes with no mark, and is `failing` with the wing marked.
 - **Should a repaired show come back with its allowances used up?** They come back whole, and README.md doesn't say so. An editor that keeps that show and repairs it again can go beyond what the animator allowed. (10, 0), (20, 100, r 50) ends at 50 with capacity 5, and repairing that with capacity 1 ends it at 10.
+
+## 2027-01-08, a second look, away from background joints
+
+**Tried,** from C++ against a release build:
+
+- Gestures of many poses, such as eased curves and waves, against ranges, speeds, zones and air. A slanted boundary made of up to 200 combinations.
+- 2.7 million random shows of one joint and 86,000 of two. Those that passed with a reduction were repaired again with larger allowances, and with a larger tank if air was scarce. None threw.
+- Long shows with a slow sweep, a winch, 336 combinations (78 s for an hour on a busy machine), units 100,000 times finer, and `max_advance` up to a million.
+- The C++ interface: 180,000 calls and 9,000 short-lived threads leaked nothing, a 64 KB stack was enough, it links into a shared library, and it works again after running out of memory.
+
+The cases are written as in the review above, and no joint is marked.
+
+### Bugs, worst first
+
+**4. A wave inside a forbidden zone is cut far below the zone, into a staircase.**
+
+- Input: 100 frames, capacity 1000. The arm rises, waves three times and drops: it has (0, 0), then 500, 450, 500, 450, 500, 450, 500 at frames 10, 20, … 70, each with r 500, and then (80, 0). The head has only (0, 500). Both from 400 to 1000 is forbidden. The one violation is that combination, in frames 8 to 73.
+- Right: no pose has to go below 399. With r 110, the repair puts all seven there and passes. README.md says that edits are small, if not always the smallest.
+- Seen: `passing`, in one proposal that makes them 249, 249, 299, 299, 349, 349, 399. The arm's rise is halved, losing 251 where 101 would do. Each of the three waves costs another 50, and none of them is kept for it.
+
+**5. One slow movement that may be reduced makes an hour's repair take minutes.**
+
+- Input: the show of `long_show 60 64 1000 0 0`, which has no tank, with joint 0's track replaced by (0, 0), (107999, 300, r 100), as for a turntable.
+- Right: a repair in seconds, since this isn't one of README.md's slow shapes. With r 0 it takes 9 s, and every pose ends at the same frame and position. With that track on joint 63 instead, r 100 takes 11 s.
+- Seen: it passes after 136 s, and that pose still ends at 300. A track that sweeps to and fro, five minutes each way, takes 41 s.
+
+**6. Two joints with a collision that no timing can avoid take minutes, and stay unrepaired.**
+
+- Input: 108,000 frames, capacity 1000. Both joints have a pose every 30 frames from frame 0, each with a 30. The arm's positions repeat 0, 500, 0, and each 500 has r 200. The head's repeat 300, 500. The arm from 400 to 1000 with the head from 250 to 1000 is forbidden. There are 1,200 violations.
+- Right: an answer in seconds, since this isn't one of README.md's slow shapes either. The head never leaves its zone, so the arm has to stop at 399 whatever the timing. With a 0, the repair passes in 0.14 s.
+- Seen: `undecided` after 230 s, with 1,199 violations remaining. README.md allows that verdict, so it's the time that counts here.
+
+**7. A shortage isn't shared in proportion when both ends of a movement have a large allowance.**
+
+- Input: capacity 14. Joint 0 has (10, 0, r 60), (20, 60, r 60), and joint 1 has (10, 0), (20, 140, r 80). The air is short by 6 in frames 11 to 20.
+- Right: NOTES.md shares it "in proportion to how far each may be reduced". Joint 0's movement can lose only its whole 60, and joint 1's may lose 80. So they lose 26 and 34, or 30 each in whole air per frame.
+- Seen: joint 0 loses 40, and goes from 20 to 40. Joint 1 loses 20.
+
+**8. Running out of memory can throw an exception other than the one that README.md names.**
+
+- Input: `tank_levels`, under `ulimit -v 2000000`, for 130,000,000 frames, capacity 14, tank 5, and one joint with (10, 0), (20, 100).
+- Right: `std::runtime_error`, as README.md says, and as happens with 200,000,000 frames.
+- Seen: `std::bad_alloc`, which a handler for `std::runtime_error` doesn't catch.
+
+### For the owner to decide
+
+- **Should a show that passes without a tank always pass with one?** Take capacity 11. The arm has (30, 100, a 30), (50, 500, a 30), and the head (20, 200, a 30), (40, 0, r 500, a 30). The repair passes with no tank, and is `failing` with a tank of 50. About 1 in 700 small shows that passed with a reduction stopped passing when the tank grew by 50. Larger allowances can do the same.
+- **Should a gesture that returns to its rest still return there?** (10, 0, r 200), (20, 400, r 200), (22, 0, r 200) comes back too fast, with capacity 1000. The repair leaves the joint at 200 for the rest of the show, although lowering the peak to 200 passes too. If the show is played in a loop, the joint then has to jump 200 at the seam, which is twice its speed, and nothing checks that.
+- **May a proposal put a joint out of range in frames where it was in range?** NOTES.md allows it, but README.md says that a proposal "makes nothing else worse". Take capacity 15. The arm has (30, 950, a 30), (40, 1050, a 30), and the head (30, 0), (40, 150). The proposal for the air makes the arm (23, 950), (30, 1050), so it reaches its farthest beyond the stop ten frames sooner, and stays there.
+- **Should a track that's wholly out of range be brought in?** (10, 1020, r 100), (40, 1050, r 100) is `failing`, with no proposal and capacity 1000. Putting both poses at 1000 is within their allowances, makes the movement smaller and passes the check.
