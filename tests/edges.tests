@@ -1,0 +1,39 @@
+// Tests that poses which are pulled out of a zone stop just outside it.
+
+import /core/limits { Violation }
+import /core/show { Figure, Pose, Show }
+import /motion { repair }
+import ./sketch { large_figure_of, pose, positions_of, show_of, zone }
+
+const pirate = large_figure_of(2, forbidden: [zone(0, 400, 1000), zone(1, 400, 1000)])
+const still_head: List<Pose> = [pose(0, 500)]
+
+// Rises from 0, goes to one position every 10 frames, and drops back.
+fn wave(positions: [Int], reduce: Int = 1000) -> List<Pose> {
+  var poses: List<Pose> = [pose(0, 0)]
+  for position in positions { poses.push(pose(10 * poses.size, position, reduce: reduce)) }
+  poses + [pose(10 * poses.size, 0)]
+}
+
+fn upside_down(take figure: Figure, take show: Show) -> (Figure, Show) {
+  edit arm_zone = figure.forbidden[0].zones[0]
+  arm_zone = zone(0, 1000 - arm_zone.highest, 1000 - arm_zone.lowest)
+  for edit each in show.tracks[0] { each.position = 1000 - each.position }
+  (figure, show)
+}
+
+fn mended_positions(figure: Figure, show: Show) -> List<List<Int>> {
+  repaired = repair(figure, show)
+  expect repaired.verdict == :passing
+  positions_of(repaired.show)
+}
+
+test "a wave inside a zone is brought to just outside it, however large its allowances" {
+  show = show_of([wave([500, 450, 500, 450, 500, 450, 500], each(110, 500)), still_head])
+  expect repair(pirate, show).violations
+    == [Violation { limit: :forbidden(0), first_frame: 8, last_frame: 73, excess: 1 }]
+  expect mended_positions(pirate, show)[0] == [0, 399, 399, 399, 399, 399, 399, 399, 0]
+
+  (figure, flipped) = upside_down(pirate, show)
+  expect mended_positions(figure, flipped)[0] == [1000, 601, 601, 601, 601, 601, 601, 601, 1000]
+}
