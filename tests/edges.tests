@@ -1,5 +1,6 @@
 // Tests that poses which are pulled out of a zone stop just outside it.
 
+import random
 import /core/limits { Violation }
 import /core/show { Figure, Pose, Show }
 import /motion { repair }
@@ -36,4 +37,29 @@ test "a wave inside a zone is brought to just outside it, however large its allo
 
   (figure, flipped) = upside_down(pirate, show)
   expect mended_positions(figure, flipped)[0] == [1000, 601, 601, 601, 601, 601, 601, 601, 1000]
+}
+
+test "no pose goes past a zone's edge if bringing them all to it would do" (seeds: [u32; 4]) {
+  set_time_limit(120s)
+  is_flipped = each(false, true)
+  for seed in seeds {
+    // The arm may dip out of its zone or rise through it, and the head may come late or leave
+    // early.
+    var rng = random.new(seed), figure = pirate
+    figure.forbidden[0].zones[0].highest = 500 + 100 * rng.below(4)
+    arm = wave(
+      List.filled_by(1 + rng.below(7), _ => 350 + 25 * rng.below(13)),
+      251 + rng.below(400),
+    )
+    head = List.filled_by(1 + rng.below(4), index => pose(30 * index, 300 + 100 * rng.below(4)))
+    var show = show_of([arm, head])
+    if is_flipped { (figure, show) = upside_down(figure, show) }
+
+    repaired = repair(figure, show)
+    if head.all(each => each.position >= 400) { expect repaired.verdict == :passing }
+    for index, position in positions_of(repaired.show)[0] {
+      height = if is_flipped { 1000 - position } else { position }
+      expect height >= min(arm[index].position, 399)
+    }
+  }
 }
