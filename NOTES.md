@@ -18,6 +18,7 @@
 12. For a shortage of air, an unmarked joint is made smaller only if no reduction of the background joints alone was found to be enough.
 13. With every joint marked as background, every answer is the same as with none marked, and no slower.
 14. The mark never changes what the check reports, the tank's levels or the smallest tank.
+15. Where bringing a joint's poses to just outside a zone is permitted and clears a collision, its proposal takes none of them farther.
 
 ## Rules that the owner has settled
 - The air's capacity is a flow: so much air in each frame. What's left over is saved in the figure's one tank, up to its size, which is 0 by default. The tank is full before frame 0.
@@ -46,5 +47,6 @@
 - The mark doesn't affect timing: an unmarked joint's poses may come earlier to spare a background joint.
 - When background joints need help, one whose movements share an allowance spends it on the latest of them first.
 - When a movement is reduced, the poses beyond it follow as far as they must for no other movement to grow. Each of those needs its own `max_reduction`.
+- Stopping at a zone's edge comes before keeping a reduction small. A pose deep in the zone may be brought a long way so that its neighbor needn't pass the edge, unless another joint would lose less.
 - A later proposal may take back an earlier one's change of timing, but doesn't restore a movement's size.
 - Frames, positions, allowances and a joint's limits have to fit in 32 bits.

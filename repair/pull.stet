@@ -4,6 +4,7 @@ import /core/frames { Frames }
 import /core/show { Pose, PoseId }
 import /core/track { movement_to, next_pose }
 import ./draft { Draft }
+import ./edge { Edge }
 import ./goal { Goal }
 import ./remedy { may_give_way }
 
@@ -47,6 +48,14 @@ fn Pull.reach(self, draft: Draft, amount: Int) -> (Int, List<Follower>) {
 
 // Returns the longest pull that's permitted.
 pub fn Pull.room(self, draft: Draft) -> Int { @reach(draft, Int.max_value()).0 }
+
+// Returns the longest permitted pull that stops at an edge, or 0 if the movement doesn't get there.
+// No follower passes the edge either, since none is taken beyond the pose that it follows.
+pub fn Pull.room_before(self, draft: Draft, edge: Edge) -> Int {
+  other_end = PoseId { ..@pose, index: @pose.index - @end.outward }
+  if edge.distance_from(draft.trial.pose(other_end).position) > 0 { return 0 }
+  @reach(draft, max(0, edge.distance_from(draft.trial.pose(@pose).position))).0
+}
 
 fn leeway(draft: Draft, id: PoseId, direction: Int) -> Int {
   joint = draft.figure.joints[id.joint]
@@ -133,7 +142,7 @@ fn pulls_on_hold(poses: [Pose], id: PoseId) -> List<Pull> {
 }
 
 // Returns the pulls that change where a joint is during the frames, even if it's standing still.
-fn pulls_on_position(poses: [Pose], joint: Int, frames: Frames) -> List<Pull> {
+pub fn pulls_on_position(poses: [Pose], joint: Int, frames: Frames) -> List<Pull> {
   nearest = PoseId { joint, index: min(next_pose(poses, frames.first), poses.size - 1) }
   pulls_on_movements(poses, joint, frames) + pulls_on_hold(poses, nearest)
 }

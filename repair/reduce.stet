@@ -1,12 +1,14 @@
 // Looks for a small reduction that meets a goal, together with whatever timing helps. Unlike the
 // search for a timing, this doesn't try every possibility.
 
+import /core/frames { Frames }
 import /core/meaning { is_pose_of, pose_of }
 import /core/show { Figure, PoseId }
 import ./draft { Draft }
+import ./edge { Edge, edges_of }
 import ./forbidden { forbidden_obstacle }
 import ./goal { Goal }
-import ./pull { Pull, pulls_for }
+import ./pull { Pull, pulls_for, pulls_on_position }
 import ./timing { Outcome, find_timing, is_solved }
 
 // A cut that's fixed keeps its amount while the others are scaled, trimmed or dropped.
@@ -81,10 +83,11 @@ pub fn find_reduction(edit draft: Draft, goal: Goal, search_limit: Int) -> Outco
   draft.discard_trial()
   deepest = deepest_cuts(draft, goal)
   var reducer = Reducer { goal, search_limit }
-  chosen = if goal is :enough_air(_) {
-    reducer.put_background_first(edit draft, deepest)
-  } else {
-    reducer.choose_cuts(edit draft, deepest)
+  chosen = match goal {
+    :enough_air(_) => reducer.put_background_first(edit draft, deepest)
+    :apart(index, frames) =>
+      reducer.stop_at_edges(edit draft, deepest, edges_of(draft.figure, index), frames)
+    :in_range(_) | :slow_enough(_) => reducer.choose_cuts(edit draft, deepest)
   }
 
   cuts = chosen else return if reducer.reached_limit { :reached_limit } else { :exhausted }
@@ -96,6 +99,63 @@ fn deepest_cuts(draft: Draft, goal: Goal) -> List<Cut> {
   pulls_for(draft, goal)
     .map(pull => Cut { pull, amount: pull.room(draft) })
     .filter(cut => cut.amount > 0)
+}
+
+// A cut drags other poses along, so the cuts that clear a collision may take some of them past the
+// zone's edge. Those cuts are only used if stopping at the edge doesn't work.
+fn Reducer.stop_at_edges(
+  edit self,
+  edit draft: Draft,
+  deepest: [Cut],
+  edges: [Edge],
+  frames: Frames,
+) -> List<Cut>? {
+  cuts = @choose_cuts(edit draft, deepest) else return @choose_edge(edit draft, edges, frames)
+  made = @make_needed_cuts(edit draft, cuts)
+  approached = edges.filter(edge => edge.is_approached(draft))
+  passed = approached.filter(edge => edge.is_passed(draft))
+  if passed.is_empty() { return cuts }
+
+  // Poses on the far side of the zone may be dragged into it, and then have to come out too.
+  dragged = draft.affected_frames(frames, _ => true) else panic("there's a target")
+  stopped = @choose_edge(edit draft, passed, frames) else @choose_edge(edit draft, passed, dragged)
+  if stopped is some(found) {
+    // If that loses more, another joint may be the better one to give way.
+    if total(found) <= total(made) { return found }
+    rival = @choose_edge(edit draft, edges, frames) else return found
+    return if total(rival) < total(found) { rival } else { found }
+  }
+
+  // No joint can do it alone, but together they may still stop at their edges.
+  shared = approached.flat_map(edge => cuts_to_edge(edit draft, edge, frames))
+  @scale_down(edit draft, shared) else cuts
+}
+
+// Returns the smallest cuts that meet the goal by taking one joint no farther than one of the
+// edges.
+fn Reducer.choose_edge(edit self, edit draft: Draft, edges: [Edge], frames: Frames) -> List<Cut>? {
+  choices = edges.filter_map(edge => {
+    deepest = cuts_to_edge(edit draft, edge, frames)
+    @scale_down(edit draft, deepest)
+  })
+
+  choices.min_by(cuts => total(cuts))
+}
+
+// Returns the cuts that bring a joint as near to an edge as is permitted during the frames. A pose
+// can only be pulled as far as its neighbor, so they go forward through the track and then back.
+fn cuts_to_edge(edit draft: Draft, edge: Edge, frames: Frames) -> List<Cut> {
+  draft.discard_trial()
+  pulls = pulls_on_position(draft.accepted.tracks[edge.joint], edge.joint, frames)
+  var cuts = List<Cut>()
+  for pull in pulls.sorted_by(each => (each.end is :start, each.pose.index * each.end.outward)) {
+    amount = pull.room_before(draft, edge)
+    if amount == 0 { continue }
+    pull.apply(edit draft, amount)
+    cuts.push(Cut { pull, amount })
+  }
+
+  cuts
 }
 
 // The background joints bear a shortage alone if they can, or else with the others' help. If that

@@ -2,7 +2,7 @@
 
 import random
 import /core/limits { Violation }
-import /core/show { Figure, Pose, Show }
+import /core/show { Combination, Figure, Pose, Show }
 import /motion { repair }
 import ./sketch { large_figure_of, pose, positions_of, show_of, zone }
 
@@ -62,4 +62,59 @@ test "no pose goes past a zone's edge if bringing them all to it would do" (seed
       expect height >= min(arm[index].position, 399)
     }
   }
+}
+
+test "a zone may reach as far as a number can" {
+  figure = large_figure_of(2, forbidden: [
+    zone(0, 400, Int.max_value()),
+    zone(1, Int.min_value(), Int.max_value()),
+  ])
+  expect mended_positions(figure, show_of([wave([450, 500]), still_head]))[0] == [0, 399, 399, 0]
+}
+
+test "a wave is brought to the edge even if any deeper cut is forbidden" {
+  var figure = large_figure_of(3, forbidden: pirate.forbidden[0].zones)
+  figure.forbidden.push(Combination { zones: [zone(0, 0, 398), zone(2, 50, 100)] })
+  tail: List<Pose> = [pose(20, 0), pose(25, 100), pose(30, 0)]
+  show = show_of([wave([500, 450, 500, 450, 500]), still_head, tail])
+  expect mended_positions(figure, show)[0] == [0, 399, 399, 399, 399, 399, 0]
+}
+
+test "a pose goes past the edge only if its neighbor may not come to it" {
+  // The head is out of its zone soon after the arm has left 410 for 900.
+  var show = show_of([wave([410, 900]), [pose(11, 400), pose(12, 300)]])
+  expect mended_positions(pirate, show)[0] == [0, 399, 403, 0]
+
+  show.tracks[0][2].max_reduction = 200
+  expect mended_positions(pirate, show)[0] == [0, 301, 791, 0]
+}
+
+test "another joint gives way if stopping at the edge would cost this one more" {
+  head: List<Pose> = [pose(0, 0), pose(10, 590, reduce: 300), pose(12, 390)]
+  expect mended_positions(pirate, show_of([wave([410, 900]), head]))
+    == [[0, 410, 900, 0], [0, 399, 390]]
+}
+
+test "joints that each clear some of a collision both stop at their edges" {
+  // The arm ends in its zone and the head starts in its own, and those two poses may not shift.
+  arm: List<Pose> = [
+    pose(0, 0),
+    pose(10, 500, reduce: 500),
+    pose(20, 450, reduce: 500),
+    pose(30, 500, reduce: 500),
+    pose(40, 450, reduce: 500),
+    pose(50, 900, reduce: 500),
+    pose(60, 500),
+  ]
+  head: List<Pose> = [
+    pose(0, 500),
+    pose(10, 900, reduce: 500),
+    pose(20, 450, reduce: 500),
+    pose(50, 500, reduce: 500),
+    pose(60, 450, reduce: 500),
+    pose(70, 500, reduce: 500),
+    pose(80, 0),
+  ]
+  positions = mended_positions(pirate, show_of([arm, head]))
+  expect positions[0][1..].min() == 399 and positions[1][..6].min() == 399
 }

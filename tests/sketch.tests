@@ -14,7 +14,11 @@ pub fn figure_of(joint_count: Size, air_capacity: Int = 1000, forbidden: [Zone] 
 }
 
 // The same, with joints that go from 0 to 1000 at up to 100 a frame.
-pub fn large_figure_of(joint_count: Size, air_capacity: Int = 1000, forbidden: [Zone] = []) -> Figure {
+pub fn large_figure_of(
+  joint_count: Size,
+  air_capacity: Int = 1000,
+  forbidden: [Zone] = [],
+) -> Figure {
   joint = Joint { lowest: 0, highest: 1000, max_speed: 100, air_per_unit: 1 }
   Figure { ..figure_of(0, air_capacity, forbidden), joints: List.filled(joint_count, joint) }
 }
