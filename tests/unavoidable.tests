@@ -1,0 +1,47 @@
+// Tests collisions with a joint that never leaves its zone, which no timing can avoid.
+
+import /core/show { Pose, Show }
+import /motion { repair }
+import ./sketch { large_figure_of, pose, positions_of, zone }
+
+const pirate = large_figure_of(2, forbidden: [zone(0, 400, 1000), zone(1, 250, 1000)])
+
+// The arm reaches into its zone every three seconds, while the head nods inside its own.
+fn reaching(seconds: Size, advance: Int) -> Show {
+  arm = List.filled_by(seconds, second => if second % 3 == 1 {
+    pose(30 * second, 500, advance, 200)
+  } else {
+    pose(30 * second, 0, advance)
+  })
+
+  head = List.filled_by(seconds, second => pose(30 * second, 300 + second % 2 * 200, advance))
+  Show { frame_count: 30 * seconds, tracks: [arm, head] }
+}
+
+fn expect_arm_stops_short(show: Show) {
+  repaired = repair(pirate, show)
+  drawn = positions_of(show)
+  expect repaired.verdict == :passing
+  expect positions_of(repaired.show) == [drawn[0].map(position => min(position, 399)), drawn[1]]
+}
+
+test "an arm stops short of a head that never leaves its zone" {
+  show = reaching(6, 30)
+  expect repair(pirate, show).violations.map(each => (each.first_frame, each.last_frame))
+    == [(24, 37), (114, 127)]
+  expect_arm_stops_short(show)
+}
+
+test "an hour of such collisions is soon repaired" {
+  set_time_limit(60s)
+  expect_arm_stops_short(reaching(3600, 30))
+}
+
+test "a head that can leave its zone in time is still moved, and nothing is reduced" {
+  arm: List<Pose> = [pose(0, 0), pose(30, 500, reduce: 200), pose(60, 0)]
+  show = Show { frame_count: 90, tracks: [arm, [pose(20, 500, 20), pose(50, 0, 20)]] }
+  repaired = repair(pirate, show)
+  expect repaired.violations.map(each => (each.first_frame, each.last_frame)) == [(24, 36)]
+  expect repaired.verdict == :passing and repaired.show.tracks[0] == arm
+  expect positions_of(repaired.show) == positions_of(show)
+}
