@@ -1,5 +1,6 @@
 // Tests collisions with a joint that never leaves its zone, which no timing can avoid.
 
+import random
 import /core/show { Pose, Show }
 import /motion { repair }
 import ./sketch { large_figure_of, pose, positions_of, zone }
@@ -44,4 +45,32 @@ test "a head that can leave its zone in time is still moved, and nothing is redu
   expect repaired.violations.map(each => (each.first_frame, each.last_frame)) == [(24, 36)]
   expect repaired.verdict == :passing and repaired.show.tracks[0] == arm
   expect positions_of(repaired.show) == positions_of(show)
+}
+
+// The track has a pose every 10 to 40 frames, each at one of the positions.
+fn random_track(edit rng: random.Rng, positions: [Int], most_advance: Int) -> List<Pose> {
+  var poses = List<Pose>(), frame = rng.below(30)
+  while frame < 300 {
+    poses.push(pose(frame, positions[rng.below(positions.size)], rng.below(most_advance + 1)))
+    frame += 10 + rng.below(31)
+  }
+
+  poses
+}
+
+test "a pose is pulled out of its zone if the other joints never leave theirs" (seed: u32) {
+  set_time_limit(120s)
+  var rng = random.new(seed)
+  (joint_count, most_advance) = (2 + rng.below(2), 20 + rng.below(200))
+  arm = rng.below(joint_count)
+  zones =
+    List.filled_by(joint_count, joint => zone(joint, if joint == arm { 400 } else { 250 }, 1000))
+  var tracks =
+    List.filled_by(joint_count, _ => random_track(edit rng, [250, 300, 500, 1000], most_advance))
+  tracks[arm] = random_track(edit rng, [0, 200, 400, 450, 500], most_advance)
+  tracks[arm][0].position = 0
+  for edit each in tracks[arm] { each.max_reduction = 200 }
+
+  figure = large_figure_of(joint_count, forbidden: zones)
+  expect repair(figure, Show { frame_count: 300, tracks }).verdict == :passing
 }
