@@ -18,6 +18,8 @@ pub data Joint {
 // The positions of one joint from `lowest` to `highest`, inclusive.
 pub data Zone { joint: Int, lowest: Int, highest: Int }
 
+pub fn Zone.has(self, position: Int) -> Bool { @lowest <= position <= @highest }
+
 // A forbidden combination of poses, which occurs when all its zones are occupied in the same frame.
 // A joint occupies a zone if any point of its way since the frame before lies in the zone.
 pub data Combination { zones: List<Zone> }

@@ -15,6 +15,7 @@ import ./obstacle {
   DeadEnd, Obstacle, Split, move_earlier, move_later, move_to_or_after, move_to_or_before, sample,
 }
 import ./remedy { Problem, is_remedy }
+import ./trap { are_nearby_poses_inside, find_trap, never_leaves, zones_to_leave }
 
 pub fn forbidden_obstacle(draft: Draft, goal: Goal) -> Obstacle? {
   claim if draft.is_retimed_in_order() and result is some(obstacle) {
@@ -23,13 +24,15 @@ pub fn forbidden_obstacle(draft: Draft, goal: Goal) -> Obstacle? {
 
   for index, combination in draft.figure.forbidden {
     var split: Split? = none
-    for frame in sample(offending_frames(draft, goal, index)) {
-      split = combination.zones.filter_map(zone => way_out(draft, zone, frame)).first()
+    offending = offending_frames(draft, goal, index)
+    for frame in sample(offending) {
+      zones = zones_to_leave(draft, combination.zones, frame)
+      split = zones.filter_map(zone => way_out(draft, zone, frame)).first()
       if split is none {
-        dead_end = dead_end_at(draft, combination.zones, frame)
+        dead_end = dead_end_at(draft, zones, frame)
         proof {
           if draft.is_retimed_in_order() {
-            stuck_in_combination(draft, goal, index, frame, dead_end)
+            stuck_in_combination(draft, goal, index, zones, frame, dead_end)
           }
         }
 
@@ -37,7 +40,10 @@ pub fn forbidden_obstacle(draft: Draft, goal: Goal) -> Obstacle? {
       }
     }
 
-    if split is some(found) { return :split(found) }
+    found = split else continue
+    frames = Frames { first: offending[0], last: offending[offending.size - 1] }
+    if find_trap(draft, goal, index, frames) is some(dead_end) { return :dead_end(dead_end) }
+    return :split(found)
   }
 
   none

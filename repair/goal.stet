@@ -50,7 +50,7 @@ fn holds_in(show: Show, joint: Int, frames: Frames) -> List<PoseId> {
   ids
 }
 
-fn poses_in(show: Show, joint: Int, frames: Frames) -> List<PoseId> {
+pub fn poses_in(show: Show, joint: Int, frames: Frames) -> List<PoseId> {
   claim if is_ordered(show.tracks[joint]) {
     every index, pose in show.tracks[joint] {
       if frames.first <= pose.frame <= frames.last { result.has(PoseId { joint, index }) }

@@ -35,7 +35,29 @@ test "an arm stops short of a head that never leaves its zone" {
 
 test "an hour of such collisions is soon repaired" {
   set_time_limit(60s)
-  expect_arm_stops_short(reaching(3600, 30))
+  expect_arm_stops_short(reaching(3600, each(30, 3000)))
+}
+
+test "a collision that has to stay doesn't leave the next ones undecided" {
+  // The larger allowances let the second peak into the frames of the first one's collision.
+  var show = reaching(12, each(30, 90, 200))
+  show.tracks[0][1].max_reduction = 0
+  repaired = repair(pirate, show)
+  expect repaired.verdict == :failing and repaired.remaining == repaired.violations[..1]
+}
+
+test "a pose isn't reduced while timing can move it into a collision that's there already" {
+  arm: List<Pose> = [
+    pose(0, 500),
+    pose(60, 500, 60),
+    pose(70, 0, 60),
+    pose(80, 500, 60, 200),
+    pose(90, 0, 60),
+  ]
+  show = Show { frame_count: 120, tracks: [arm, reaching(4, 30).tracks[1]] }
+  repaired = repair(pirate, show)
+  expect repaired.proposals[0].clears == repaired.violations[1]
+  expect repaired.proposals[0].edits.all(change => change.new_position == change.old_position)
 }
 
 test "a head that can leave its zone in time is still moved, and nothing is reduced" {

@@ -1,7 +1,7 @@
 part of forbidden
 
 // A remedy can't have the combination in this frame.
-spec fn must_be_clear(problem: Problem, index: Int, frame: Int) -> Bool {
+pub spec fn must_be_clear(problem: Problem, index: Int, frame: Int) -> Bool {
   (problem.goal is :apart(wanted, frames)
       and wanted == index
       and frames.first <= frame <= frames.last)
@@ -64,13 +64,27 @@ spec fn is_stuck(draft: Draft, zone: Zone, frame: Int) -> Bool {
       and would_occupy(poses, zone, starts.last, ends.last, frame))
 }
 
-proof fn stuck_in_combination(draft: Draft, goal: Goal, index: Int, frame: Int, dead_end: DeadEnd) {
+proof fn stuck_in_combination(
+  draft: Draft,
+  goal: Goal,
+  index: Int,
+  zones: [Zone],
+  frame: Int,
+  dead_end: DeadEnd,
+) {
   require draft.is_retimed_in_order(), breaks(draft.figure, draft.trial, :forbidden(index), frame)
   require must_be_clear(draft.problem(goal), index, frame)
 
-  spec zones = draft.figure.forbidden[index].zones
+  require Int.min_value() <= frame <= Int.max_value()
 
-  require every zone in zones { is_stuck(draft, zone, frame) }
+  spec all_zones = draft.figure.forbidden[index].zones
+  spec only = Frames { first: frame, last: frame }
+
+  require every zone in all_zones {
+    zones.has(zone) or are_nearby_poses_inside(draft, zone, only)
+  }
+
+  require every zone in zones { all_zones.has(zone) and is_stuck(draft, zone, frame) }
   require is_dead_end_for(dead_end, draft, zones, frame)
 
   claim dead_end.covers_windows(draft) and dead_end.is_hopeless(draft.problem(goal))
@@ -78,8 +92,12 @@ proof fn stuck_in_combination(draft: Draft, goal: Goal, index: Int, frame: Int, 
   prove every timing: Show {
     if dead_end.applies_to(timing) and is_remedy(draft.problem(goal), timing) { false }
   } by {
-    prove every zone in zones { is_occupied(timing.tracks[zone.joint], zone, frame) } by {
-      stuck_in_zone(draft, zone, frame, timing)
+    prove every zone in all_zones { is_occupied(timing.tracks[zone.joint], zone, frame) } by {
+      if zones.has(zone) {
+        stuck_in_zone(draft, zone, frame, timing)
+      } else {
+        never_leaves(draft, zone, only, timing, frame)
+      }
     }
 
     prove breaks(draft.figure, timing, :forbidden(index), frame)
