@@ -42,3 +42,13 @@ pub fn frames_of(show: Show) -> List<List<Int>> {
 pub fn positions_of(show: Show) -> List<List<Int>> {
   show.tracks.map(poses => poses.map(each => each.position))
 }
+
+// Returns how far each movement of each joint goes.
+pub fn sizes_of(show: Show) -> List<List<Int>> {
+  show.tracks.map(
+    poses => List.filled_by(
+      poses.size - 1,
+      index => (poses[index + 1].position - poses[index].position).abs(),
+    )
+  )
+}
