@@ -1,5 +1,6 @@
 // Tests that a shortage is shared by how much each movement can really lose.
 
+import random
 import /core/limits { Violation }
 import /core/show { Pose, Show }
 import /motion { repair }
@@ -17,4 +18,35 @@ test "a small gesture counts for no more than its size, whichever pose has the a
   expect repaired.violations
     == [Violation { limit: :air, first_frame: 11, last_frame: 20, excess: 6 }]
   expect repaired.verdict == :passing and sizes_of(repaired.show) == [[30], [110]]
+}
+
+test "no movement bears more of a shortage than its share of what can be lost" (seed: u32) {
+  // Each joint goes out, or out and back, on a tank that's never refilled.
+  movement_count = each(1, 2)
+  var rng = random.new(seed), show = show_of([]), can_lose = List<List<Int>>()
+  var figure = large_figure_of(2 + rng.below(3), air_capacity: 0)
+  for edit joint in figure.joints {
+    joint.air_per_unit = 10
+    size = 40 * (1 + rng.below(6))
+    poses = List.filled_by(
+      movement_count + 1,
+      index => pose(10 + 10 * index, index % 2 * size, reduce: 40 * rng.below(7)),
+    )
+    most = List.filled_by(
+      movement_count,
+      index => min(size, poses[index].max_reduction + poses[index + 1].max_reduction),
+    )
+    figure.tank_size += 10 * (size * movement_count - most.sum() / 4)
+    show.tracks.push(poses)
+    can_lose.push(most)
+  }
+
+  // The tank is short by a quarter of what can be lost. Each pose's shift is rounded up.
+  repaired = repair(figure, show)
+  expect repaired.verdict == :passing
+  for joint, sizes in sizes_of(repaired.show) {
+    for index, size in sizes {
+      expect sizes_of(show)[joint][index] - size <= can_lose[joint][index] / 4 + 2
+    }
+  }
 }
