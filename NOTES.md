@@ -19,6 +19,7 @@
 13. With every joint marked as background, every answer is the same as with none marked, and no slower.
 14. The mark never changes what the check reports, the tank's levels or the smallest tank.
 15. Where bringing a joint's poses to just outside a zone is permitted and clears a collision, its proposal takes none of them farther.
+16. In sharing a shortage, no movement counts for more than it can really lose.
 
 ## Rules that the owner has settled
 - The air's capacity is a flow: so much air in each frame. What's left over is saved in the figure's one tank, up to its size, which is 0 by default. The tank is full before frame 0.
@@ -43,7 +44,7 @@
 - Range and speed are compared pose by pose, and air and forbidden combinations frame by frame. So if a pose stays out of range, a proposal may leave its joint out of range for longer, though no farther.
 - The search for a reduction's timing also gives up after `search_limit` / 100 dead ends, or 200 if that's more. The reduction may then be deeper than it has to be, and if none is found, the part is undecided.
 - A part that's undecided isn't searched again, and the later parts of its violation aren't tried.
-- A shortage of air is shared among the movements that cause it, in proportion to how far each may be reduced. The background joints share their portion in that way, and the others theirs. For one part of a shortage, those are the movements up to that part's last frame. For any other violation, one movement gives way if that's enough. A joint is left out of a shared reduction if timing is found that makes the other joints' shares enough.
+- A shortage of air is shared among the movements that cause it, in proportion to how much each can really lose. That's never more than its size, and a peak's allowance counts once for the movement on each side of it. The background joints share their portion in that way, and the others theirs. For one part of a shortage, those are the movements up to that part's last frame. For any other violation, one movement gives way if that's enough. A joint is left out of a shared reduction if timing is found that makes the other joints' shares enough.
 - The mark doesn't affect timing: an unmarked joint's poses may come earlier to spare a background joint.
 - When background joints need help, one whose movements share an allowance spends it on the latest of them first.
 - When a movement is reduced, the poses beyond it follow as far as they must for no other movement to grow. Each of those needs its own `max_reduction`.

@@ -18,6 +18,11 @@ pub table End | outward: Int {
 // as they must, so that a hold stays a hold and no other movement grows.
 pub data Pull { pose: PoseId, end: End }
 
+// Returns the pose at which the pull's movement ends.
+pub fn Pull.movement(self) -> PoseId {
+  if @end is :start { @pose.next() } else { @pose }
+}
+
 // Returns 1 if the pull raises positions, -1 if it lowers them, and 0 if no movement is left.
 fn Pull.direction(self, poses: [Pose]) -> Int {
   (poses[@pose.index - @end.outward].position - poses[@pose.index].position).sign()

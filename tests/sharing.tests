@@ -4,7 +4,7 @@ import random
 import /core/limits { Violation }
 import /core/show { Pose, Show }
 import /motion { repair }
-import ./sketch { large_figure_of, pose, sizes_of }
+import ./sketch { large_figure_of, pose, positions_of, sizes_of, zone }
 
 fn show_of(take tracks: List<List<Pose>>) -> Show { Show { frame_count: 60, tracks } }
 
@@ -49,4 +49,17 @@ test "no movement bears more of a shortage than its share of what can be lost" (
       expect sizes_of(show)[joint][index] - size <= can_lose[joint][index] / 4 + 2
     }
   }
+}
+
+test "both ends of a movement give way by their allowances" {
+  show = show_of([[pose(10, 0, reduce: 30), pose(20, 60, reduce: 60)]])
+  expect positions_of(repair(large_figure_of(1, air_capacity: 3), show).show) == [[10, 40]]
+}
+
+test "one end goes all the way if the two may not meet in the middle" {
+  var figure = large_figure_of(2, air_capacity: 0, forbidden: [zone(0, 1, 59), zone(1, 1, 100)])
+  figure.joints[1].air_per_unit = 0
+  show =
+    show_of([[pose(10, 0, reduce: 60), pose(20, 60, reduce: 60)], [pose(40, 0), pose(50, 100)]])
+  expect positions_of(repair(figure, show).show) == [[0, 0], [0, 100]]
 }
