@@ -4,7 +4,7 @@
 import /core/limits { Limit }
 import /core/show { Combination, Show }
 import /motion { repair }
-import ./sketch { figure_of, pose, zone }
+import ./sketch { figure_of, large_figure_of, pose, zone }
 
 const frame_count = 108_000
 
@@ -30,4 +30,14 @@ test "a recorded track that may not be changed is soon found to fail, whatever l
   poses =
     List.filled_by(frame_count, frame => pose(frame, min(frame, height) + frame % 2 * tremble))
   expect repair(figure, Show { frame_count, tracks: [poses] }).verdict == :failing
+}
+
+test "a joint that eases into its range is repaired as soon as one that eases out of it" {
+  set_time_limit(30s)
+  (start, step) = each((1000, 1), (1150, -1))
+  var tracks = List.filled(64, List.filled_by(600, index => pose(30 * index, index % 2 * 100)))
+  tracks[0] = List.filled_by(151, frame => pose(frame, start + step * frame, reduce: 200))
+  repaired = repair(large_figure_of(64), Show { frame_count: 18_000, tracks })
+  expect repaired.violations.map(violation => violation.limit) == [:range(0)]
+  expect repaired.verdict == :passing and repaired.show.tracks[0].all(each => each.position == 1000)
 }
