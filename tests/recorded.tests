@@ -1,8 +1,9 @@
 // Recorded tracks have a pose in every frame. These tests run out of time if a repair goes over the
 // whole track for each of its poses.
 
+import random
 import /core/limits { Limit }
-import /core/show { Combination, Show }
+import /core/show { Combination, Pose, Show }
 import /motion { repair }
 import ./sketch { figure_of, large_figure_of, pose, zone }
 
@@ -40,4 +41,18 @@ test "a joint that eases into its range is repaired as soon as one that eases ou
   repaired = repair(large_figure_of(64), Show { frame_count: 18_000, tracks })
   expect repaired.violations.map(violation => violation.limit) == [:range(0)]
   expect repaired.verdict == :passing and repaired.show.tracks[0].all(each => each.position == 1000)
+}
+
+// Each time that a repair comes back to a violation, it has checked the whole show again.
+test "a track is brought into range in one go, whichever way it's played" (seed: u32) {
+  var rng = random.new(seed)
+  var positions = List.filled_by(1 + rng.below(30), _ => 1001 + rng.below(50))
+  positions.push(1000 - rng.below(50))
+  if each(false, true) { positions.reverse() }
+  poses = List.filled_by(positions.size, frame => pose(frame, positions[frame], reduce: 200))
+  hasty: List<Pose> = [pose(10, 0, advance: 5), pose(11, 200)]
+
+  repaired = repair(large_figure_of(2), Show { frame_count: 40, tracks: [poses, hasty] })
+  expect repaired.verdict == :passing
+  expect repaired.proposals.last()?.clears.limit == :speed(1)
 }
