@@ -26,7 +26,12 @@ pub fn goals_for(figure: Figure, show: Show, violation: Violation) -> List<Goal>
 
   frames = Frames { first: violation.first_frame, last: violation.last_frame }
   match violation.limit {
-    :range(joint) => holds_in(show, joint, frames).map(id => Goal.in_range(id))
+    :range(joint) => {
+      // A pose can only be pulled into range once a neighbor is in, and that may be the next one.
+      // Without the way back, each such pose would wait for another check of the whole show.
+      forward = holds_in(show, joint, frames).map(id => Goal.in_range(id))
+      forward + forward.reversed()
+    }
     :speed(joint) => poses_in(show, joint, frames).map(id => Goal.slow_enough(id))
     :forbidden(index) => [Goal.apart(index, frames)]
     :air => steady_runs(figure, show, frames).map(run => Goal.enough_air(run))
