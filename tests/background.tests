@@ -5,7 +5,7 @@ import /core/limits { Violation }
 import /core/show { Combination, Figure, Joint, Pose, Show, Zone }
 import /motion { check, repair, smallest_tank, tank_levels }
 import ./random_shows { maybe_with_tank, random_gestures, random_show, with_marks }
-import ./sketch { pose, zone }
+import ./sketch { pose, sizes_of, zone }
 
 const plain = Joint { lowest: 0, highest: 1000, max_speed: 100, air_per_unit: 1 }
 const marked = Joint { ..plain, is_background: true }
@@ -262,4 +262,20 @@ test "an unmarked joint saves just the air that the background joints can't" (se
 
   expect background_lost == 10 * min(short, background_room)
   expect others_lost == 10 * max(0, short - background_room)
+}
+
+test "a background joint gives all that helps, by the end that keeps it out of a zone" {
+  figure = Figure {
+    joints: [plain, marked],
+    forbidden: [Combination { zones: [zone(0, 10, 120), zone(1, 130, 290)] }],
+    air_capacity: 9,
+  }
+
+  show = show_of([
+    [pose(10, 200, reduce: 50), pose(30, 0, reduce: 200)],
+    [pose(10, 0, reduce: 200), pose(50, 200, reduce: 200)],
+  ])
+  repaired = repair(figure, show)
+  expect repaired.violations == [shortage(11, 30, 6)]
+  expect repaired.verdict == :passing and sizes_of(repaired.show) == [[180], [0]]
 }
