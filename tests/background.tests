@@ -4,7 +4,10 @@ import random
 import /core/limits { Violation }
 import /core/show { Combination, Figure, Joint, Pose, Show, Zone }
 import /motion { check, repair, smallest_tank, tank_levels }
-import ./random_shows { maybe_with_tank, random_gestures, random_show, with_marks }
+import ./model { applied }
+import ./random_shows {
+  maybe_with_tank, random_gestures, random_near_misses, random_show, with_marks,
+}
 import ./sketch { pose, sizes_of, zone }
 
 const plain = Joint { lowest: 0, highest: 1000, max_speed: 100, air_per_unit: 1 }
@@ -278,4 +281,34 @@ test "a background joint gives all that helps, by the end that keeps it out of a
   repaired = repair(figure, show)
   expect repaired.violations == [shortage(11, 30, 6)]
   expect repaired.verdict == :passing and sizes_of(repaired.show) == [[180], [0]]
+}
+
+fn unmarked_travel(figure: Figure, show: Show) -> Int {
+  var travel = 0
+  for joint, sizes in sizes_of(show) {
+    if not figure.joints[joint].is_background { travel += sizes.sum() }
+  }
+
+  travel
+}
+
+test "the marks never cost the other joints more for a part of a shortage" (seeds: [u32; 4]) {
+  set_time_limit(120s)
+  has_tank = each(false, true)
+  for seed in seeds {
+    (unmarked, show) = maybe_with_tank(has_tank, seed, random_near_misses(seed))
+    var figure = copy unmarked
+    figure.joints[0].is_background = true
+    (proposals, shared) = (repair(figure, show).proposals, repair(unmarked, show).proposals)
+
+    // The two repairs mend the same parts of the same show, up to the first proposal that differs.
+    var before = copy show
+    for index, proposal in shared {
+      if proposals[index].clears != proposal.clears { break }
+      expect unmarked_travel(figure, applied(before, proposals[index]))
+        >= unmarked_travel(figure, applied(before, proposal))
+      if proposals[index] != proposal { break }
+      before = applied(before, proposal)
+    }
+  }
 }

@@ -2,6 +2,7 @@
 
 import random { Rng }
 import /core/show { Combination, Figure, Joint, Pose, Show, Zone }
+import ./model
 
 pub fn random_show(
   seed: u32,
@@ -123,4 +124,33 @@ pub fn random_gestures(seed: u32) -> (Figure, Show) {
   }
 
   (figure, Show { frame_count: 8, tracks })
+}
+
+// Joints that may shrink a long way, among combinations that only a reduction could bring about.
+pub fn random_near_misses(seed: u32) -> (Figure, Show) {
+  var rng = random.new(seed), show = Show { frame_count: 16, tracks: [] }
+  var figure = Figure { joints: [], air_capacity: 4 + rng.below(12) }
+  for _ in 0..2 + rng.below(2) {
+    figure.joints.push(Joint { lowest: 0, highest: 40, max_speed: 40, air_per_unit: 1 })
+    duration = 2 + rng.below(5)
+    show.tracks.push(List.filled_by(2 + rng.below(2), index => Pose {
+      frame: 1 + index * duration,
+      position: rng.below(41),
+      max_reduction: rng.below(41),
+    }))
+  }
+
+  for _ in 0..6 {
+    zones = List.filled_by(2, joint => {
+      lowest = rng.below(41)
+      Zone { joint, lowest, highest: lowest + rng.below(20) }
+    })
+
+    figure.forbidden.push(Combination { zones })
+    if model.violations(figure, show).any(each => each.limit is :forbidden(_)) {
+      _ = figure.forbidden.pop()
+    }
+  }
+
+  (figure, show)
 }
