@@ -20,6 +20,7 @@
 14. The mark never changes what the check reports, the tank's levels or the smallest tank.
 15. Where bringing a joint's poses to just outside a zone is permitted and clears a collision, its proposal takes none of them farther.
 16. In sharing a shortage, no movement counts for more than it can really lose.
+17. For any one part of a shortage, the marks don't cost the unmarked joints more, in all, than sharing that part as if none were marked would.
 
 ## Rules that the owner has settled
 - The air's capacity is a flow: so much air in each frame. What's left over is saved in the figure's one tank, up to its size, which is 0 by default. The tank is full before frame 0.
@@ -32,7 +33,7 @@
 - Nothing is reduced for a search that was cut short. The violation remains, and the verdict is `undecided`.
 - A reduction isn't taken back when a later one makes it needless.
 - A repair that needs a reduction may be missed. Only the movements in a violation are reduced for it, so a show can be `failing` although shrinking some other movement would have made room.
-- Any joint may be marked as background, and none is by default. For each part of a shortage of air, the background joints give way first. If they aren't enough, they give all that helps, and the others share what's still short. If no repair is found in that way, they all share it as if none were marked.
+- Any joint may be marked as background, and none is by default. For each part of a shortage of air, the background joints give way first. If they aren't enough, they give all that helps, and the others share what's still short. That goes near a forbidden zone too. If no repair is found in that way, they all share it as if none were marked.
 - The mark makes no difference to which joint gives way for range, speed or a forbidden combination.
 
 ## Other rules
@@ -45,6 +46,7 @@
 - The search for a reduction's timing also gives up after `search_limit` / 100 dead ends, or 200 if that's more. The reduction may then be deeper than it has to be, and if none is found, the part is undecided.
 - A part that's undecided isn't searched again, and the later parts of its violation aren't tried.
 - A shortage of air is shared among the movements that cause it, in proportion to how much each can really lose. That's never more than its size, and a peak's allowance counts once for the movement on each side of it. The background joints share their portion in that way, and the others theirs. For one part of a shortage, those are the movements up to that part's last frame. For any other violation, one movement gives way if that's enough. A joint is left out of a shared reduction if timing is found that makes the other joints' shares enough.
+- What a proposal costs the unmarked joints is how much smaller it makes all their movements, added up in their own units.
 - The mark doesn't affect timing: an unmarked joint's poses may come earlier to spare a background joint.
 - When background joints need help, one whose movements share an allowance spends it on the latest of them first.
 - When a movement is reduced, the poses beyond it follow as far as they must for no other movement to grow. Each of those needs its own `max_reduction`.

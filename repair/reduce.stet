@@ -159,8 +159,9 @@ fn cuts_to_edge(edit draft: Draft, edge: Edge, frames: Frames) -> List<Cut> {
   cuts
 }
 
-// The background joints bear a shortage alone if they can, or else with the others' help. If that
-// fails too, all the joints share it alike. With only one kind of joint, there's only one search.
+// The background joints bear a shortage alone if they can, or else with the others' help. All the
+// joints share it alike if that fails too, or if sharing costs the others less. With only one kind
+// of joint, there's only one search.
 fn Reducer.put_background_first(edit self, edit draft: Draft, deepest: [Cut]) -> List<Cut>? {
   claim if result is some(chosen) { are_within(chosen, deepest) }
   claim (result is some(chosen) and are_within(chosen, on_background(deepest, draft.figure)))
@@ -173,8 +174,53 @@ fn Reducer.put_background_first(edit self, edit draft: Draft, deepest: [Cut]) ->
   if others.is_empty() { return none }
   if background.is_empty() { return @choose_cuts(edit draft, others) }
 
-  // A joint's movements can share one allowance, and its latest is the likeliest to help.
-  @ask_others(edit draft, background.reversed(), others) else @choose_cuts(edit draft, deepest)
+  alike = @choose_cuts(edit draft, deepest)
+  shared = @offer(edit draft, alike)
+
+  // A joint's movements can share one allowance, and its latest is the likeliest to help. Which end
+  // of a movement goes first decides where the joint is left, and so which zones it's in.
+  start_first = background.reversed()
+  finish_first = with_finishes_first(start_first)
+  var best = @ask_others(edit draft, start_first, others, shared)
+  if finish_first != start_first and not draft.figure.forbidden.is_empty() {
+    best = cheaper(best, @ask_others(edit draft, finish_first, others, shared))
+  }
+
+  cheaper(best, shared)?.cuts
+}
+
+fn with_finishes_first(take cuts: List<Cut>) -> List<Cut> {
+  claim are_within(result, old cuts)
+
+  for index in 1..cuts.size {
+    if cuts[index].pull.end is :finish
+        and cuts[index].pull.movement() == cuts[index - 1].pull.movement() {
+      cuts.swap(index - 1, index)
+    }
+  }
+
+  cuts
+}
+
+// Cuts that work. `asked` is what's needed of those on unmarked joints, and `cost` is how much
+// smaller that makes their movements in all.
+data Offer { cuts: List<Cut>, asked: List<Cut>, cost: Int }
+
+fn Reducer.offer(edit self, edit draft: Draft, take chosen: List<Cut>?) -> Offer? {
+  claim if result is some(offer) { old chosen == offer.cuts }
+
+  cuts = try chosen
+  made = @make_needed_cuts(edit draft, cuts)
+  cost = draft.changed_movements()
+    .filter(movement => not draft.figure.joints[movement.joint].is_background)
+    .sum(movement => size_of(draft.accepted, movement) - size_of(draft.trial, movement))
+  Offer { cuts, asked: on_others(made, draft.figure), cost }
+}
+
+// The first wins a tie.
+fn cheaper(take first: Offer?, take second: Offer?) -> Offer? {
+  if first is some(one) and second is some(other) and other.cost < one.cost { return second }
+  first else second
 }
 
 // The deepest cuts on the background joints may lead to a forbidden combination, which the others
@@ -184,26 +230,26 @@ fn Reducer.ask_others(
   edit draft: Draft,
   background: [Cut],
   others: [Cut],
-) -> List<Cut>? {
-  claim if result is some(chosen) { are_within(chosen, background + others) }
+  shared: Offer?,
+) -> Offer? {
+  claim if result is some(offer) { are_within(offer.cuts, background + others) }
 
-  first = @top_up(edit draft, background, others)
-  asked = if first is some(cuts) { @asked_of_others(edit draft, cuts) } else { [] }
-  harmless = adjustable(up_to_zones(edit draft, @goal, fixed(asked) + background))
-  if harmless == background { return first }
+  cuts = @top_up(edit draft, background, others)
+  first = @offer(edit draft, cuts)
 
-  second = @top_up(edit draft, harmless, others) else return first
-  if first is none or total(@asked_of_others(edit draft, second)) < total(asked) {
-    second
-  } else {
-    first
+  // Where the background joints have to stop depends on how much the others give.
+  var best = copy first, tried: List<List<Cut>> = [background]
+  for asked in [first?.asked else [], [], shared?.asked else []] {
+    invariant if best is some(offer) { are_within(offer.cuts, background + others) }
+
+    harmless = up_to_zones(edit draft, @goal, asked, background)
+    if tried.has(harmless) { continue }
+    topped_up = @top_up(edit draft, harmless, others)
+    best = cheaper(best, @offer(edit draft, topped_up))
+    tried.push(harmless)
   }
-}
 
-// Takes cuts that work, and returns what's needed of those on unmarked joints.
-fn Reducer.asked_of_others(edit self, edit draft: Draft, cuts: [Cut]) -> List<Cut> {
-  made = @make_trimmed_cuts(edit draft, cuts)
-  on_others(made, draft.figure)
+  best
 }
 
 fn total(cuts: [Cut]) -> Int { cuts.sum(cut => cut.amount) }
@@ -399,13 +445,16 @@ fn avoiding_zones(edit draft: Draft, goal: Goal, take cuts: List<Cut>) -> List<C
 }
 
 // This is like `avoiding_zones`, but leaves each cut so deep that one unit more would be forbidden.
-fn up_to_zones(edit draft: Draft, goal: Goal, take cuts: List<Cut>) -> List<Cut> {
+// The `given` cuts are made too.
+fn up_to_zones(edit draft: Draft, goal: Goal, given: [Cut], take cuts: List<Cut>) -> List<Cut> {
+  claim are_within(result, old cuts)
+
   draft.discard_trial()
   for index in 0..cuts.size {
-    if cuts[index].is_fixed or not is_forbidden(edit draft, goal, cuts[..index + 1]) { continue }
+    if not is_forbidden(edit draft, goal, given + cuts[..index + 1]) { continue }
     too_deep = bisect(0, cuts[index].amount, amount => {
       cuts[index].amount = amount
-      is_forbidden(edit draft, goal, cuts[..index + 1])
+      is_forbidden(edit draft, goal, given + cuts[..index + 1])
     })
 
     cuts[index].amount = too_deep - 1
@@ -447,7 +496,9 @@ fn trim(edit draft: Draft, goal: Goal, take cuts: List<Cut>) -> List<Cut> {
     needed = bisect(-1, cuts[index].amount, amount => {
       cuts[index].amount = amount
       make_cuts(edit draft, cuts)
-      is_solved(draft, goal)
+
+      // Most of these amounts don't meet the goal, which is much the quicker thing to find out.
+      goal.is_met_by_trial(draft) and is_solved(draft, goal)
     })
 
     cuts[index].amount = needed

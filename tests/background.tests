@@ -174,13 +174,14 @@ test "the other joint isn't driven past a zone that the background joint could s
   expect edits_for(figure, show) == [(0, 20, 50), (1, 20, 90)]
 }
 
-test "a shortage is shared as with no mark if putting the background first finds no repair" {
+test "a background joint gives all that helps even if its deepest cut leaves no repair" {
+  (wing, arm_end, wing_end) = each((marked, 60, 80), (plain, 50, 90))
   (figure, show) = forbidding_at_end(
     [zone(0, 0, 75), zone(1, 65, 75)],
-    Figure { joints: [plain, each(marked, plain)], air_capacity: 14 },
+    Figure { joints: [plain, wing], air_capacity: 14 },
     show_of([gesture(), gesture(30)]),
   )
-  expect edits_for(figure, show) == [(0, 20, 50), (1, 20, 90)]
+  expect edits_for(figure, show) == [(0, 20, arm_end), (1, 20, wing_end)]
 }
 
 test "the mark changes neither the check, the tank's levels nor the smallest tank" (seed: u32) {
@@ -281,6 +282,39 @@ test "a background joint gives all that helps, by the end that keeps it out of a
   repaired = repair(figure, show)
   expect repaired.violations == [shortage(11, 30, 6)]
   expect repaired.verdict == :passing and sizes_of(repaired.show) == [[180], [0]]
+}
+
+test "a background joint stops short of a zone that the other would have to go far to avoid" {
+  figure = Figure {
+    joints: [plain, marked],
+    forbidden: [Combination { zones: [zone(0, 100, 130), zone(1, 150, 190)] }],
+    air_capacity: 9,
+  }
+
+  show = show_of([
+    [pose(10, 200, reduce: 200), pose(30, 0, reduce: 200)],
+    [pose(10, 240, reduce: 80), pose(50, 80, reduce: 80)],
+  ])
+  expect sizes_of(repair(figure, show).show) == [[140], [80]]
+}
+
+test "a background joint leaves room near a zone for what the other joint has to give" {
+  figure = Figure {
+    joints: [plain, marked],
+    forbidden: [Combination { zones: [zone(0, 100, 150), zone(1, 190, 330)] }],
+    air_capacity: 4,
+    tank_size: 40,
+  }
+
+  show =
+    show_of([[pose(10, 0, reduce: 200), pose(30, 120)], [pose(10, 200), pose(30, 160, reduce: 80)]])
+  expect sizes_of(repair(figure, show).show) == [[100], [20]]
+}
+
+test "a shortage is shared as with no mark if that costs the other joint less" {
+  figure = Figure { joints: [plain, each(marked, plain)], air_capacity: 8, tank_size: 90 }
+  wing: List<Pose> = [pose(0, 0), pose(10, 200, reduce: 200), pose(40, 300, reduce: 150)]
+  expect sizes_of(repair(figure, show_of([gesture(size: 200), wing])).show)[0] == [130]
 }
 
 fn unmarked_travel(figure: Figure, show: Show) -> Int {
