@@ -1,7 +1,8 @@
 # Notes
 
 ## Open questions
-- Should a show that passes with no marks always pass with them? Today the fallback to sharing applies to each part of a shortage, and not to the whole show, which keeps rule 12. So a background joint can spend on one part an allowance that a later part needed, and the show then fails. That happened to about 1 in 1,000 small random shows, and about as many passed only with their marks.
+- Should rule 15 hold even where it costs far more? An arm goes from 410 to 900 in a zone that starts at 400, and collides only as it sets off. Shifting both poses by 109 would clear that, but takes the first past the edge. So today they become 399 and 403.
+- Should a joint's movements in one direction, which draw on the same allowance, count for it only once between them? Today each counts for what it could lose by itself, which keeps rule 16. That only matters with a tank.
 
 ## Rules that must always hold
 1. A performance is marked as passing only if, in every frame, each joint is within its range and speed, the air is enough, and no forbidden combination occurs.
@@ -30,10 +31,16 @@
 - The smallest tank doesn't depend on the figure's own tank, or on the show's other violations. One that's too large to count is refused.
 - The animator permits changes pose by pose, and none by default. An unlocked pose may come up to `max_advance` frames earlier. It never comes later than drawn, or passes another pose of its joint.
 - A locked pose may be reduced if its own `max_reduction` says so.
-- Nothing is reduced for a search that was cut short. The violation remains, and the verdict is `undecided`.
+- Nothing is reduced if the search for timing alone was cut short. The violation remains, and the verdict is `undecided`. But an unmarked joint may be reduced after the search with the background joints alone was cut short.
 - A reduction isn't taken back when a later one makes it needless.
 - A repair that needs a reduction may be missed. Only the movements in a violation are reduced for it, so a show can be `failing` although shrinking some other movement would have made room.
-- Any joint may be marked as background, and none is by default. For each part of a shortage of air, the background joints give way first. If they aren't enough, they give all that helps, and the others share what's still short. That goes near a forbidden zone too. If no repair is found in that way, they all share it as if none were marked.
+- A shortage is mended part by part, so marks, a larger tank or larger allowances may turn `passing` into `failing`.
+- Where a pose lies in a zone, and the combination's other joints never leave theirs, the repair goes on to the reduction at the default search limit.
+- A repaired show comes back with its allowances whole.
+- A repair may leave a joint away from its rest, and the seam of a looped show isn't checked.
+- While a pose stays out of range, a proposal may leave its joint out of range for longer, though no farther.
+- A track that's wholly out of range needn't be brought in.
+- Any joint may be marked as background, and none is by default. For each part of a shortage of air, the background joints give way first. If they aren't enough, they give all that helps, and the others share what's still short. That goes near a forbidden zone too. If no repair is found in that way, or rule 17 calls for it, they all share it as if none were marked.
 - The mark makes no difference to which joint gives way for range, speed or a forbidden combination.
 
 ## Other rules
@@ -42,7 +49,7 @@
 - A violation is a run of frames that break the same limit. They're listed, and mended, in the order range, speed, forbidden combination, air.
 - A violation is mended in parts: a pose or a hold that's out of range, a movement that's too fast, or frames in which the same movements draw too much air. A part that can't be wholly cleared gets no edit. If a proposal clears the middle of another part, each side becomes a part of its own.
 - Timing has failed for a part when no permitted timing of the whole show clears it without making something else worse. A reduction is then combined with whatever timing keeps it small.
-- Range and speed are compared pose by pose, and air and forbidden combinations frame by frame. So if a pose stays out of range, a proposal may leave its joint out of range for longer, though no farther.
+- Range and speed are compared pose by pose, and air and forbidden combinations frame by frame.
 - The search for a reduction's timing also gives up after `search_limit` / 100 dead ends, or 200 if that's more. The reduction may then be deeper than it has to be, and if none is found, the part is undecided.
 - A part that's undecided isn't searched again, and the later parts of its violation aren't tried.
 - A shortage of air is shared among the movements that cause it, in proportion to how much each can really lose. That's never more than its size, and a peak's allowance counts once for the movement on each side of it. The background joints share their portion in that way, and the others theirs. For one part of a shortage, those are the movements up to that part's last frame. For any other violation, one movement gives way if that's enough. A joint is left out of a shared reduction if timing is found that makes the other joints' shares enough.

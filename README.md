@@ -43,7 +43,7 @@ Each pose says how far a repair may change it. **By default, it can't be changed
 |-|-|
 | `max_advance` | The pose may come this many frames earlier. |
 | `is_locked` | It's tied to speech or music, and keeps its frame whatever `max_advance` says. |
-| `max_reduction` | Its position may shift this far to make a movement smaller. Give it to both poses of a hold. |
+| `max_reduction` | Its position may shift this far to make a movement smaller. Give it to both poses of a hold, and not to a pose that must keep its position. |
 
 ## The tank
 
@@ -83,13 +83,13 @@ motion::repair(figure, {.frame_count = 60, .tracks = {gesture, gesture}});
 
 Timing still comes first, for any joint. Then each part of a shortage gets the first of these that's found to work:
 
-1. The background joints share it, in proportion to how far each may be reduced.
-2. They give all that helps, and the other joints share what's still short.
+1. The background joints share it.
+2. They give all that helps, near a forbidden zone too, and the other joints share what's still short. This is passed over if the next would take less, in all, from the other joints' movements.
 3. All the joints share it, as if none were marked.
 
 A background joint still needs its `max_reduction`, and only counts if it has drawn air between when the tank was last full and the part's last frame. The mark makes no difference to the check, the tank's levels or the smallest tank, or to which joint gives way for range, speed or a forbidden combination. Marking every joint is the same as marking none.
 
-A reduction that would work can be missed, with marks as without. So once in a while they change a verdict, either way, as when one part of a shortage uses up an allowance that the next one needed.
+An unmarked joint may be reduced after the search with the background joints alone was cut short, and the verdict can still be `passing`. A larger `search_limit` might have spared it.
 
 ## What comes out
 
@@ -101,9 +101,24 @@ A reduction that would work can be missed, with marks as without. So once in a w
 | `failing` | No permitted timing makes the show pass, and no reduction was found for the violations that remain. |
 | `undecided` | A violation had too many timings to rule out, alone or with a reduction, so nothing was reduced for it. Narrow `max_advance` around it, or pass a larger `search_limit`. |
 
-Bad input throws `motion::InvalidInput`, which names the joint or pose. Running out of memory throws `std::runtime_error`.
+Nothing is reduced if the search for timing alone was cut short. That doesn't go for the searches that come after it, each of which looks for a reduction's timing.
 
-An hour of 64 joints at 30 frames a second is checked in about 1 s, and its 7,700 violations are repaired in about 6 s. That's so with a tank and occasional shortages too, and with half of the joints marked as background. A reduction that background joints can't bear alone takes up to about twice as long as with no marks. Dozens of joints that are short of air throughout are far slower: each undecided overload takes about a second, so a minute of such a show can take over a minute.
+A shortage of air is shared in proportion to how much each movement can really lose. That's never more than its size, whichever of its poses has the allowance. Poses that are pulled out of a forbidden zone go no farther than just outside it, where that's permitted and enough.
+
+Bad input throws `motion::InvalidInput`, which names the joint or pose. Running out of memory throws `std::runtime_error` or `std::bad_alloc`, so catch both.
+
+## Known limits
+
+- **A reduction may be missed.** A shortage is mended part by part, and one part can use up an allowance that the next one needed. So marks, a larger tank or larger allowances may turn `passing` into `failing`.
+- **Repair the drawn show, and not a repaired one.** A repaired show comes back with its allowances whole, so repairing it again can exceed what the animator allowed.
+- **A repair may leave a joint away from its rest,** and the seam of a looped show isn't checked. A pose that must keep its position should have no `max_reduction`.
+- **A joint may be out of range for longer.** While a pose stays out of range, a proposal may leave its joint out of range in more frames, though no farther.
+- **A track that's wholly out of range needn't be brought in,** even if its allowances would reach.
+- **With a tank, a background joint can give less than would help,** as in bug 3 of [REVIEWS.md](REVIEWS.md). That's rare, and can happen near a forbidden zone too. The other joints still lose no more for that part of the shortage than they would with no marks.
+
+## Speed
+
+An hour of 64 joints at 30 frames a second is checked in about 1 s, and its 7,700 violations are repaired in about 6 s. That's so with a tank and occasional shortages too, and with half of the joints marked as background. A reduction that background joints can't bear alone takes a few times as long as with no marks. Dozens of joints that are short of air throughout are far slower: each undecided overload takes about a second, so a minute of such a show can take over a minute.
 
 A call has no time limit, and a few shapes of show take time that grows with the square of their length. Each of these takes from 2 to about 30 s:
 
@@ -111,6 +126,8 @@ A call has no time limit, and a few shapes of show take time that grows with the
 - A collision between two such tracks that lasts for 100 s.
 - A 16-minute hold that may be reduced, and that another joint runs into every 2 s.
 - Sixteen minutes of a track at top speed, with no rest or cue.
+
+One slow movement that lasts the whole show and may be reduced, such as a turntable's, can make that hour of 64 joints take minutes. Giving it no `max_reduction` avoids that.
 
 A tank adds three slow shapes. A larger capacity avoids them all.
 
@@ -157,8 +174,9 @@ The proofs count air and speed as the check does, with each movement's share of 
 
 **Only tested,** besides what's named above:
 
-- Each proposal clears what it says and makes nothing else worse, which includes any later frame's shortfall. This is compared with a plain model on random shows.
+- Each proposal clears what it says and makes nothing else worse, which includes any later frame's shortfall. Range and speed are judged pose by pose. This is compared with a plain model on random shows.
 - Marking every joint gives the same repair as marking none, and so does marking any joints of a figure that has plenty of air.
-- Which movements are reduced, and how far. That includes sparing a joint if timing makes the others' reductions enough, and having the background joints give all that helps. In rare shows with a tank or a forbidden combination, they give less than they would unmarked ([REVIEWS.md](REVIEWS.md)).
+- Which movements are reduced, and how far. That includes sparing a joint if timing makes the others' reductions enough, and having the background joints give all that helps. It also includes stopping at a zone's edge, sharing by what each movement can lose, and marks costing the other joints no more.
+- A collision at a pose, with joints that never leave their zones, is decided at the default search limit. That no timing is missed for it is proved.
 - Edits are small, and `affected` is narrow. They aren't always the smallest possible.
 - Valid input is accepted, a refusal names what's at fault, calls finish without throwing, and the C++ interface passes everything through.

@@ -1,5 +1,7 @@
 # Reviews
 
+Bugs 1, 2, 4, 6 and 7 below are fixed. README.md gives what remains of bugs 3, 5 and 8, and NOTES.md has the owner's answers to the questions.
+
 ## 2027-01-08, after background joints were added
 
 **Tried,** from C++ against a release build:
