@@ -101,6 +101,8 @@ fn must_all_be_clear(draft: Draft, goal: Goal, index: Int, zone: Zone, frames: F
   var first = frames.first, end = next_pose(poses, first)
   while first <= frames.last {
     invariant first > frames.last or end == heading(poses, first)
+
+    // The frames before this movement have all been looked at, or rightly skipped.
     invariant every frame in frames.first..first {
       must_be_clear(draft.problem(goal), index, frame)
     }

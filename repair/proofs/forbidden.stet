@@ -99,8 +99,6 @@ proof fn stuck_in_combination(
         never_leaves(draft, zone, only, timing, frame)
       }
     }
-
-    prove breaks(draft.figure, timing, :forbidden(index), frame)
   }
 }
 

@@ -79,7 +79,6 @@ pub proof fn never_leaves(draft: Draft, zone: Zone, frames: Frames, timing: Show
   end = heading(poses, frame)
   prove is_nearby(drawn, max(0, end - 1), frames)
   prove is_nearby(drawn, min(end, poses.size - 1), frames)
-  between_poses(poses, frame)
 }
 
 // All of a joint's way in a frame lies between the two poses around it.
