@@ -118,7 +118,7 @@ Bad input throws `motion::InvalidInput`, which names the joint or pose. Running 
 
 ## Speed
 
-An hour of 64 joints at 30 frames a second is checked in about 1 s, and its 7,700 violations are repaired in about 6 s. That's so with a tank and occasional shortages too, and with half of the joints marked as background. A reduction that background joints can't bear alone takes a few times as long as with no marks. Dozens of joints that are short of air throughout are far slower: each undecided overload takes about a second, so a minute of such a show can take over a minute.
+An hour of 64 joints at 30 frames a second is checked in about 1 s, and its 7,700 violations are repaired in about 6 s. That's so with a tank and occasional shortages too, and with half of the joints marked as background. A reduction that background joints can't bear alone takes up to a few times as long as with no marks. Dozens of joints that are short of air throughout are far slower: each undecided overload takes about a second, so a minute of such a show can take over a minute.
 
 A call has no time limit, and a few shapes of show take time that grows with the square of their length. Each of these takes from 2 to about 30 s:
 

@@ -46,7 +46,8 @@ test "no pose goes past a zone's edge if bringing them all to it would do" (seed
     // The arm may dip out of its zone or rise through it, and the head may come late or leave
     // early.
     var rng = random.new(seed), figure = pirate
-    figure.forbidden[0].zones[0].highest = 500 + 100 * rng.below(4)
+    top = 500 + 100 * rng.below(4)
+    figure.forbidden[0].zones[0].highest = top
     arm = wave(
       List.filled_by(1 + rng.below(7), _ => 350 + 25 * rng.below(13)),
       251 + rng.below(400),
@@ -55,8 +56,13 @@ test "no pose goes past a zone's edge if bringing them all to it would do" (seed
     var show = show_of([arm, head])
     if is_flipped { (figure, show) = upside_down(figure, show) }
 
+    // An arm that rises through its zone has several violations, and is only reduced for one at a
+    // time.
     repaired = repair(figure, show)
-    if head.all(each => each.position >= 400) { expect repaired.verdict == :passing }
+    if head.all(each => each.position >= 400) and arm.all(each => each.position <= top) {
+      expect repaired.verdict == :passing
+    }
+
     for index, position in positions_of(repaired.show)[0] {
       height = if is_flipped { 1000 - position } else { position }
       expect height >= min(arm[index].position, 399)
@@ -117,4 +123,12 @@ test "joints that each clear some of a collision both stop at their edges" {
   ]
   positions = mended_positions(pirate, show_of([arm, head]))
   expect positions[0][1..].min() == 399 and positions[1][..6].min() == 399
+}
+
+test "a movement outside a violation isn't reduced to make room for one that's in it" {
+  // Bringing the first peak to the edge would drag the second one's crossing into new frames.
+  figure = large_figure_of(2, forbidden: [zone(0, 400, 500), zone(1, 400, 1000)])
+  repaired = repair(figure, show_of([wave([650, 450, 625, 625], 305), still_head]))
+  expect repaired.verdict == :failing
+  expect positions_of(repaired.show)[0] == [0, 650, 501, 625, 625, 0]
 }
