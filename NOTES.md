@@ -1,9 +1,5 @@
 # Notes
 
-## Open questions
-- Should rule 15 hold even where it costs far more? An arm goes from 410 to 900 in a zone that starts at 400, and collides only as it sets off. Shifting both poses by 109 would clear that, but takes the first past the edge. So today they become 399 and 403.
-- Should a joint's movements in one direction, which draw on the same allowance, count for it only once between them? Today each counts for what it could lose by itself, which keeps rule 16. That only matters with a tank.
-
 ## Rules that must always hold
 1. A performance is marked as passing only if, in every frame, each joint is within its range and speed, the air is enough, and no forbidden combination occurs.
 2. Every frame that breaks a limit is reported, and no other.

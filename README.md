@@ -103,7 +103,9 @@ An unmarked joint may be reduced after the search with the background joints alo
 
 Nothing is reduced if the search for timing alone was cut short. That doesn't go for the searches that come after it, each of which looks for a reduction's timing.
 
-A shortage of air is shared in proportion to how much each movement can really lose. That's never more than its size, whichever of its poses has the allowance. Poses that are pulled out of a forbidden zone go no farther than just outside it, where that's permitted and enough.
+A shortage of air is shared in proportion to how much each movement can really lose. That's never more than its size, whichever of its poses has the allowance. A joint's movements in one direction each count for what they could lose alone, even if they draw on one allowance.
+
+Poses that are pulled out of a forbidden zone go no farther than just outside it, where that's permitted and enough. Stopping at the zone's edge comes first, even where it costs a movement far more than passing the edge would. A smaller `max_reduction` on the pose that's deep in the zone limits that loss.
 
 Bad input throws `motion::InvalidInput`, which names the joint or pose. Running out of memory throws `std::runtime_error` or `std::bad_alloc`, so catch both.
 
