@@ -1,26 +1,19 @@
 // Tests background joints. The numbered cases are their ticket's.
 
 import random
-import /core/limits { Violation }
 import /core/show { Combination, Figure, Joint, Pose, Show, Zone }
 import /motion { check, repair, smallest_tank, tank_levels }
 import ./model { applied }
 import ./random_shows {
   maybe_with_tank, random_gestures, random_near_misses, random_show, with_marks,
 }
-import ./sketch { pose, sizes_of, zone }
+import ./sketch { collision, large_joint, pose, short_show, shortage, sizes_of, zone }
 
-const plain = Joint { lowest: 0, highest: 1000, max_speed: 100, air_per_unit: 1 }
+const plain = large_joint
 const marked = Joint { ..plain, is_background: true }
-
-fn show_of(take tracks: List<List<Pose>>) -> Show { Show { frame_count: 60, tracks } }
 
 fn gesture(reduce: Int = 100, size: Int = 100, start: Int = 10) -> List<Pose> {
   [pose(start, 0), pose(start + 10, size, reduce: reduce)]
-}
-
-fn shortage(first_frame: Int, last_frame: Int, excess: Int) -> Violation {
-  Violation { limit: :air, first_frame, last_frame, excess }
 }
 
 // Expects a repair to pass with one proposal. Returns the joint, and the new frame and position, of
@@ -33,43 +26,43 @@ fn edits_for(figure: Figure, show: Show) -> List<(Int, Int, Int)> {
 
 test "case 1: a background joint bears a shortage alone" {
   figure = Figure { joints: [plain, marked], air_capacity: 14 }
-  show = show_of([gesture(), gesture()])
+  show = short_show([gesture(), gesture()])
   expect check(figure, show) == [shortage(11, 20, 6)]
   expect edits_for(figure, show) == [(1, 20, 40)]
 }
 
 test "case 2: joints that are marked alike share a shortage" {
   figure = Figure { joints: List.filled(2, each(plain, marked)), air_capacity: 14 }
-  expect edits_for(figure, show_of([gesture(), gesture()])) == [(0, 20, 70), (1, 20, 70)]
+  expect edits_for(figure, short_show([gesture(), gesture()])) == [(0, 20, 70), (1, 20, 70)]
 }
 
 test "case 3: a background joint gives all that it may, and the other gives the rest" {
   figure = Figure { joints: [plain, marked], air_capacity: 14 }
-  expect edits_for(figure, show_of([gesture(), gesture(20)])) == [(0, 20, 60), (1, 20, 80)]
+  expect edits_for(figure, short_show([gesture(), gesture(20)])) == [(0, 20, 60), (1, 20, 80)]
 }
 
 test "case 4: nothing is proposed if all the joints together can't give enough" {
   figure = Figure { joints: [plain, marked], air_capacity: 14 }
-  repaired = repair(figure, show_of([gesture(30), gesture(20)]))
+  repaired = repair(figure, short_show([gesture(30), gesture(20)]))
   expect repaired.verdict == :failing and repaired.proposals == []
 }
 
 test "case 5: background joints share a shortage by their allowances" {
   figure = Figure { joints: [plain, marked, marked], air_capacity: 24 }
-  expect edits_for(figure, show_of([gesture(), gesture(60), gesture(30)]))
+  expect edits_for(figure, short_show([gesture(), gesture(60), gesture(30)]))
     == [(1, 20, 60), (2, 20, 80)]
 }
 
 test "case 6: a background movement that drained the tank gives way for a later one" {
   figure = Figure { joints: [marked, plain], air_capacity: 10, tank_size: 50 }
-  show = show_of([gesture(size: 150), gesture(size: 150, start: 22)])
+  show = short_show([gesture(size: 150), gesture(size: 150, start: 22)])
   expect check(figure, show) == [shortage(27, 32, 5)]
   expect edits_for(figure, show) == [(0, 20, 120)]
 }
 
 test "case 7: a background movement that has no part in a shortage keeps its size" {
   figure = Figure { joints: [plain, marked], air_capacity: 10 }
-  show = show_of([gesture(size: 150), gesture(size: 50, start: 30)])
+  show = short_show([gesture(size: 150), gesture(size: 50, start: 30)])
   expect edits_for(figure, show) == [(0, 20, 100)]
 }
 
@@ -80,47 +73,46 @@ test "case 8: the mark doesn't choose who gives way for a forbidden combination"
     air_capacity: 100,
   }
 
-  show = show_of([gesture(), gesture()])
-  expect check(figure, show)
-    == [Violation { limit: :forbidden(0), first_frame: 20, last_frame: 59, excess: 1 }]
+  show = short_show([gesture(), gesture()])
+  expect check(figure, show) == [collision(20, 59)]
   expect edits_for(figure, show) == [(0, 20, 94)]
 }
 
 test "a background joint isn't reduced if retiming another joint will do" {
   figure = Figure { joints: [plain, marked], air_capacity: 15 }
-  show = show_of([[pose(10, 0, advance: 10), pose(20, 100)], gesture()])
+  show = short_show([[pose(10, 0, advance: 10), pose(20, 100)], gesture()])
   expect edits_for(figure, show) == [(0, 0, 0)]
 }
 
 test "a background joint that takes no air keeps its size" {
   figure = Figure { joints: [plain, Joint { ..marked, air_per_unit: 0 }], air_capacity: 6 }
-  expect edits_for(figure, show_of([gesture(), gesture()])) == [(0, 20, 60)]
+  expect edits_for(figure, short_show([gesture(), gesture()])) == [(0, 20, 60)]
 }
 
 test "the other joints share what's still short by their allowances" {
   figure = Figure { joints: [plain, marked, plain], air_capacity: 22 }
-  expect edits_for(figure, show_of([gesture(60), gesture(20), gesture(30)]))
+  expect edits_for(figure, short_show([gesture(60), gesture(20), gesture(30)]))
     == [(0, 20, 60), (1, 20, 80), (2, 20, 80)]
 }
 
 test "a background joint gives no more than helps" {
   // Air is rounded up in each frame, so only a whole 10 units save any.
   figure = Figure { joints: [plain, marked, marked], air_capacity: 24 }
-  expect edits_for(figure, show_of([gesture(), gesture(25), gesture(9)]))
+  expect edits_for(figure, short_show([gesture(), gesture(25), gesture(9)]))
     == [(0, 20, 60), (1, 20, 80)]
 }
 
 test "background joints that refill the tank share just what that takes" {
   // They leave the tank 40 below full, and the third joint needs 30 more than even a full one has.
   figure = Figure { joints: [marked, marked, plain], air_capacity: 10, tank_size: 50 }
-  show = show_of([gesture(size: 70), gesture(size: 70), gesture(size: 180, start: 20)])
+  show = short_show([gesture(size: 70), gesture(size: 70), gesture(size: 180, start: 20)])
   expect edits_for(figure, show) == [(0, 20, 50), (1, 20, 50), (2, 30, 150)]
 }
 
 test "a joint that can get out of the way isn't asked to share what's still short" {
   figure = Figure { joints: [plain, marked, plain], air_capacity: 14 }
   nod: List<Pose> = [pose(10, 0, advance: 10), pose(20, 10, advance: 10, reduce: 10)]
-  edits = edits_for(figure, show_of([gesture(), gesture(20), nod]))
+  edits = edits_for(figure, short_show([gesture(), gesture(20), nod]))
   expect edits[..2] == [(0, 20, 60), (1, 20, 80)] and edits.last() == (2, 10, 10)
 }
 
@@ -128,7 +120,7 @@ test "a background joint's allowance isn't spent on an earlier movement that doe
   // The first movement is short too, so shrinking it leaves the tank as dry for the second.
   figure = Figure { joints: [plain, marked], air_capacity: 10, tank_size: 10 }
   reach: List<Pose> = [pose(0, 0), pose(10, 150, reduce: 20), pose(20, 250, reduce: 20)]
-  proposal = repair(figure, show_of([gesture(), reach])).proposals[0]
+  proposal = repair(figure, short_show([gesture(), reach])).proposals[0]
   expect proposal.clears == shortage(11, 20, 10)
   expect proposal.edits.map(each => (each.pose.joint, each.pose.index, each.new_position))
     == [(0, 1, 20), (1, 2, 230)]
@@ -151,7 +143,7 @@ test "a background joint gives way right up to a forbidden zone" {
   (figure, show) = forbidding_at_end(
     [zone(1, 0, 69)],
     Figure { joints: [plain, marked], air_capacity: 14 },
-    show_of([gesture(each(30, 100)), gesture()]),
+    short_show([gesture(each(30, 100)), gesture()]),
   )
   expect edits_for(figure, show) == [(0, 20, 70), (1, 20, 70)]
 }
@@ -160,7 +152,7 @@ test "background joints that are just enough short of a forbidden zone spare the
   (figure, show) = forbidding_at_end(
     [zone(1, 0, 69)],
     Figure { joints: [plain, marked, marked], air_capacity: 24 },
-    show_of([gesture(), gesture(), gesture(30)]),
+    short_show([gesture(), gesture(), gesture(30)]),
   )
   expect edits_for(figure, show) == [(1, 20, 70), (2, 20, 70)]
 }
@@ -169,7 +161,7 @@ test "the other joint isn't driven past a zone that the background joint could s
   (figure, show) = forbidding_at_end(
     [zone(0, 30, 65), zone(1, 75, 85)],
     Figure { joints: [plain, marked], air_capacity: 14 },
-    show_of([gesture(), gesture(20)]),
+    short_show([gesture(), gesture(20)]),
   )
   expect edits_for(figure, show) == [(0, 20, 50), (1, 20, 90)]
 }
@@ -179,7 +171,7 @@ test "a background joint gives all that helps even if its deepest cut leaves no 
   (figure, show) = forbidding_at_end(
     [zone(0, 0, 75), zone(1, 65, 75)],
     Figure { joints: [plain, wing], air_capacity: 14 },
-    show_of([gesture(), gesture(30)]),
+    short_show([gesture(), gesture(30)]),
   )
   expect edits_for(figure, show) == [(0, 20, arm_end), (1, 20, wing_end)]
 }
@@ -243,7 +235,7 @@ test "what the background joints can mend alone is mended without reducing the o
 }
 
 test "an unmarked joint saves just the air that the background joints can't" (seed: u32) {
-  var rng = random.new(seed), figure = Figure { joints: [], air_capacity: 0 }, show = show_of([])
+  var rng = random.new(seed), figure = Figure { joints: [], air_capacity: 0 }, show = short_show([])
   var (background_room, other_room) = (0, 0)
   for _ in 0..2 + rng.below(4) {
     (joint, reduce) = (if rng.below(2) == 0 { marked } else { plain }, rng.below(101))
@@ -275,7 +267,7 @@ test "a background joint gives all that helps, by the end that keeps it out of a
     air_capacity: 9,
   }
 
-  show = show_of([
+  show = short_show([
     [pose(10, 200, reduce: 50), pose(30, 0, reduce: 200)],
     [pose(10, 0, reduce: 200), pose(50, 200, reduce: 200)],
   ])
@@ -291,7 +283,7 @@ test "a background joint stops short of a zone that the other would have to go f
     air_capacity: 9,
   }
 
-  show = show_of([
+  show = short_show([
     [pose(10, 200, reduce: 200), pose(30, 0, reduce: 200)],
     [pose(10, 240, reduce: 80), pose(50, 80, reduce: 80)],
   ])
@@ -306,15 +298,17 @@ test "a background joint leaves room near a zone for what the other joint has to
     tank_size: 40,
   }
 
-  show =
-    show_of([[pose(10, 0, reduce: 200), pose(30, 120)], [pose(10, 200), pose(30, 160, reduce: 80)]])
+  show = short_show([
+    [pose(10, 0, reduce: 200), pose(30, 120)],
+    [pose(10, 200), pose(30, 160, reduce: 80)],
+  ])
   expect sizes_of(repair(figure, show).show) == [[100], [20]]
 }
 
 test "a shortage is shared as with no mark if that costs the other joint less" {
   figure = Figure { joints: [plain, each(marked, plain)], air_capacity: 8, tank_size: 90 }
   wing: List<Pose> = [pose(0, 0), pose(10, 200, reduce: 200), pose(40, 300, reduce: 150)]
-  expect sizes_of(repair(figure, show_of([gesture(size: 200), wing])).show)[0] == [130]
+  expect sizes_of(repair(figure, short_show([gesture(size: 200), wing])).show)[0] == [130]
 }
 
 fn unmarked_travel(figure: Figure, show: Show) -> Int {

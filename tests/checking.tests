@@ -1,13 +1,8 @@
-import /core/limits { Limit, Violation }
 import /core/show { Figure, Joint, PoseId, Show }
 import /motion { check, explain }
 import ./model
 import ./random_shows { random_show }
-import ./sketch { figure_of, pose, show_of, zone }
-
-fn violation(limit: Limit, first_frame: Int, last_frame: Int, excess: Int) -> Violation {
-  Violation { limit, first_frame, last_frame, excess }
-}
+import ./sketch { figure_of, pose, show_of, violation, zone }
 
 test "a joint may go at its top speed, and not a fraction faster" {
   sign = each(1, -1)

@@ -1,10 +1,9 @@
 // Tests that poses which are pulled out of a zone stop just outside it.
 
 import random
-import /core/limits { Violation }
 import /core/show { Combination, Figure, Pose, Show }
 import /motion { repair }
-import ./sketch { large_figure_of, pose, positions_of, show_of, zone }
+import ./sketch { collision, large_figure_of, pose, positions_of, show_of, zone }
 
 const pirate = large_figure_of(2, forbidden: [zone(0, 400, 1000), zone(1, 400, 1000)])
 const still_head: List<Pose> = [pose(0, 500)]
@@ -31,8 +30,7 @@ fn mended_positions(figure: Figure, show: Show) -> List<List<Int>> {
 
 test "a wave inside a zone is brought to just outside it, however large its allowances" {
   show = show_of([wave([500, 450, 500, 450, 500, 450, 500], each(110, 500)), still_head])
-  expect repair(pirate, show).violations
-    == [Violation { limit: :forbidden(0), first_frame: 8, last_frame: 73, excess: 1 }]
+  expect repair(pirate, show).violations == [collision(8, 73)]
   expect mended_positions(pirate, show)[0] == [0, 399, 399, 399, 399, 399, 399, 399, 0]
 
   (figure, flipped) = upside_down(pirate, show)

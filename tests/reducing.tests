@@ -1,7 +1,7 @@
-import /core/limits { Limit, Violation }
+import /core/limits { Limit }
 import /core/show { Combination, Figure, Joint, Pose, Show }
 import /motion { repair }
-import ./sketch { cue, figure_of, frames_of, pose, positions_of, show_of, zone }
+import ./sketch { cue, figure_of, frames_of, pose, positions_of, shortage, show_of, zone }
 
 fn mended(figure: Figure, show: Show) -> Show {
   repaired = repair(figure, show)
@@ -56,8 +56,7 @@ test "a joint that takes no air isn't reduced to keep another's cut for air smal
   figure.joints[1].air_per_unit = 0
   gesture: List<Pose> = [pose(10, 0), pose(20, 100, reduce: 100)]
   repaired = repair(figure, Show { frame_count: 40, tracks: [gesture, gesture] })
-  expect repaired.violations
-    == [Violation { limit: :air, first_frame: 11, last_frame: 20, excess: 4 }]
+  expect repaired.violations == [shortage(11, 20, 4)]
   expect repaired.verdict == :passing
   expect repaired.show.tracks == [[pose(10, 0), pose(20, 49, reduce: 100)], gesture]
 }

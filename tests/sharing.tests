@@ -1,29 +1,24 @@
 // Tests that a shortage is shared by how much each movement can really lose.
 
 import random
-import /core/limits { Violation }
-import /core/show { Pose, Show }
 import /motion { repair }
-import ./sketch { large_figure_of, pose, positions_of, sizes_of, zone }
-
-fn show_of(take tracks: List<List<Pose>>) -> Show { Show { frame_count: 60, tracks } }
+import ./sketch { large_figure_of, pose, positions_of, short_show, shortage, sizes_of, zone }
 
 test "a small gesture counts for no more than its size, whichever pose has the allowance" {
   (at_start, at_finish) = each((60, 60), (0, 60), (60, 0), (500, 500))
-  show = show_of([
+  show = short_show([
     [pose(10, 0, reduce: at_start), pose(20, 60, reduce: at_finish)],
     [pose(10, 0), pose(20, 140, reduce: 80)],
   ])
   repaired = repair(large_figure_of(2, air_capacity: 14), show)
-  expect repaired.violations
-    == [Violation { limit: :air, first_frame: 11, last_frame: 20, excess: 6 }]
+  expect repaired.violations == [shortage(11, 20, 6)]
   expect repaired.verdict == :passing and sizes_of(repaired.show) == [[30], [110]]
 }
 
 test "no movement bears more of a shortage than its share of what can be lost" (seed: u32) {
   // Each joint goes out, or out and back, on a tank that's never refilled.
   movement_count = each(1, 2)
-  var rng = random.new(seed), show = show_of([]), can_lose = List<List<Int>>()
+  var rng = random.new(seed), show = short_show([]), can_lose = List<List<Int>>()
   var figure = large_figure_of(2 + rng.below(3), air_capacity: 0)
   for edit joint in figure.joints {
     joint.air_per_unit = 10
@@ -52,7 +47,7 @@ test "no movement bears more of a shortage than its share of what can be lost" (
 }
 
 test "both ends of a movement give way by their allowances" {
-  show = show_of([[pose(10, 0, reduce: 30), pose(20, 60, reduce: 60)]])
+  show = short_show([[pose(10, 0, reduce: 30), pose(20, 60, reduce: 60)]])
   expect positions_of(repair(large_figure_of(1, air_capacity: 3), show).show) == [[10, 40]]
 }
 
@@ -60,6 +55,6 @@ test "one end goes all the way if the two may not meet in the middle" {
   var figure = large_figure_of(2, air_capacity: 0, forbidden: [zone(0, 1, 59), zone(1, 1, 100)])
   figure.joints[1].air_per_unit = 0
   show =
-    show_of([[pose(10, 0, reduce: 60), pose(20, 60, reduce: 60)], [pose(40, 0), pose(50, 100)]])
+    short_show([[pose(10, 0, reduce: 60), pose(20, 60, reduce: 60)], [pose(40, 0), pose(50, 100)]])
   expect positions_of(repair(figure, show).show) == [[0, 0], [0, 100]]
 }

@@ -1,28 +1,20 @@
 // Tests the tank. The numbered cases are its ticket's.
 
-import /core/limits { Violation }
 import /core/show { Figure, Joint, Pose, Show }
 import /motion { Repair, check, repair, smallest_tank, tank_levels }
 import ./model
 import ./random_shows { random_show }
-import ./sketch { cue, pose, positions_of }
+import ./sketch { cue, large_figure_of, pose, positions_of, short_show, shortage, violation }
 
 const burst: List<Pose> = [pose(10, 0), pose(20, 150)]
 const most = Int.max_value()
 
 fn with_tank(tank_size: Int, joint_count: Size = 1, air_capacity: Int = 10) -> Figure {
-  joint = Joint { lowest: 0, highest: 1000, max_speed: 100, air_per_unit: 1 }
-  Figure { joints: List.filled(joint_count, joint), air_capacity, tank_size }
-}
-
-fn show_of(take tracks: List<List<Pose>>) -> Show { Show { frame_count: 60, tracks } }
-
-fn shortage(first_frame: Int, last_frame: Int, excess: Int) -> Violation {
-  Violation { limit: :air, first_frame, last_frame, excess }
+  Figure { ..large_figure_of(joint_count, air_capacity), tank_size }
 }
 
 test "case 1: a tank carries the figure through a burst" {
-  show = show_of([burst])
+  show = short_show([burst])
   expect check(with_tank(50), show) == []
   repaired = repair(with_tank(50), show)
   expect repaired.verdict == :passing and repaired.proposals == []
@@ -36,7 +28,7 @@ test "case 1: a tank carries the figure through a burst" {
 }
 
 test "case 2: the air is short once the tank has run dry" {
-  show = show_of([burst])
+  show = short_show([burst])
   expect check(with_tank(32), show) == [shortage(17, 20, 5)]
   expect tank_levels(with_tank(32), show)[16..22] == [2, 0, 0, 0, 0, 10]
   expect smallest_tank(with_tank(32), show) == 50
@@ -52,7 +44,7 @@ fn edits_of(repaired: Repair) -> List<(Int, Int, Int, Int)> {
 }
 
 test "case 3: an earlier burst moves, to give the tank time to refill" {
-  show = show_of([
+  show = short_show([
     [pose(10, 0, advance: 5), pose(20, 150, advance: 5)],
     [cue(22, 0), cue(32, 150, reduce: 100)],
   ])
@@ -65,7 +57,7 @@ test "case 3: an earlier burst moves, to give the tank time to refill" {
 }
 
 test "case 4: a movement that drained the tank is reduced, but not one from before it was full" {
-  show = show_of([
+  show = short_show([
     [pose(10, 0), pose(20, 150, reduce: 100)],
     [pose(22, 0), pose(32, 150)],
     [pose(0, 0), pose(5, 100, reduce: 100)],
@@ -81,15 +73,15 @@ test "case 4: a movement that drained the tank is reduced, but not one from befo
 fn hasty_start(advance: Int) -> (Figure, Show) {
   var figure = with_tank(125, 2, air_capacity: 3)
   figure.joints[0].max_speed = 9
-  (figure, show_of([[pose(10, 0, advance), pose(20, 100)], [pose(25, 0), pose(35, 100)]]))
+  (figure, short_show([[pose(10, 0, advance), pose(20, 100)], [pose(25, 0), pose(35, 100)]]))
 }
 
-const too_fast = Violation { limit: :speed(0), first_frame: 11, last_frame: 20, excess: 1 }
+const too_fast = violation(:speed(0), 11, 20, 1)
 
 test "case 5: a movement starts early enough not to leave a later one short" {
   (figure, show) = hasty_start(3)
   expect check(figure, show) == [too_fast]
-  expect check(figure, show_of([[pose(8, 0), pose(20, 100)], show.tracks[1]]))
+  expect check(figure, short_show([[pose(8, 0), pose(20, 100)], show.tracks[1]]))
     == [shortage(35, 35, 2)]
 
   repaired = repair(figure, show)
@@ -104,7 +96,7 @@ test "case 6: nothing is proposed that would leave a later movement short" {
 }
 
 test "case 7: a burst that no timing carries is reduced, and isn't left undecided" {
-  show = show_of(List.filled(4, [pose(30, 0, advance: 10), pose(50, 200, 10, reduce: 200)]))
+  show = short_show(List.filled(4, [pose(30, 0, advance: 10), pose(50, 200, 10, reduce: 200)]))
   expect check(with_tank(100, 4), show) == [shortage(34, 50, 30)]
   expect smallest_tank(with_tank(100, 4), show) == 600
 
@@ -113,7 +105,7 @@ test "case 7: a burst that no timing carries is reduced, and isn't left undecide
 }
 
 test "case 8: a tank can't be negative, and may be as large as the capacity may" {
-  show = show_of([burst])
+  show = short_show([burst])
   expect check(with_tank(-1), show) fails :negative_tank_size
   expect repair(with_tank(-1), show) fails :negative_tank_size
   expect tank_levels(with_tank(-1), show) fails :negative_tank_size
@@ -126,11 +118,11 @@ test "case 8: a tank can't be negative, and may be as large as the capacity may"
 }
 
 test "both questions refuse a bad show, and answer for one that breaks other limits" {
-  unordered = show_of([[pose(5, 0), pose(5, 9)]])
+  unordered = short_show([[pose(5, 0), pose(5, 9)]])
   expect tank_levels(with_tank(50), unordered) fails :pose_out_of_order(_)
   expect smallest_tank(with_tank(50), unordered) fails :pose_out_of_order(_)
 
-  wild = show_of([[pose(5, 0), pose(6, 2000)]])
+  wild = short_show([[pose(5, 0), pose(6, 2000)]])
   expect tank_levels(with_tank(50), wild)[5..8] == [50, 0, 10]
   expect smallest_tank(with_tank(50), wild) == 1990
 }
@@ -141,7 +133,7 @@ test "the smallest tank may be the largest number, and is refused if it's any la
   var figure = with_tank(0, 2, air_capacity: 0)
   figure.joints[0].air_per_unit = top
   figure.joints[1].air_per_unit = 1
-  var show = show_of([
+  var show = short_show([
     [pose(0, 0), pose(1, top), pose(2, 0)],
     [pose(2, -top - 1), pose(3, top), pose(4, -top)],
   ])
@@ -154,23 +146,25 @@ test "the smallest tank may be the largest number, and is refused if it's any la
 }
 
 test "a shortage owes nothing to later frames, and a long rest saves no more than the tank holds" {
-  show = show_of([[cue(30, 0), cue(31, 100), cue(32, 100), cue(33, 120), cue(34, 131)]])
+  show = short_show([[cue(30, 0), cue(31, 100), cue(32, 100), cue(33, 120), cue(34, 131)]])
   expect check(with_tank(50), show) == [shortage(31, 31, 40), shortage(34, 34, 1)]
 }
 
 test "the movements that drained the tank share a reduction by their allowances" {
-  show = show_of([[cue(10, 0), cue(20, 150, reduce: 100)], [cue(22, 0), cue(32, 150, reduce: 50)]])
+  show =
+    short_show([[cue(10, 0), cue(20, 150, reduce: 100)], [cue(22, 0), cue(32, 150, reduce: 50)]])
   expect positions_of(repair(with_tank(50, 2), show).show) == [[0, 130], [0, 140]]
 }
 
 test "a movement that joins in once the tank is dry takes its share too" {
-  show = show_of([[cue(10, 0), cue(30, 400, reduce: 400)], [cue(25, 0), cue(30, 100, reduce: 100)]])
+  show =
+    short_show([[cue(10, 0), cue(30, 400, reduce: 400)], [cue(25, 0), cue(30, 100, reduce: 100)]])
   expect positions_of(repair(with_tank(50, 2), show).show) == [[0, 200], [0, 50]]
 }
 
 test "a burst is decided even if every movement could be out of any one frame" {
   (joint_count, advance) = (each(4, 12), each(20, 30))
-  show = show_of(List.filled(joint_count, [pose(30, 0, advance), pose(50, 200, advance, 200)]))
+  show = short_show(List.filled(joint_count, [pose(30, 0, advance), pose(50, 200, advance, 200)]))
   expect repair(with_tank(100, joint_count), show).verdict == :passing
 }
 
