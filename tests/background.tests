@@ -7,6 +7,7 @@ import ./model { applied }
 import ./random_shows {
   maybe_with_tank, random_gestures, random_near_misses, random_show, with_marks,
 }
+import ./repairs { edits_for }
 import ./sketch { collision, large_joint, pose, short_show, shortage, sizes_of, zone }
 
 const plain = large_joint
@@ -16,29 +17,21 @@ fn gesture(reduce: Int = 100, size: Int = 100, start: Int = 10) -> List<Pose> {
   [pose(start, 0), pose(start + 10, size, reduce: reduce)]
 }
 
-// Expects a repair to pass with one proposal. Returns the joint, and the new frame and position, of
-// each pose that it edits.
-fn edits_for(figure: Figure, show: Show) -> List<(Int, Int, Int)> {
-  repaired = repair(figure, show)
-  expect repaired.verdict == :passing and repaired.proposals.size == 1
-  repaired.proposals[0].edits.map(each => (each.pose.joint, each.new_frame, each.new_position))
-}
-
 test "case 1: a background joint bears a shortage alone" {
   figure = Figure { joints: [plain, marked], air_capacity: 14 }
   show = short_show([gesture(), gesture()])
   expect check(figure, show) == [shortage(11, 20, 6)]
-  expect edits_for(figure, show) == [(1, 20, 40)]
+  expect edits_for(figure, show) == [(1, 1, 20, 40)]
 }
 
 test "case 2: joints that are marked alike share a shortage" {
   figure = Figure { joints: List.filled(2, each(plain, marked)), air_capacity: 14 }
-  expect edits_for(figure, short_show([gesture(), gesture()])) == [(0, 20, 70), (1, 20, 70)]
+  expect edits_for(figure, short_show([gesture(), gesture()])) == [(0, 1, 20, 70), (1, 1, 20, 70)]
 }
 
 test "case 3: a background joint gives all that it may, and the other gives the rest" {
   figure = Figure { joints: [plain, marked], air_capacity: 14 }
-  expect edits_for(figure, short_show([gesture(), gesture(20)])) == [(0, 20, 60), (1, 20, 80)]
+  expect edits_for(figure, short_show([gesture(), gesture(20)])) == [(0, 1, 20, 60), (1, 1, 20, 80)]
 }
 
 test "case 4: nothing is proposed if all the joints together can't give enough" {
@@ -50,20 +43,20 @@ test "case 4: nothing is proposed if all the joints together can't give enough" 
 test "case 5: background joints share a shortage by their allowances" {
   figure = Figure { joints: [plain, marked, marked], air_capacity: 24 }
   expect edits_for(figure, short_show([gesture(), gesture(60), gesture(30)]))
-    == [(1, 20, 60), (2, 20, 80)]
+    == [(1, 1, 20, 60), (2, 1, 20, 80)]
 }
 
 test "case 6: a background movement that drained the tank gives way for a later one" {
   figure = Figure { joints: [marked, plain], air_capacity: 10, tank_size: 50 }
   show = short_show([gesture(size: 150), gesture(size: 150, start: 22)])
   expect check(figure, show) == [shortage(27, 32, 5)]
-  expect edits_for(figure, show) == [(0, 20, 120)]
+  expect edits_for(figure, show) == [(0, 1, 20, 120)]
 }
 
 test "case 7: a background movement that has no part in a shortage keeps its size" {
   figure = Figure { joints: [plain, marked], air_capacity: 10 }
   show = short_show([gesture(size: 150), gesture(size: 50, start: 30)])
-  expect edits_for(figure, show) == [(0, 20, 100)]
+  expect edits_for(figure, show) == [(0, 1, 20, 100)]
 }
 
 test "case 8: the mark doesn't choose who gives way for a forbidden combination" {
@@ -75,45 +68,45 @@ test "case 8: the mark doesn't choose who gives way for a forbidden combination"
 
   show = short_show([gesture(), gesture()])
   expect check(figure, show) == [collision(20, 59)]
-  expect edits_for(figure, show) == [(0, 20, 94)]
+  expect edits_for(figure, show) == [(0, 1, 20, 94)]
 }
 
 test "a background joint isn't reduced if retiming another joint will do" {
   figure = Figure { joints: [plain, marked], air_capacity: 15 }
   show = short_show([[pose(10, 0, advance: 10), pose(20, 100)], gesture()])
-  expect edits_for(figure, show) == [(0, 0, 0)]
+  expect edits_for(figure, show) == [(0, 0, 0, 0)]
 }
 
 test "a background joint that takes no air keeps its size" {
   figure = Figure { joints: [plain, Joint { ..marked, air_per_unit: 0 }], air_capacity: 6 }
-  expect edits_for(figure, short_show([gesture(), gesture()])) == [(0, 20, 60)]
+  expect edits_for(figure, short_show([gesture(), gesture()])) == [(0, 1, 20, 60)]
 }
 
 test "the other joints share what's still short by their allowances" {
   figure = Figure { joints: [plain, marked, plain], air_capacity: 22 }
   expect edits_for(figure, short_show([gesture(60), gesture(20), gesture(30)]))
-    == [(0, 20, 60), (1, 20, 80), (2, 20, 80)]
+    == [(0, 1, 20, 60), (1, 1, 20, 80), (2, 1, 20, 80)]
 }
 
 test "a background joint gives no more than helps" {
   // Air is rounded up in each frame, so only a whole 10 units save any.
   figure = Figure { joints: [plain, marked, marked], air_capacity: 24 }
   expect edits_for(figure, short_show([gesture(), gesture(25), gesture(9)]))
-    == [(0, 20, 60), (1, 20, 80)]
+    == [(0, 1, 20, 60), (1, 1, 20, 80)]
 }
 
 test "background joints that refill the tank share just what that takes" {
   // They leave the tank 40 below full, and the third joint needs 30 more than even a full one has.
   figure = Figure { joints: [marked, marked, plain], air_capacity: 10, tank_size: 50 }
   show = short_show([gesture(size: 70), gesture(size: 70), gesture(size: 180, start: 20)])
-  expect edits_for(figure, show) == [(0, 20, 50), (1, 20, 50), (2, 30, 150)]
+  expect edits_for(figure, show) == [(0, 1, 20, 50), (1, 1, 20, 50), (2, 1, 30, 150)]
 }
 
 test "a joint that can get out of the way isn't asked to share what's still short" {
   figure = Figure { joints: [plain, marked, plain], air_capacity: 14 }
   nod: List<Pose> = [pose(10, 0, advance: 10), pose(20, 10, advance: 10, reduce: 10)]
   edits = edits_for(figure, short_show([gesture(), gesture(20), nod]))
-  expect edits[..2] == [(0, 20, 60), (1, 20, 80)] and edits.last() == (2, 10, 10)
+  expect edits[..2] == [(0, 1, 20, 60), (1, 1, 20, 80)] and edits.last() == (2, 1, 10, 10)
 }
 
 test "a background joint's allowance isn't spent on an earlier movement that doesn't help" {
@@ -145,7 +138,7 @@ test "a background joint gives way right up to a forbidden zone" {
     Figure { joints: [plain, marked], air_capacity: 14 },
     short_show([gesture(each(30, 100)), gesture()]),
   )
-  expect edits_for(figure, show) == [(0, 20, 70), (1, 20, 70)]
+  expect edits_for(figure, show) == [(0, 1, 20, 70), (1, 1, 20, 70)]
 }
 
 test "background joints that are just enough short of a forbidden zone spare the other" {
@@ -154,7 +147,7 @@ test "background joints that are just enough short of a forbidden zone spare the
     Figure { joints: [plain, marked, marked], air_capacity: 24 },
     short_show([gesture(), gesture(), gesture(30)]),
   )
-  expect edits_for(figure, show) == [(1, 20, 70), (2, 20, 70)]
+  expect edits_for(figure, show) == [(1, 1, 20, 70), (2, 1, 20, 70)]
 }
 
 test "the other joint isn't driven past a zone that the background joint could stay out of" {
@@ -163,7 +156,7 @@ test "the other joint isn't driven past a zone that the background joint could s
     Figure { joints: [plain, marked], air_capacity: 14 },
     short_show([gesture(), gesture(20)]),
   )
-  expect edits_for(figure, show) == [(0, 20, 50), (1, 20, 90)]
+  expect edits_for(figure, show) == [(0, 1, 20, 50), (1, 1, 20, 90)]
 }
 
 test "a background joint gives all that helps even if its deepest cut leaves no repair" {
@@ -173,7 +166,7 @@ test "a background joint gives all that helps even if its deepest cut leaves no 
     Figure { joints: [plain, wing], air_capacity: 14 },
     short_show([gesture(), gesture(30)]),
   )
-  expect edits_for(figure, show) == [(0, 20, arm_end), (1, 20, wing_end)]
+  expect edits_for(figure, show) == [(0, 1, 20, arm_end), (1, 1, 20, wing_end)]
 }
 
 test "the mark changes neither the check, the tank's levels nor the smallest tank" (seed: u32) {

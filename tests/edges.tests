@@ -3,6 +3,7 @@
 import random
 import /core/show { Combination, Figure, Pose, Show }
 import /motion { repair }
+import ./repairs { mended }
 import ./sketch { collision, large_figure_of, pose, positions_of, show_of, zone }
 
 const pirate = large_figure_of(2, forbidden: [zone(0, 400, 1000), zone(1, 400, 1000)])
@@ -22,19 +23,13 @@ fn upside_down(take figure: Figure, take show: Show) -> (Figure, Show) {
   (figure, show)
 }
 
-fn mended_positions(figure: Figure, show: Show) -> List<List<Int>> {
-  repaired = repair(figure, show)
-  expect repaired.verdict == :passing
-  positions_of(repaired.show)
-}
-
 test "a wave inside a zone is brought to just outside it, however large its allowances" {
   show = show_of([wave([500, 450, 500, 450, 500, 450, 500], each(110, 500)), still_head])
   expect repair(pirate, show).violations == [collision(8, 73)]
-  expect mended_positions(pirate, show)[0] == [0, 399, 399, 399, 399, 399, 399, 399, 0]
+  expect positions_of(mended(pirate, show))[0] == [0, 399, 399, 399, 399, 399, 399, 399, 0]
 
   (figure, flipped) = upside_down(pirate, show)
-  expect mended_positions(figure, flipped)[0] == [1000, 601, 601, 601, 601, 601, 601, 601, 1000]
+  expect positions_of(mended(figure, flipped))[0] == [1000, 601, 601, 601, 601, 601, 601, 601, 1000]
 }
 
 test "no pose goes past a zone's edge if bringing them all to it would do" (seeds: [u32; 4]) {
@@ -73,7 +68,8 @@ test "a zone may reach as far as a number can" {
     zone(0, 400, Int.max_value()),
     zone(1, Int.min_value(), Int.max_value()),
   ])
-  expect mended_positions(figure, show_of([wave([450, 500]), still_head]))[0] == [0, 399, 399, 0]
+  expect positions_of(mended(figure, show_of([wave([450, 500]), still_head])))[0]
+    == [0, 399, 399, 0]
 }
 
 test "a wave is brought to the edge even if any deeper cut is forbidden" {
@@ -81,21 +77,21 @@ test "a wave is brought to the edge even if any deeper cut is forbidden" {
   figure.forbidden.push(Combination { zones: [zone(0, 0, 398), zone(2, 50, 100)] })
   tail: List<Pose> = [pose(20, 0), pose(25, 100), pose(30, 0)]
   show = show_of([wave([500, 450, 500, 450, 500]), still_head, tail])
-  expect mended_positions(figure, show)[0] == [0, 399, 399, 399, 399, 399, 0]
+  expect positions_of(mended(figure, show))[0] == [0, 399, 399, 399, 399, 399, 0]
 }
 
 test "a pose goes past the edge only if its neighbor may not come to it" {
   // The head is out of its zone soon after the arm has left 410 for 900.
   var show = show_of([wave([410, 900]), [pose(11, 400), pose(12, 300)]])
-  expect mended_positions(pirate, show)[0] == [0, 399, 403, 0]
+  expect positions_of(mended(pirate, show))[0] == [0, 399, 403, 0]
 
   show.tracks[0][2].max_reduction = 200
-  expect mended_positions(pirate, show)[0] == [0, 301, 791, 0]
+  expect positions_of(mended(pirate, show))[0] == [0, 301, 791, 0]
 }
 
 test "another joint gives way if stopping at the edge would cost this one more" {
   head: List<Pose> = [pose(0, 0), pose(10, 590, reduce: 300), pose(12, 390)]
-  expect mended_positions(pirate, show_of([wave([410, 900]), head]))
+  expect positions_of(mended(pirate, show_of([wave([410, 900]), head])))
     == [[0, 410, 900, 0], [0, 399, 390]]
 }
 
@@ -119,7 +115,7 @@ test "joints that each clear some of a collision both stop at their edges" {
     pose(70, 500, reduce: 500),
     pose(80, 0),
   ]
-  positions = mended_positions(pirate, show_of([arm, head]))
+  positions = positions_of(mended(pirate, show_of([arm, head])))
   expect positions[0][1..].min() == 399 and positions[1][..6].min() == 399
 }
 

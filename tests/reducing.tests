@@ -1,13 +1,8 @@
 import /core/limits { Limit }
 import /core/show { Combination, Figure, Joint, Pose, Show }
 import /motion { repair }
+import ./repairs { mended }
 import ./sketch { cue, figure_of, frames_of, pose, positions_of, shortage, show_of, zone }
-
-fn mended(figure: Figure, show: Show) -> Show {
-  repaired = repair(figure, show)
-  expect repaired.verdict == :passing
-  repaired.show
-}
 
 test "a movement between two cues is made just small enough" {
   show = mended(figure_of(1), show_of([[cue(20, 0), cue(24, 80, reduce: 60)]]))

@@ -1,9 +1,10 @@
 // Tests the tank. The numbered cases are its ticket's.
 
 import /core/show { Figure, Joint, Pose, Show }
-import /motion { Repair, check, repair, smallest_tank, tank_levels }
+import /motion { check, repair, smallest_tank, tank_levels }
 import ./model
 import ./random_shows { random_show }
+import ./repairs { edits_for, mended }
 import ./sketch { cue, large_figure_of, pose, positions_of, short_show, shortage, violation }
 
 const burst: List<Pose> = [pose(10, 0), pose(20, 150)]
@@ -36,13 +37,6 @@ test "case 2: the air is short once the tank has run dry" {
   expect check(with_tank(49), show) == [shortage(20, 20, 1)]
 }
 
-// Returns the joint, the pose's index, and its new frame and position.
-fn edits_of(repaired: Repair) -> List<(Int, Int, Int, Int)> {
-  repaired.proposals
-    .flat_map(proposal => proposal.edits)
-    .map(change => (change.pose.joint, change.pose.index, change.new_frame, change.new_position))
-}
-
 test "case 3: an earlier burst moves, to give the tank time to refill" {
   show = short_show([
     [pose(10, 0, advance: 5), pose(20, 150, advance: 5)],
@@ -51,9 +45,8 @@ test "case 3: an earlier burst moves, to give the tank time to refill" {
   expect check(with_tank(50, 2), show) == [shortage(27, 32, 5)]
   expect smallest_tank(with_tank(50, 2), show) == 80
 
-  repaired = repair(with_tank(50, 2), show)
-  expect repaired.verdict == :passing and positions_of(repaired.show) == positions_of(show)
-  expect edits_of(repaired).all(change => change.0 == 0)
+  expect positions_of(mended(with_tank(50, 2), show)) == positions_of(show)
+  expect edits_for(with_tank(50, 2), show).all(change => change.0 == 0)
 }
 
 test "case 4: a movement that drained the tank is reduced, but not one from before it was full" {
@@ -65,9 +58,7 @@ test "case 4: a movement that drained the tank is reduced, but not one from befo
   levels = tank_levels(with_tank(50, 3), show)
   expect levels[5] == 0 and levels[10] == 50
   expect check(with_tank(50, 3), show) == [shortage(27, 32, 5)]
-
-  repaired = repair(with_tank(50, 3), show)
-  expect repaired.verdict == :passing and edits_of(repaired) == [(0, 1, 20, 120)]
+  expect edits_for(with_tank(50, 3), show) == [(0, 1, 20, 120)]
 }
 
 fn hasty_start(advance: Int) -> (Figure, Show) {
@@ -83,9 +74,7 @@ test "case 5: a movement starts early enough not to leave a later one short" {
   expect check(figure, show) == [too_fast]
   expect check(figure, short_show([[pose(8, 0), pose(20, 100)], show.tracks[1]]))
     == [shortage(35, 35, 2)]
-
-  repaired = repair(figure, show)
-  expect repaired.verdict == :passing and edits_of(repaired) == [(0, 0, 7, 0)]
+  expect edits_for(figure, show) == [(0, 0, 7, 0)]
 }
 
 test "case 6: nothing is proposed that would leave a later movement short" {
