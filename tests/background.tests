@@ -1,4 +1,4 @@
-// Tests background joints. The numbered cases are their ticket's.
+// Tests that background joints give way first when air is short.
 
 import random
 import /core/show { Combination, Figure, Joint, Pose, Show, Zone }
@@ -17,49 +17,49 @@ fn gesture(reduce: Int = 100, size: Int = 100, start: Int = 10) -> List<Pose> {
   [pose(start, 0), pose(start + 10, size, reduce: reduce)]
 }
 
-test "case 1: a background joint bears a shortage alone" {
+test "a background joint bears a shortage alone" {
   figure = Figure { joints: [plain, marked], air_capacity: 14 }
   show = short_show([gesture(), gesture()])
   expect check(figure, show) == [shortage(11, 20, 6)]
   expect edits_for(figure, show) == [(1, 1, 20, 40)]
 }
 
-test "case 2: joints that are marked alike share a shortage" {
+test "joints that are marked alike share a shortage" {
   figure = Figure { joints: List.filled(2, each(plain, marked)), air_capacity: 14 }
   expect edits_for(figure, short_show([gesture(), gesture()])) == [(0, 1, 20, 70), (1, 1, 20, 70)]
 }
 
-test "case 3: a background joint gives all that it may, and the other gives the rest" {
+test "a background joint gives all that it may, and the other gives the rest" {
   figure = Figure { joints: [plain, marked], air_capacity: 14 }
   expect edits_for(figure, short_show([gesture(), gesture(20)])) == [(0, 1, 20, 60), (1, 1, 20, 80)]
 }
 
-test "case 4: nothing is proposed if all the joints together can't give enough" {
+test "nothing is proposed if all the joints together can't give enough" {
   figure = Figure { joints: [plain, marked], air_capacity: 14 }
   repaired = repair(figure, short_show([gesture(30), gesture(20)]))
   expect repaired.verdict == :failing and repaired.proposals == []
 }
 
-test "case 5: background joints share a shortage by their allowances" {
+test "background joints share a shortage by what each can lose" {
   figure = Figure { joints: [plain, marked, marked], air_capacity: 24 }
   expect edits_for(figure, short_show([gesture(), gesture(60), gesture(30)]))
     == [(1, 1, 20, 60), (2, 1, 20, 80)]
 }
 
-test "case 6: a background movement that drained the tank gives way for a later one" {
+test "a background movement that drained the tank gives way for a later one" {
   figure = Figure { joints: [marked, plain], air_capacity: 10, tank_size: 50 }
   show = short_show([gesture(size: 150), gesture(size: 150, start: 22)])
   expect check(figure, show) == [shortage(27, 32, 5)]
   expect edits_for(figure, show) == [(0, 1, 20, 120)]
 }
 
-test "case 7: a background movement that has no part in a shortage keeps its size" {
+test "a background movement that has no part in a shortage keeps its size" {
   figure = Figure { joints: [plain, marked], air_capacity: 10 }
   show = short_show([gesture(size: 150), gesture(size: 50, start: 30)])
   expect edits_for(figure, show) == [(0, 1, 20, 100)]
 }
 
-test "case 8: the mark doesn't choose who gives way for a forbidden combination" {
+test "the mark doesn't choose who gives way for a forbidden combination" {
   figure = Figure {
     joints: [plain, each(marked, plain)],
     forbidden: [Combination { zones: [zone(0, 95, 1000), zone(1, 60, 1000)] }],
@@ -82,7 +82,7 @@ test "a background joint that takes no air keeps its size" {
   expect edits_for(figure, short_show([gesture(), gesture()])) == [(0, 1, 20, 60)]
 }
 
-test "the other joints share what's still short by their allowances" {
+test "the other joints share what's still short by what each can lose" {
   figure = Figure { joints: [plain, marked, plain], air_capacity: 22 }
   expect edits_for(figure, short_show([gesture(60), gesture(20), gesture(30)]))
     == [(0, 1, 20, 60), (1, 1, 20, 80), (2, 1, 20, 80)]

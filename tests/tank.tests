@@ -1,4 +1,4 @@
-// Tests the tank. The numbered cases are its ticket's.
+// Tests the tank's levels, the smallest tank, and the repair of a figure that has a tank.
 
 import /core/show { Figure, Joint, Pose, Show }
 import /motion { check, repair, smallest_tank, tank_levels }
@@ -14,7 +14,7 @@ fn with_tank(tank_size: Int, joint_count: Size = 1, air_capacity: Int = 10) -> F
   Figure { ..large_figure_of(joint_count, air_capacity), tank_size }
 }
 
-test "case 1: a tank carries the figure through a burst" {
+test "a tank carries the figure through a burst" {
   show = short_show([burst])
   expect check(with_tank(50), show) == []
   repaired = repair(with_tank(50), show)
@@ -28,7 +28,7 @@ test "case 1: a tank carries the figure through a burst" {
   expect smallest_tank(with_tank(50), show) == 50
 }
 
-test "case 2: the air is short once the tank has run dry" {
+test "the air is short once the tank has run dry" {
   show = short_show([burst])
   expect check(with_tank(32), show) == [shortage(17, 20, 5)]
   expect tank_levels(with_tank(32), show)[16..22] == [2, 0, 0, 0, 0, 10]
@@ -37,7 +37,7 @@ test "case 2: the air is short once the tank has run dry" {
   expect check(with_tank(49), show) == [shortage(20, 20, 1)]
 }
 
-test "case 3: an earlier burst moves, to give the tank time to refill" {
+test "an earlier burst moves, to give the tank time to refill" {
   show = short_show([
     [pose(10, 0, advance: 5), pose(20, 150, advance: 5)],
     [cue(22, 0), cue(32, 150, reduce: 100)],
@@ -49,7 +49,7 @@ test "case 3: an earlier burst moves, to give the tank time to refill" {
   expect edits_for(with_tank(50, 2), show).all(change => change.0 == 0)
 }
 
-test "case 4: a movement that drained the tank is reduced, but not one from before it was full" {
+test "a movement that drained the tank is reduced, but not one from before it was full" {
   show = short_show([
     [pose(10, 0), pose(20, 150, reduce: 100)],
     [pose(22, 0), pose(32, 150)],
@@ -69,7 +69,7 @@ fn hasty_start(advance: Int) -> (Figure, Show) {
 
 const too_fast = violation(:speed(0), 11, 20, 1)
 
-test "case 5: a movement starts early enough not to leave a later one short" {
+test "a movement starts early enough not to leave a later one short" {
   (figure, show) = hasty_start(3)
   expect check(figure, show) == [too_fast]
   expect check(figure, short_show([[pose(8, 0), pose(20, 100)], show.tracks[1]]))
@@ -77,14 +77,14 @@ test "case 5: a movement starts early enough not to leave a later one short" {
   expect edits_for(figure, show) == [(0, 0, 7, 0)]
 }
 
-test "case 6: nothing is proposed that would leave a later movement short" {
+test "nothing is proposed that would leave a later movement short" {
   (figure, show) = hasty_start(2)
   repaired = repair(figure, show)
   expect repaired.verdict == :failing and repaired.proposals == []
   expect repaired.remaining == [too_fast]
 }
 
-test "case 7: a burst that no timing carries is reduced, and isn't left undecided" {
+test "a burst that no timing carries is reduced, and isn't left undecided" {
   show = short_show(List.filled(4, [pose(30, 0, advance: 10), pose(50, 200, 10, reduce: 200)]))
   expect check(with_tank(100, 4), show) == [shortage(34, 50, 30)]
   expect smallest_tank(with_tank(100, 4), show) == 600
@@ -93,7 +93,7 @@ test "case 7: a burst that no timing carries is reduced, and isn't left undecide
   expect repaired.verdict == :passing and positions_of(repaired.show) != positions_of(show)
 }
 
-test "case 8: a tank can't be negative, and may be as large as the capacity may" {
+test "a tank can't be negative, and may be as large as the capacity may" {
   show = short_show([burst])
   expect check(with_tank(-1), show) fails :negative_tank_size
   expect repair(with_tank(-1), show) fails :negative_tank_size
@@ -139,7 +139,7 @@ test "a shortage owes nothing to later frames, and a long rest saves no more tha
   expect check(with_tank(50), show) == [shortage(31, 31, 40), shortage(34, 34, 1)]
 }
 
-test "the movements that drained the tank share a reduction by their allowances" {
+test "the movements that drained the tank share a reduction by what each can lose" {
   show =
     short_show([[cue(10, 0), cue(20, 150, reduce: 100)], [cue(22, 0), cue(32, 150, reduce: 50)]])
   expect positions_of(repair(with_tank(50, 2), show).show) == [[0, 130], [0, 140]]
