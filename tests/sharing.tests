@@ -46,6 +46,18 @@ test "no movement bears more of a shortage than its share of what can be lost" (
   }
 }
 
+test "movements that draw on one allowance each count for what they could lose alone" {
+  var figure = large_figure_of(2, air_capacity: 0)
+  figure.tank_size = 740
+  show = short_show([
+    [pose(10, 0), pose(20, 200, reduce: 80), pose(30, 400, reduce: 80)],
+    [pose(10, 0), pose(30, 400, reduce: 80)],
+  ])
+  repaired = repair(figure, show)
+  expect repaired.violations == [shortage(29, 30, 40)]
+  expect repaired.verdict == :passing and positions_of(repaired.show) == [[0, 180, 360], [0, 380]]
+}
+
 test "both ends of a movement give way by their allowances" {
   show = short_show([[pose(10, 0, reduce: 30), pose(20, 60, reduce: 60)]])
   expect positions_of(repair(large_figure_of(1, air_capacity: 3), show).show) == [[10, 40]]
