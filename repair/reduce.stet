@@ -29,10 +29,12 @@ pub fn find_reduction(edit draft: Draft, goal: Goal, search_limit: Int) -> Outco
     (result is :reached_limit) == find_timing returned :reached_limit
   }
 
-  // An unmarked joint is reduced for air only if all the background joints' cuts weren't enough.
+  // An unmarked joint is reduced for air only if a search with all the background joints' cuts
+  // found nothing. That doesn't say that they weren't enough, since it can miss a reduction or be
+  // cut short.
   claim if result is :found and goal is :enough_air(_) and not draft.spares_unmarked() {
     any deepest_cuts returned deepest {
-      any Reducer.choose_cuts(_, _, tried) returned none {
+      any Reducer.share_shortage(_, _, tried) returned none {
         tried == on_background(deepest, draft.figure)
       }
     }
@@ -59,19 +61,15 @@ fn deepest_cuts(draft: Draft, goal: Goal) -> List<Cut> {
     .filter(cut => cut.amount > 0)
 }
 
-// A shortage of air is shared among the movements that cause it. For anything else, one movement
-// gives way if that's enough.
+// For anything but a shortage of air, one cut is made if that's enough, and otherwise all of them.
 fn Reducer.choose_cuts(edit self, edit draft: Draft, deepest: [Cut]) -> List<Cut>? {
   claim if result is some(chosen) { are_within(chosen, deepest) }
 
-  if @goal is not :enough_air(_) {
-    singles = deepest.filter_map(cut => @scale_down(edit draft, [cut]))
-    if singles.min_by(cuts => cuts[0].amount) is some(cuts) { return cuts }
-  }
-
-  if @scale_down(edit draft, deepest) is some(cuts) { return cuts }
-  harmless = avoiding_zones(edit draft, @goal, deepest)
-  if harmless == deepest { none } else { @scale_down(edit draft, harmless) }
+  singles = deepest.filter_map(cut => @find_depth(edit draft, [cut]))
+  if singles.min_by(cuts => cuts[0].amount) is some(cuts) { return cuts }
+  if @find_depth(edit draft, deepest) is some(cuts) { return cuts }
+  harmless = try avoiding_zones(edit draft, @goal, deepest)
+  @find_depth(edit draft, harmless)
 }
 
 // A goal may need dozens of these searches, so each gives up after fairly few dead ends. That still

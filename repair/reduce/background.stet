@@ -8,16 +8,16 @@ part of reduce
 fn Reducer.put_background_first(edit self, edit draft: Draft, deepest: [Cut]) -> List<Cut>? {
   claim if result is some(chosen) { are_within(chosen, deepest) }
   claim (result is some(chosen) and are_within(chosen, on_background(deepest, draft.figure)))
-    or any Reducer.choose_cuts(_, _, tried) returned none {
+    or any Reducer.share_shortage(_, _, tried) returned none {
       tried == on_background(deepest, draft.figure)
     }
 
   (background, others) = (on_background(deepest, draft.figure), on_others(deepest, draft.figure))
-  if @choose_cuts(edit draft, background) is some(cuts) { return cuts }
+  if @share_shortage(edit draft, background) is some(cuts) { return cuts }
   if others.is_empty() { return none }
-  if background.is_empty() { return @choose_cuts(edit draft, others) }
+  if background.is_empty() { return @share_shortage(edit draft, others) }
 
-  alike = @choose_cuts(edit draft, deepest)
+  alike = @share_shortage(edit draft, deepest)
   shared = @offer(edit draft, alike)
 
   // A joint's movements can share one allowance, and its latest is the likeliest to help. Which end
@@ -116,9 +116,9 @@ fn Reducer.ask_others(
 fn Reducer.top_up(edit self, edit draft: Draft, background: [Cut], others: [Cut]) -> List<Cut>? {
   claim if result is some(chosen) { are_within(chosen, background + others) }
 
-  cuts = try @choose_cuts(edit draft, fixed(background) + others)
+  cuts = try @share_shortage(edit draft, fixed(background) + others)
   rest = adjustable(@make_needed_cuts(edit draft, cuts))
 
   // Not all of that may help, so the background joints share just what does.
-  released(@scale_down(edit draft, background + fixed(rest)) else cuts)
+  released(@scale_shares(edit draft, background + fixed(rest)) else cuts)
 }

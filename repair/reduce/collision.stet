@@ -29,7 +29,7 @@ fn Reducer.stop_at_edges(
 
   // No joint can do it alone, but together they may still stop at their edges.
   shared = approached.flat_map(edge => cuts_to_edge(edit draft, edge, frames))
-  @scale_down(edit draft, shared) else cuts
+  @find_depth(edit draft, shared) else cuts
 }
 
 // Returns the smallest cuts that meet the goal by taking one joint no farther than one of the
@@ -37,7 +37,7 @@ fn Reducer.stop_at_edges(
 fn Reducer.choose_edge(edit self, edit draft: Draft, edges: [Edge], frames: Frames) -> List<Cut>? {
   choices = edges.filter_map(edge => {
     deepest = cuts_to_edge(edit draft, edge, frames)
-    @scale_down(edit draft, deepest)
+    @find_depth(edit draft, deepest)
   })
 
   choices.min_by(cuts => total(cuts))

@@ -2,12 +2,19 @@
 
 part of reduce
 
-// Returns the smallest share of some cuts that was found to meet the goal. For a shortage, that's a
-// share of what each movement can really lose.
-fn Reducer.scale_down(edit self, edit draft: Draft, deepest: [Cut]) -> List<Cut>? {
+// Returns cuts that clear the shortage, in which all the movements have a share.
+fn Reducer.share_shortage(edit self, edit draft: Draft, deepest: [Cut]) -> List<Cut>? {
   claim if result is some(chosen) { are_within(chosen, deepest) }
 
-  if @goal is not :enough_air(_) { return @find_depth(edit draft, deepest) }
+  if @scale_shares(edit draft, deepest) is some(cuts) { return cuts }
+  harmless = try avoiding_zones(edit draft, @goal, deepest)
+  @scale_shares(edit draft, harmless)
+}
+
+// This is like `find_depth`, but first leaves each movement only what it can really lose.
+fn Reducer.scale_shares(edit self, edit draft: Draft, deepest: [Cut]) -> List<Cut>? {
+  claim if result is some(chosen) { are_within(chosen, deepest) }
+
   balanced = counted_once(edit draft, from_both_ends(draft.accepted, deepest))
   if @find_depth(edit draft, balanced) is some(cuts) { return cuts }
 

@@ -2,11 +2,13 @@
 
 part of reduce
 
-// Shortens each cut until it leads to no forbidden combination.
-fn avoiding_zones(edit draft: Draft, goal: Goal, take cuts: List<Cut>) -> List<Cut> {
-  claim are_within(result, old cuts)
+// Shortens each cut until it leads to no forbidden combination. Returns none if that changes
+// nothing.
+fn avoiding_zones(edit draft: Draft, goal: Goal, deepest: [Cut]) -> List<Cut>? {
+  claim if result is some(halved) { are_within(halved, deepest) }
 
   draft.discard_trial()
+  var cuts = copy deepest
   for index in 0..cuts.size {
     while cuts[index].amount > 0 and not cuts[index].is_fixed {
       if not is_forbidden(edit draft, goal, cuts[..index + 1]) { break }
@@ -14,7 +16,7 @@ fn avoiding_zones(edit draft: Draft, goal: Goal, take cuts: List<Cut>) -> List<C
     }
   }
 
-  cuts
+  if cuts == deepest { none } else { cuts }
 }
 
 // This is like `avoiding_zones`, but leaves each cut so deep that one unit more would be forbidden.
