@@ -46,7 +46,7 @@ pub fn find_reduction(edit draft: Draft, goal: Goal, search_limit: Int) -> Outco
   chosen = match goal {
     :enough_air(_) => reducer.put_background_first(edit draft, deepest)
     :apart(index, frames) =>
-      reducer.stop_at_edges(edit draft, deepest, edges_of(draft.figure, index), frames)
+      reducer.clear_collision(edit draft, deepest, edges_of(draft.figure, index), frames)
     :in_range(_) | :slow_enough(_) => reducer.choose_cuts(edit draft, deepest)
   }
 

@@ -2,34 +2,79 @@
 
 part of reduce
 
-// A cut drags other poses along, so the cuts that clear a collision may take some of them past the
-// zone's edge. Those cuts are only used if stopping at the edge doesn't work.
-fn Reducer.stop_at_edges(
+// A cut drags other poses along, so the usual choice of cuts may take some of them past the zone's
+// edge. That choice is then the last resort, even if stopping at the edge costs far more.
+fn Reducer.clear_collision(
   edit self,
   edit draft: Draft,
   deepest: [Cut],
   edges: [Edge],
   frames: Frames,
 ) -> List<Cut>? {
-  cuts = @choose_cuts(edit draft, deepest) else return @choose_edge(edit draft, edges, frames)
-  made = @make_needed_cuts(edit draft, cuts)
+  usual = @choose_cuts(edit draft, deepest) else return @choose_edge(edit draft, edges, frames)
+  overrun = @find_overrun(edit draft, usual, edges, frames) else return usual
+  @stop_one_joint(edit draft, overrun, edges, frames)
+    else @stop_together(edit draft, overrun.approached, frames)
+    else usual
+}
+
+// What some cuts do, if they clear a collision but take a pose past an edge.
+data Overrun {
+  // The edges toward which they shift a pose, and those of them that a pose passes.
+  approached: List<Edge>,
+  passed: List<Edge>,
+  // The collision's frames, and those of the poses that are dragged along.
+  dragged: Frames,
+  // The total length of the cuts that are needed.
+  length: Int,
+}
+
+fn Reducer.find_overrun(
+  edit self,
+  edit draft: Draft,
+  cuts: [Cut],
+  edges: [Edge],
+  frames: Frames,
+) -> Overrun? {
+  needed = @make_needed_cuts(edit draft, cuts)
   approached = edges.filter(edge => edge.is_approached(draft))
   passed = approached.filter(edge => edge.is_passed(draft))
-  if passed.is_empty() { return cuts }
-
-  // Poses on the far side of the zone may be dragged into it, and then have to come out too.
+  if passed.is_empty() { return none }
   dragged = draft.affected_frames(frames, _ => true) else panic("there's a target")
-  stopped = @choose_edge(edit draft, passed, frames) else @choose_edge(edit draft, passed, dragged)
-  if stopped is some(found) {
-    // If that loses more, another joint may be the better one to give way.
-    if total(found) <= total(made) { return found }
-    rival = @choose_edge(edit draft, edges, frames) else return found
-    return if total(rival) < total(found) { rival } else { found }
+  Overrun { approached, passed, dragged, length: total(needed) }
+}
+
+// Has one joint stop at an edge that it overran. If that takes longer cuts than the overrun did,
+// another joint or edge may do it with shorter ones.
+fn Reducer.stop_one_joint(
+  edit self,
+  edit draft: Draft,
+  overrun: Overrun,
+  edges: [Edge],
+  frames: Frames,
+) -> List<Cut>? {
+  // Poses on the far side of the zone may be dragged into it, and then have to come out too.
+  stopped = @choose_edge(edit draft, overrun.passed, frames)
+    else @choose_edge(edit draft, overrun.passed, overrun.dragged)
+    else return none
+  if total(stopped) > overrun.length
+      and @choose_edge(edit draft, edges, frames) is some(rival)
+      and total(rival) < total(stopped) {
+    return rival
   }
 
-  // No joint can do it alone, but together they may still stop at their edges.
-  shared = approached.flat_map(edge => cuts_to_edge(edit draft, edge, frames))
-  @find_depth(edit draft, shared) else cuts
+  stopped
+}
+
+// Joints that can't clear the collision alone may still do so together, and stop at their edges.
+fn Reducer.stop_together(
+  edit self,
+  edit draft: Draft,
+  edges: [Edge],
+  frames: Frames,
+) -> List<Cut>? {
+  deepest = edges.flat_map(edge => cuts_to_edge(edit draft, edge, frames))
+  @find_depth(edit draft, deepest)
 }
 
 // Returns the smallest cuts that meet the goal by taking one joint no farther than one of the
