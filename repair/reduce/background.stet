@@ -61,9 +61,15 @@ fn with_finishes_first(take cuts: List<Cut>) -> List<Cut> {
   cuts
 }
 
-// Cuts that work. `asked` is what's needed of those on unmarked joints, and `cost` is how much
-// smaller that makes their movements in all.
-data Offer { cuts: List<Cut>, asked: List<Cut>, cost: Int }
+// Cuts that clear the shortage, and what they mean for the unmarked joints.
+data Offer {
+  cuts: List<Cut>,
+  // What's needed of the cuts on those joints.
+  asked: List<Cut>,
+  // How much smaller that makes all their movements. Marks mustn't cost them more than sharing
+  // would, and that rule counts every movement that shrinks, which `total_length` doesn't.
+  cost: Int,
+}
 
 fn Reducer.offer(edit self, edit draft: Draft, take chosen: List<Cut>?) -> Offer? {
   claim if result is some(offer) { old chosen == offer.cuts }
@@ -82,6 +88,8 @@ fn cheaper(take first: Offer?, take second: Offer?) -> Offer? {
   first else second
 }
 
+// Returns the cheapest offer in which the others make up what the background joints can't give.
+//
 // The deepest cuts on the background joints may lead to a forbidden combination, which the others
 // can't avoid or have to give more to avoid. Cuts that stop just short of it are then tried too.
 fn Reducer.ask_others(
@@ -94,14 +102,17 @@ fn Reducer.ask_others(
   claim if result is some(offer) { are_within(offer.cuts, background + others) }
 
   cuts = @top_up(edit draft, background, others)
-  first = @offer(edit draft, cuts)
+  var best = @offer(edit draft, cuts), tried: List<List<Cut>> = [background]
 
-  // Where the background joints have to stop depends on how much the others give.
-  var best = copy first, tried: List<List<Cut>> = [background]
-  for asked in [first?.asked else [], [], shared?.asked else []] {
+  // Where the background joints have to stop depends on how much the others give. That isn't known
+  // until they have stopped, so there are three guesses at it.
+  rest_after_deepest = asked_in(best)
+  nothing = List<Cut>()
+  share_without_marks = asked_in(shared)
+  for guess in [rest_after_deepest, nothing, share_without_marks] {
     invariant if best is some(offer) { are_within(offer.cuts, background + others) }
 
-    harmless = up_to_zones(edit draft, @goal, asked, background)
+    harmless = up_to_zones(edit draft, @goal, guess, background)
     if tried.has(harmless) { continue }
     topped_up = @top_up(edit draft, harmless, others)
     best = cheaper(best, @offer(edit draft, topped_up))
@@ -110,6 +121,8 @@ fn Reducer.ask_others(
 
   best
 }
+
+fn asked_in(offer: Offer?) -> List<Cut> { offer?.asked else [] }
 
 // The background joints give all of their cuts, and the others share what's still short. The others
 // come last in the result, so that they're trimmed first.

@@ -41,7 +41,7 @@ fn Reducer.find_overrun(
   passed = approached.filter(edge => edge.is_passed(draft))
   if passed.is_empty() { return none }
   dragged = draft.affected_frames(frames, _ => true) else panic("there's a target")
-  Overrun { approached, passed, dragged, length: total(needed) }
+  Overrun { approached, passed, dragged, length: total_length(needed) }
 }
 
 // Has one joint stop at an edge that it overran. If that takes longer cuts than the overrun did,
@@ -57,9 +57,9 @@ fn Reducer.stop_one_joint(
   stopped = @choose_edge(edit draft, overrun.passed, frames)
     else @choose_edge(edit draft, overrun.passed, overrun.dragged)
     else return none
-  if total(stopped) > overrun.length
+  if total_length(stopped) > overrun.length
       and @choose_edge(edit draft, edges, frames) is some(rival)
-      and total(rival) < total(stopped) {
+      and total_length(rival) < total_length(stopped) {
     return rival
   }
 
@@ -85,7 +85,7 @@ fn Reducer.choose_edge(edit self, edit draft: Draft, edges: [Edge], frames: Fram
     @find_depth(edit draft, deepest)
   })
 
-  choices.min_by(cuts => total(cuts))
+  choices.min_by(cuts => total_length(cuts))
 }
 
 // Returns the cuts that bring a joint as near to an edge as is permitted during the frames. A pose

@@ -9,7 +9,11 @@ fn fixed(cuts: [Cut]) -> List<Cut> { cuts.map(cut => Cut { ..cut, is_fixed: true
 fn released(cuts: [Cut]) -> List<Cut> { cuts.map(cut => Cut { ..cut, is_fixed: false }) }
 fn adjustable(cuts: [Cut]) -> List<Cut> { cuts.filter(cut => not cut.is_fixed) }
 
-fn total(cuts: [Cut]) -> Int { cuts.sum(cut => cut.amount) }
+// This is how far the cuts pull their own poses. It takes no trial to work out, but it isn't what
+// the movements lose, since a pull on a peak also shrinks the movement beyond it. It serves to
+// choose among the edges of zones, for which no rule gives a measure. The rule for background
+// joints does, so an `Offer` measures the movements themselves.
+fn total_length(cuts: [Cut]) -> Int { cuts.sum(cut => cut.amount) }
 
 fn size_of(show: Show, movement: PoseId) -> Int {
   movement_to(show.tracks[movement.joint], movement.index).distance()

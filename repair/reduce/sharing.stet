@@ -34,7 +34,7 @@ fn counted_once(edit draft: Draft, cuts: [Cut]) -> List<Cut> {
   for ends in cuts.chunks_by(cut => cut.pull.movement()) {
     size = size_of(draft.accepted, ends[0].pull.movement())
     taken = size - size_of(draft.trial, ends[0].pull.movement())
-    var left = max(0, min(size, total(ends)) - taken)
+    var left = max(0, min(size, total_length(ends)) - taken)
     for cut in ends {
       amount = min(cut.amount, left)
       left -= amount
@@ -54,8 +54,8 @@ fn from_both_ends(show: Show, cuts: [Cut]) -> List<Cut> {
   for own in cuts.chunks_by(cut => cut.pull.pose.joint) {
     movement = own[0].pull.movement()
     size = size_of(show, movement)
-    if own.all(cut => cut.pull.movement() == movement) and total(own) > size {
-      divided += scaled(own, size, total(own))
+    if own.all(cut => cut.pull.movement() == movement) and total_length(own) > size {
+      divided += scaled(own, size, total_length(own))
     } else {
       divided.extend(own)
     }
