@@ -68,7 +68,7 @@ fn Reducer.choose_cuts(edit self, edit draft: Draft, deepest: [Cut]) -> List<Cut
   singles = deepest.filter_map(cut => @find_depth(edit draft, [cut]))
   if singles.min_by(cuts => cuts[0].amount) is some(cuts) { return cuts }
   if @find_depth(edit draft, deepest) is some(cuts) { return cuts }
-  harmless = try avoiding_zones(edit draft, @goal, deepest)
+  harmless = try halved_out_of_zones(edit draft, @goal, deepest)
   @find_depth(edit draft, harmless)
 }
 

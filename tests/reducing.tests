@@ -2,7 +2,9 @@ import /core/limits { Limit }
 import /core/show { Combination, Figure, Joint, Pose, Show }
 import /motion { repair }
 import ./repairs { mended }
-import ./sketch { cue, figure_of, frames_of, pose, positions_of, shortage, show_of, zone }
+import ./sketch {
+  cue, figure_of, frames_of, large_figure_of, pose, positions_of, shortage, show_of, zone,
+}
 
 test "a movement between two cues is made just small enough" {
   show = mended(figure_of(1), show_of([[cue(20, 0), cue(24, 80, reduce: 60)]]))
@@ -43,6 +45,19 @@ test "saving air doesn't leave a joint in a forbidden zone" {
   gesture: List<Pose> = [cue(20, 0), cue(30, 80, reduce: 60)]
   show = show_of([gesture, gesture, [cue(50, 0), cue(60, 10)]])
   expect positions_of(mended(figure, show)) == [[0, 80], [0, 40], [0, 10]]
+}
+
+test "a joint stops well short of a zone, which leaves the next one room to share a shortage" {
+  // If the first went right down to 51, the second couldn't go below 81, and that's too little.
+  var figure = large_figure_of(3, air_capacity: 14, forbidden: [zone(0, 0, 70), zone(1, 10, 80)])
+  figure.forbidden.push(Combination { zones: [zone(0, 0, 50), zone(1, 50, 120)] })
+  for edit combination in figure.forbidden { combination.zones.push(zone(2, 1, 100)) }
+  show = show_of([
+    [pose(10, 0), pose(20, 100, reduce: 100)],
+    [pose(10, 0), pose(20, 100, reduce: 60)],
+    [pose(40, 0), pose(50, 100)],
+  ])
+  expect positions_of(mended(figure, show)) == [[0, 80], [0, 60], [0, 100]]
 }
 
 test "a joint that takes no air isn't reduced to keep another's cut for air small" {

@@ -7,7 +7,7 @@ fn Reducer.share_shortage(edit self, edit draft: Draft, deepest: [Cut]) -> List<
   claim if result is some(chosen) { are_within(chosen, deepest) }
 
   if @scale_shares(edit draft, deepest) is some(cuts) { return cuts }
-  harmless = try avoiding_zones(edit draft, @goal, deepest)
+  harmless = try halved_out_of_zones(edit draft, @goal, deepest)
   @scale_shares(edit draft, harmless)
 }
 

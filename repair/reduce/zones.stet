@@ -1,10 +1,13 @@
-// Shortens cuts that would lead to a forbidden combination.
+// Shortens cuts that would lead to a forbidden combination. There are two ways, which find
+// different repairs, so neither can stand in for the other.
 
 part of reduce
 
-// Shortens each cut until it leads to no forbidden combination. Returns none if that changes
-// nothing.
-fn avoiding_zones(edit draft: Draft, goal: Goal, deepest: [Cut]) -> List<Cut>? {
+// Halves each cut until it leads to no forbidden combination, and returns none if none needs that.
+//
+// This is for cuts that will share the work. A joint that went right up to its zone could leave the
+// next one no room to move, and halving usually stops well short of that.
+fn halved_out_of_zones(edit draft: Draft, goal: Goal, deepest: [Cut]) -> List<Cut>? {
   claim if result is some(halved) { are_within(halved, deepest) }
 
   draft.discard_trial()
@@ -19,8 +22,11 @@ fn avoiding_zones(edit draft: Draft, goal: Goal, deepest: [Cut]) -> List<Cut>? {
   if cuts == deepest { none } else { cuts }
 }
 
-// This is like `avoiding_zones`, but leaves each cut so deep that one unit more would be forbidden.
-// The `given` cuts are made too.
+// Leaves each cut that needs shortening so deep that one unit more would be forbidden. The `given`
+// cuts are made too.
+//
+// This is for background joints, which have to give all that helps. Whatever halving left unused
+// would be taken from the other joints.
 fn up_to_zones(edit draft: Draft, goal: Goal, given: [Cut], take cuts: List<Cut>) -> List<Cut> {
   claim are_within(result, old cuts)
 
