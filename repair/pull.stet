@@ -40,7 +40,7 @@ fn Pull.reach(self, draft: Draft, amount: Int) -> (Int, List<Follower>) {
   distance = (poses[@pose.index - @end.outward].position - poses[@pose.index].position).abs()
   var length = min(amount, distance), followers = List<Follower>(), pose = @pose, slack = 0
   while slack < length {
-    length = min(length, slack + leeway(draft, pose, @direction(poses)))
+    length = min(length, slack + room_to_shift(draft, pose, @direction(poses)))
     followers.push(Follower { pose, slack })
     next = PoseId { ..pose, index: pose.index + @end.outward }
     if not draft.trial.has_pose(next) { break }
@@ -62,7 +62,8 @@ pub fn Pull.room_before(self, draft: Draft, edge: Edge) -> Int {
   @reach(draft, max(0, edge.distance_from(draft.trial.pose(@pose).position))).0
 }
 
-fn leeway(draft: Draft, id: PoseId, direction: Int) -> Int {
+// Returns how far a pose's allowance and its joint's range let it shift in one direction.
+fn room_to_shift(draft: Draft, id: PoseId, direction: Int) -> Int {
   joint = draft.figure.joints[id.joint]
   drawn = draft.drawn.pose(id)
   position = draft.trial.pose(id).position
@@ -91,14 +92,14 @@ pub fn pulls_for(draft: Draft, goal: Goal) -> List<Pull> {
   show = draft.accepted
   pulls = match goal {
     :in_range(id) => pulls_on_hold(show.tracks[id.joint], id)
-    :slow_enough(end) => pulls_on_movement(end)
+    :slow_enough(end) => pulls_on_both_ends(end)
     :apart(index, frames) => draft.figure.forbidden[index].zones.flat_map(
       zone => pulls_on_position(show.tracks[zone.joint], zone.joint, frames)
     )
     :enough_air(frames) => {
       // The movements that drained the tank are among a shortage's causes.
       drain = Frames { ..frames, first: draft.ledger.start_of_drain(draft.figure, frames.first) }
-      air_joints(draft).flat_map(joint => pulls_on_movements(show.tracks[joint], joint, drain))
+      air_joints(draft).flat_map(joint => pulls_during(show.tracks[joint], joint, drain))
     }
   }
 
@@ -110,12 +111,13 @@ fn air_joints(draft: Draft) -> List<Int> {
   List.filled_by(joints.size, joint => joint).filter(joint => joints[joint].air_per_unit > 0)
 }
 
-fn pulls_on_movement(end: PoseId) -> List<Pull> {
+// Returns the two pulls on the movement that ends at a pose.
+fn pulls_on_both_ends(end: PoseId) -> List<Pull> {
   [Pull { pose: end, end: :finish }, Pull { pose: end.previous(), end: :start }]
 }
 
 // Returns the pulls on a joint's movements that are under way in any of the frames.
-fn pulls_on_movements(poses: [Pose], joint: Int, frames: Frames) -> List<Pull> {
+fn pulls_during(poses: [Pose], joint: Int, frames: Frames) -> List<Pull> {
   claim every pull in result { pull.pose.joint == joint }
 
   var pulls = List<Pull>()
@@ -124,7 +126,7 @@ fn pulls_on_movements(poses: [Pose], joint: Int, frames: Frames) -> List<Pull> {
     poses.size,
   ) {
     if movement_to(poses, index).distance() > 0 {
-      pulls += pulls_on_movement(PoseId { joint, index })
+      pulls += pulls_on_both_ends(PoseId { joint, index })
     }
   }
 
@@ -149,5 +151,5 @@ fn pulls_on_hold(poses: [Pose], id: PoseId) -> List<Pull> {
 // Returns the pulls that change where a joint is during the frames, even if it's standing still.
 pub fn pulls_on_position(poses: [Pose], joint: Int, frames: Frames) -> List<Pull> {
   nearest = PoseId { joint, index: min(next_pose(poses, frames.first), poses.size - 1) }
-  pulls_on_movements(poses, joint, frames) + pulls_on_hold(poses, nearest)
+  pulls_during(poses, joint, frames) + pulls_on_hold(poses, nearest)
 }
