@@ -1,5 +1,7 @@
 // The ways in which a movement can be made smaller.
 
+part proofs/pull
+
 import /core/frames { Frames }
 import /core/show { Pose, PoseId }
 import /core/track { movement_to, next_pose }
@@ -89,26 +91,39 @@ pub fn Pull.apply(self, edit draft: Draft, amount: Int) {
 pub fn pulls_for(draft: Draft, goal: Goal) -> List<Pull> {
   claim every pull in result { may_give_way(draft.figure, goal, pull.pose.joint) }
 
+  // Sharing a shortage relies on a joint's pulls being together, and a movement's too.
+  claim if goal is :enough_air(_) { are_in_track_order(result) }
+
   show = draft.accepted
-  pulls = match goal {
+  match goal {
     :in_range(id) => pulls_on_hold(show.tracks[id.joint], id)
     :slow_enough(end) => pulls_on_both_ends(end)
-    :apart(index, frames) => draft.figure.forbidden[index].zones.flat_map(
-      zone => pulls_on_position(show.tracks[zone.joint], zone.joint, frames)
-    )
-    :enough_air(frames) => {
-      // The movements that drained the tank are among a shortage's causes.
-      drain = Frames { ..frames, first: draft.ledger.start_of_drain(draft.figure, frames.first) }
-      air_joints(draft).flat_map(joint => pulls_during(show.tracks[joint], joint, drain))
+    :apart(index, frames) => {
+      pulls = draft.figure.forbidden[index].zones.flat_map(
+        zone => pulls_on_position(show.tracks[zone.joint], zone.joint, frames)
+      )
+      Set.of(pulls).into_list()
+    }
+    :enough_air(frames) => pulls_for_air(draft, frames)
+  }
+}
+
+// The movements that drained the tank are among a shortage's causes.
+fn pulls_for_air(draft: Draft, frames: Frames) -> List<Pull> {
+  drain = Frames { ..frames, first: draft.ledger.start_of_drain(draft.figure, frames.first) }
+  var pulls = List<Pull>()
+  for index, joint in draft.figure.joints {
+    invariant are_in_track_order(pulls)
+    invariant every pull in pulls {
+      0 <= pull.pose.joint < index and draft.figure.joints[pull.pose.joint].air_per_unit > 0
+    }
+
+    if joint.air_per_unit > 0 {
+      pulls += pulls_during(draft.accepted.tracks[index], index, drain)
     }
   }
 
-  Set.of(pulls).into_list()
-}
-
-fn air_joints(draft: Draft) -> List<Int> {
-  joints = draft.figure.joints
-  List.filled_by(joints.size, joint => joint).filter(joint => joints[joint].air_per_unit > 0)
+  pulls
 }
 
 // Returns the two pulls on the movement that ends at a pose.
@@ -119,12 +134,14 @@ fn pulls_on_both_ends(end: PoseId) -> List<Pull> {
 // Returns the pulls on a joint's movements that are under way in any of the frames.
 fn pulls_during(poses: [Pose], joint: Int, frames: Frames) -> List<Pull> {
   claim every pull in result { pull.pose.joint == joint }
+  claim are_in_track_order(result)
 
   var pulls = List<Pull>()
-  for index in max(1, next_pose(poses, frames.first))..min(
-    next_pose(poses, frames.last) + 1,
-    poses.size,
-  ) {
+  (first, last) = (next_pose(poses, frames.first), next_pose(poses, frames.last))
+  for index in max(1, first)..min(last + 1, poses.size) {
+    invariant are_in_track_order(pulls)
+    invariant every pull in pulls { pull.pose.joint == joint and movement_index(pull) < index }
+
     if movement_to(poses, index).distance() > 0 {
       pulls += pulls_on_both_ends(PoseId { joint, index })
     }

@@ -13,7 +13,7 @@ import ./draft { Draft }
 import ./edge { Edge, edges_of }
 import ./forbidden { forbidden_obstacle }
 import ./goal { Goal }
-import ./pull { Pull, pulls_for, pulls_on_position }
+import ./pull { End, Pull, pulls_for, pulls_on_position }
 import ./timing { Outcome, find_timing, is_solved }
 
 // Tries cuts for one goal, and remembers whether a search for their timing was cut short.

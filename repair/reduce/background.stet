@@ -20,10 +20,9 @@ fn Reducer.put_background_first(edit self, edit draft: Draft, deepest: [Cut]) ->
   alike = @share_shortage(edit draft, deepest)
   shared = @offer(edit draft, alike)
 
-  // A joint's movements can share one allowance, and its latest is the likeliest to help. Which end
-  // of a movement goes first decides where the joint is left, and so which zones it's in.
-  start_first = background.reversed()
-  finish_first = with_finishes_first(start_first)
+  // Which end of a movement goes first decides where the joint is left, and so which zones it's in.
+  (start_first, finish_first) =
+    (latest_first(background, :start), latest_first(background, :finish))
   var best = @ask_others(edit draft, start_first, others, shared)
   if finish_first != start_first and not draft.figure.forbidden.is_empty() {
     best = cheaper(best, @ask_others(edit draft, finish_first, others, shared))
@@ -48,17 +47,15 @@ fn on_others(cuts: [Cut], figure: Figure) -> List<Cut> {
   cuts.filter(cut => not cut.is_on_background(figure))
 }
 
-fn with_finishes_first(take cuts: List<Cut>) -> List<Cut> {
-  claim are_within(result, old cuts)
+// A joint's movements can share one allowance, and its latest is the likeliest to help. So this
+// goes backward through the joints and their movements, with one end of each movement before the
+// other.
+fn latest_first(cuts: [Cut], first_end: End) -> List<Cut> {
+  claim are_within(result, cuts)
 
-  for index in 1..cuts.size {
-    if cuts[index].pull.end is :finish
-        and cuts[index].pull.movement() == cuts[index - 1].pull.movement() {
-      cuts.swap(index - 1, index)
-    }
-  }
-
-  cuts
+  cuts.sorted_by(
+    cut => (-cut.pull.pose.joint, -cut.pull.movement().index, cut.pull.end != first_end)
+  )
 }
 
 // Cuts that clear the shortage, and what they mean for the unmarked joints.

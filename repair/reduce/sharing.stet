@@ -1,4 +1,8 @@
 // Shares a shortage of air among movements, by what each can really lose.
+//
+// All of this needs a joint's cuts to be next to one another, and a movement's two cuts as well.
+// `pulls_for` claims that order. The background joints' cuts may be put in another by
+// `latest_first`, which keeps them together too.
 
 part of reduce
 
