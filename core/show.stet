@@ -2,6 +2,7 @@
 // numbers, in units that the caller chooses.
 
 import ./frames { Frames }
+import ./track { Movement }
 
 // One axis of the figure, and its physical limits.
 pub data Joint {
@@ -61,6 +62,11 @@ pub fn PoseId.next(self) -> PoseId { PoseId { ..self, index: @index + 1 } }
 
 pub fn Show.has_pose(self, id: PoseId) -> Bool { 0 <= id.index < @tracks[id.joint].size }
 pub fn Show.pose(self, id: PoseId) -> Pose { @tracks[id.joint][id.index] }
+
+// Returns the movement that ends at a pose.
+pub fn Show.movement_to(self, end: PoseId) -> Movement {
+  track.movement_to(@tracks[end.joint], end.index)
+}
 
 // Returns the frames at which a repair may put a pose that was drawn like this.
 pub fn Pose.permitted_frames(self) -> Frames {

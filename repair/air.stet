@@ -193,7 +193,7 @@ fn air_at_slowest(draft: Draft, end: PoseId) -> Int {
   claim result == slowest_air(draft, end.joint, end.index)
 
   slowest = Movement {
-    ..movement_to(draft.trial.tracks[end.joint], end.index),
+    ..draft.trial.movement_to(end),
     start_frame: draft.window(end.previous()).first,
     end_frame: draft.window(end).last,
   }

@@ -5,16 +5,15 @@ part proofs/drain
 
 import /core/frames { Frames }
 import /core/meaning {
-  air_over, have_same_positions, heading, is_ordered, is_pose_of, is_well_formed, pose_of, rate,
-  rate_in_movement,
+  air_over, heading, is_pose_of, is_well_formed, pose_of, rate, rate_in_movement,
 }
 import /core/show { Figure, PoseId, Show }
 import /core/tank { level_after, shortfall_from }
-import /core/track { movement_to, next_pose }
+import /core/track { next_pose }
 import ./air { air_drawn }
 import ./draft { Draft, widest_window }
 import ./goal { Goal }
-import ./leeway { Leeway, air_in, flow_of, frames_in, overlap_of }
+import ./leeway { Leeway, air_in, frames_in }
 import ./obstacle { DeadEnd, Obstacle, Split, move_to_or_after, move_to_or_before }
 import ./remedy { Problem, is_remedy }
 import ./speed { allowed_speed, distance_to, frames_needed, remedy_keeps_speed, speed_limit }
@@ -284,7 +283,7 @@ fn leeway_of(draft: Draft, goal: Goal, end: PoseId) -> Leeway {
     and result.ends == draft.open_frames(end)
   claim if draft.is_only_retimed() { is_leeway_for(result, draft, goal, end) }
 
-  distance = movement_to(draft.trial.tracks[end.joint], end.index).distance()
+  distance = draft.trial.movement_to(end).distance()
   Leeway {
     air: distance * draft.figure.joints[end.joint].air_per_unit,
     starts: draft.window(end.previous()),
@@ -302,7 +301,7 @@ fn relieve(draft: Draft, goal: Goal, frames: Frames) -> Relief {
 
   var relief = Relief {}, most = 0
   for end in movements_in(draft, frames) {
-    movement = movement_to(draft.trial.tracks[end.joint], end.index)
+    movement = draft.trial.movement_to(end)
     drawn = movement.air(draft.figure.joints[end.joint])
       * frames_in(movement.start_frame, movement.duration(), frames)
     cheapest = leeway_of(draft, goal, end).cheapest(frames)

@@ -8,7 +8,7 @@ import /core/meaning {
   breaks, have_same_positions, heading, is_occupied, is_ordered, is_pose_of, pose_of, position,
 }
 import /core/show { Pose, PoseId, Show, Zone }
-import /core/track { Movement, movement_at, movement_to, next_pose }
+import /core/track { Movement, movement_at, next_pose }
 import ./draft { Draft }
 import ./goal { Goal }
 import ./obstacle {
@@ -145,7 +145,7 @@ fn always_occupies(draft: Draft, zone: Zone, end: PoseId, frame: Int) -> Bool {
   (starts, ends) = (draft.window(end.previous()), draft.window(end))
   if not starts.last < frame <= ends.first { return false }
 
-  movement = movement_to(draft.trial.tracks[end.joint], end.index)
+  movement = draft.trial.movement_to(end)
   earliest = Movement { ..movement, start_frame: starts.first, end_frame: ends.first }
   latest = Movement { ..movement, start_frame: starts.last, end_frame: ends.last }
   [earliest, latest].all(timing => timing.occupies(zone, frame))

@@ -9,7 +9,7 @@ import /core/meaning {
   is_valid_input, is_well_formed, passes,
 }
 import /core/show { Figure, Joint, Pose, PoseId, Show }
-import /core/track { movement_at, movement_to, next_pose }
+import /core/track { movement_at, next_pose }
 import ./air { air_drawn }
 import ./audit { is_permitted_show }
 import ./draft { Draft }
@@ -151,8 +151,7 @@ pub fn Goal.is_met_by_trial(self, draft: Draft) -> Bool {
 fn Goal.scope(self, show: Show) -> (Limit, Frames) {
   match self {
     :in_range(id) => (Limit.range(id.joint), Frames.only(show.pose(id).frame))
-    :slow_enough(id) =>
-      (Limit.speed(id.joint), movement_to(show.tracks[id.joint], id.index).frames())
+    :slow_enough(id) => (Limit.speed(id.joint), show.movement_to(id).frames())
     :apart(index, target) => (Limit.forbidden(index), target)
     :enough_air(target) => (Limit.air, target)
   }

@@ -4,7 +4,7 @@ import /core/frames { Frames }
 import /core/limits { Violation }
 import /core/meaning { is_well_formed }
 import /core/show { Figure, PoseId, Show }
-import /core/track { Movement, movement_to }
+import /core/track { Movement }
 import ./air { air_drawn }
 import ./audit { is_permitted_show }
 import ./draft { Draft }
@@ -108,6 +108,6 @@ fn effect_on(draft: Draft, end: PoseId) -> Effect? {
 fn load_of(figure: Figure, show: Show, end: PoseId) -> Load {
   claim is_load_of(result, figure, show, end)
 
-  movement = movement_to(show.tracks[end.joint], end.index)
+  movement = show.movement_to(end)
   Load { movement, speed: movement.speed(), air: movement.air(figure.joints[end.joint]) }
 }

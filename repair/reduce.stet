@@ -8,7 +8,6 @@ part reduce/sharing, reduce/trimming, reduce/zones
 import /core/frames { Frames }
 import /core/meaning { is_pose_of, pose_of }
 import /core/show { Figure, PoseId, Show }
-import /core/track { movement_to }
 import ./draft { Draft }
 import ./edge { Edge, edges_of }
 import ./forbidden { forbidden_obstacle }

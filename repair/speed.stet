@@ -4,7 +4,6 @@ part proofs/speed
 
 import /core/meaning { is_ordered, is_pose_of, is_well_formed, pose_of, rate_in_movement }
 import /core/show { PoseId, Show }
-import /core/track { movement_to }
 import ./draft { Draft }
 import ./goal { Goal }
 import ./obstacle { DeadEnd, Obstacle, move_earlier, move_later, move_to_or_before }
@@ -32,7 +31,7 @@ fn obstacle_at(draft: Draft, goal: Goal, end: PoseId) -> Obstacle? {
   claim if draft.is_only_retimed() and result is some(obstacle) { obstacle.is_right(draft, goal) }
   claim if result is none { has_time(draft.trial, end) }
 
-  movement = movement_to(draft.trial.tracks[end.joint], end.index)
+  movement = draft.trial.movement_to(end)
   needed = frames_needed(movement.distance(), allowed_speed(draft, goal, end)) else {
     proof {
       if draft.is_only_retimed() { too_little_time(draft, goal, end, DeadEnd {}, 1) }
@@ -69,7 +68,7 @@ pub fn allowed_speed(draft: Draft, goal: Goal, end: PoseId) -> Int {
 
   max_speed = draft.figure.joints[end.joint].max_speed
   if goal == :slow_enough(end) { return max_speed }
-  speed = movement_to(draft.accepted.tracks[end.joint], end.index).speed()
+  speed = draft.accepted.movement_to(end).speed()
   proof rate_in_movement(
     draft.accepted.tracks[end.joint],
     end.index,

@@ -15,9 +15,7 @@ fn adjustable(cuts: [Cut]) -> List<Cut> { cuts.filter(cut => not cut.is_fixed) }
 // joints does, so an `Offer` measures the movements themselves.
 fn total_length(cuts: [Cut]) -> Int { cuts.sum(cut => cut.amount) }
 
-fn size_of(show: Show, movement: PoseId) -> Int {
-  movement_to(show.tracks[movement.joint], movement.index).distance()
-}
+fn size_of(show: Show, movement: PoseId) -> Int { show.movement_to(movement).distance() }
 
 fn scaled(cuts: [Cut], part: Int, whole: Int) -> List<Cut> {
   cuts.map(cut => {
