@@ -118,15 +118,14 @@ fn find_overloads(draft: Draft, goal: Goal) -> List<Overload> {
     overload.allowed == air_limit(draft.problem(goal), overload.frame)
   }
 
-  target: Frames? = if goal is :enough_air(frames) { frames } else { none }
-  examined = draft.affected_frames(target, _ => true) else return []
+  examined = draft.affected_frames(goal.frames_to_clear(:air), _ => true) else return []
   (capacity, tank_size) = (draft.figure.air_capacity, draft.figure.tank_size)
   before = air_drawn(draft.figure, draft.accepted, examined)
 
   var overloads = List<Overload>()
   for offset, air in air_drawn(draft.figure, draft.trial, examined) {
     frame = examined.first + offset
-    allowed = if target?.has(frame) == true { capacity } else { max(capacity, before[offset]) }
+    allowed = if goal.needs_clear(:air, frame) { capacity } else { max(capacity, before[offset]) }
     if air - allowed > tank_size {
       overloads.push(Overload { frame, allowed: allowed + tank_size })
     }

@@ -52,8 +52,7 @@ pub fn find_drain(draft: Draft, goal: Goal) -> Drain? {
 
   (figure, ledger) = (draft.figure, draft.ledger)
   if figure.tank_size == 0 { return none }
-  target: Frames? = if goal is :enough_air(frames) { frames } else { none }
-  examined = try draft.affected_frames(target, _ => true)
+  examined = try draft.affected_frames(goal.frames_to_clear(:air), _ => true)
   changed = air_drawn(figure, draft.trial, examined)
 
   var worst: Drain? = none, first = examined.first, excess = i128(0)
@@ -84,7 +83,7 @@ pub fn find_drain(draft: Draft, goal: Goal) -> Drain? {
 fn allowed_shortfall(draft: Draft, goal: Goal, frame: Int) -> Int {
   claim if draft.figure.tank_size > 0 { result == shortfall_limit(draft.problem(goal), frame) }
 
-  if goal is :enough_air(frames) and frames.has(frame) { return 0 }
+  if goal.needs_clear(:air, frame) { return 0 }
   draft.ledger.shortfall(draft.figure, frame)
 }
 

@@ -59,16 +59,16 @@ fn offending_frames(draft: Draft, goal: Goal, index: Int) -> List<Int> {
   }
 
   combination = draft.figure.forbidden[index]
-  target: Frames? = if goal is :apart(wanted, frames) and wanted == index { frames } else { none }
   examined = draft.affected_frames(
-    target,
+    goal.frames_to_clear(:forbidden(index)),
     joint => combination.zones.any(zone => zone.joint == joint),
   ) else return []
 
   var offending = List<Int>()
   for frame in examined.first..=examined.last {
     if not occurs(combination, draft.trial, frame) { continue }
-    if target?.has(frame) == true or not occurs(combination, draft.accepted, frame) {
+    if goal.needs_clear(:forbidden(index), frame)
+        or not occurs(combination, draft.accepted, frame) {
       offending.push(frame)
     }
   }

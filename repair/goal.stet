@@ -157,6 +157,20 @@ fn Goal.scope(self, show: Show) -> (Limit, Frames) {
   }
 }
 
+// Returns the frames in which the goal needs the air to be enough, or a combination not to occur.
+// In any other frame, that limit may stay as broken as it is.
+pub fn Goal.frames_to_clear(self, limit: Limit) -> Frames? {
+  match self {
+    :in_range(_) | :slow_enough(_) => none
+    :apart(index, frames) => if limit == :forbidden(index) { frames } else { none }
+    :enough_air(frames) => if limit is :air { frames } else { none }
+  }
+}
+
+pub fn Goal.needs_clear(self, limit: Limit, frame: Int) -> Bool {
+  @frames_to_clear(limit) is some(frames) and frames.has(frame)
+}
+
 // A proposal can clear the middle of another goal's frames. What's left on each side is then a goal
 // of its own, or a movement could be reduced on one side because timing fails on the other.
 pub fn Goal.narrowed_to(self, violation: Violation) -> Goal {

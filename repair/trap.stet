@@ -113,7 +113,7 @@ fn must_all_be_clear(draft: Draft, goal: Goal, index: Int, zone: Zone, frames: F
       for frame in first..last + 1 {
         invariant every each in first..frame { must_be_clear(draft.problem(goal), index, each) }
 
-        if goal is :apart(wanted, target) and wanted == index and target.has(frame) { continue }
+        if goal.needs_clear(:forbidden(index), frame) { continue }
         if occurs(draft.figure.forbidden[index], draft.accepted, frame) { return false }
       }
     } else {
