@@ -14,6 +14,9 @@ pub fn Frames.joined(self, other: Frames) -> Frames {
   Frames { first: min(@first, other.first), last: max(@last, other.last) }
 }
 
+// This is like `joined`, for frames that may be absent.
+pub fn Frames.including(self, other: Frames?) -> Frames { @joined(other else self) }
+
 pub fn Frames.overlap(self, other: Frames) -> Frames {
   Frames { first: max(@first, other.first), last: min(@last, other.last) }
 }

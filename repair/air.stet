@@ -118,7 +118,7 @@ fn find_overloads(draft: Draft, goal: Goal) -> List<Overload> {
     overload.allowed == air_limit(draft.problem(goal), overload.frame)
   }
 
-  examined = draft.affected_frames(goal.frames_to_clear(:air), _ => true) else return []
+  examined = goal.frames_to_examine(:air, draft.affected_frames()) else return []
   (capacity, tank_size) = (draft.figure.air_capacity, draft.figure.tank_size)
   before = air_drawn(draft.figure, draft.accepted, examined)
 

@@ -145,8 +145,7 @@ pub fn Draft.accept_trial(edit self) {
     panic("a proposal has an edit that isn't permitted")
   }
 
-  if @figure.tank_size > 0 {
-    affected = @affected_frames(none, _ => true) else panic("a proposal changes something")
+  if @figure.tank_size > 0 and @affected_frames() is some(affected) {
     proof unaffected_frames_draw_alike(self, affected)
     @ledger.update(@figure, proof_only(@accepted), @trial, affected)
   }
@@ -179,7 +178,7 @@ pub fn Draft.discard_trial(edit self) {
 // Returns what the tank holds at the end of a frame of the trial.
 pub fn Draft.trial_level(self, frame: Int) -> Int {
   if @figure.tank_size == 0 { return 0 }
-  first = @affected_frames(Frames.only(frame + 1), _ => true)?.first else panic("there's a target")
+  first = Frames.only(frame + 1).including(@affected_frames()).first
   var level = @ledger.level(@figure, first - 1)
   for air in air_drawn(@figure, @trial, Frames { first, last: frame }) {
     level = level_after(@figure, level, air)
@@ -227,22 +226,28 @@ pub spec fn Draft.changes_only_in(self, frames: Frames?, joint: Int) -> Bool {
   }
 }
 
-// Returns a run of frames that covers `target`, and every frame in which one of the chosen joints
-// behaves differently in the trial.
-pub fn Draft.affected_frames(self, target: Frames?, is_chosen: fn(Int) -> Bool) -> Frames? {
+// Returns a run of frames that covers every frame in which a joint behaves differently in the
+// trial, or none if the trial changes nothing.
+pub fn Draft.affected_frames(self) -> Frames? {
+  claim every joint in 0..@accepted.tracks.size { @changes_only_in(result, joint) }
+
+  @frames_affected_on(_ => true)
+}
+
+// This is like `affected_frames`, but for the chosen joints alone.
+pub fn Draft.frames_affected_on(self, is_chosen: fn(Int) -> Bool) -> Frames? {
   claim every joint in 0..@accepted.tracks.size {
     if is_chosen(joint) { @changes_only_in(result, joint) }
   }
 
-  var affected = target
+  var affected: Frames? = none
   for id in @changed {
     invariant every each in @changed {
       _rest.has(each) or not is_chosen(each.joint) or covers_change(affected, self, each)
     }
 
     if not is_chosen(id.joint) { continue }
-    around = @frames_affected_by(id)
-    affected = around.joined(affected else around)
+    affected = @frames_affected_by(id).including(affected)
   }
 
   prove every joint in 0..@accepted.tracks.size {

@@ -52,7 +52,7 @@ pub fn find_drain(draft: Draft, goal: Goal) -> Drain? {
 
   (figure, ledger) = (draft.figure, draft.ledger)
   if figure.tank_size == 0 { return none }
-  examined = try draft.affected_frames(goal.frames_to_clear(:air), _ => true)
+  examined = try goal.frames_to_examine(:air, draft.affected_frames())
   changed = air_drawn(figure, draft.trial, examined)
 
   var worst: Drain? = none, first = examined.first, excess = i128(0)

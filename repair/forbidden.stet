@@ -59,10 +59,8 @@ fn offending_frames(draft: Draft, goal: Goal, index: Int) -> List<Int> {
   }
 
   combination = draft.figure.forbidden[index]
-  examined = draft.affected_frames(
-    goal.frames_to_clear(:forbidden(index)),
-    joint => combination.zones.any(zone => zone.joint == joint),
-  ) else return []
+  affected = draft.frames_affected_on(joint => combination.zones.any(zone => zone.joint == joint))
+  examined = goal.frames_to_examine(:forbidden(index), affected) else return []
 
   var offending = List<Int>()
   for frame in examined.first..=examined.last {

@@ -159,7 +159,7 @@ fn Goal.scope(self, show: Show) -> (Limit, Frames) {
 
 // Returns the frames in which the goal needs the air to be enough, or a combination not to occur.
 // In any other frame, that limit may stay as broken as it is.
-pub fn Goal.frames_to_clear(self, limit: Limit) -> Frames? {
+fn Goal.frames_to_clear(self, limit: Limit) -> Frames? {
   match self {
     :in_range(_) | :slow_enough(_) => none
     :apart(index, frames) => if limit == :forbidden(index) { frames } else { none }
@@ -169,6 +169,12 @@ pub fn Goal.frames_to_clear(self, limit: Limit) -> Frames? {
 
 pub fn Goal.needs_clear(self, limit: Limit, frame: Int) -> Bool {
   @frames_to_clear(limit) is some(frames) and frames.has(frame)
+}
+
+// Returns the frames in which a trial has to be tested against that limit, given those in which its
+// changes could break it.
+pub fn Goal.frames_to_examine(self, limit: Limit, affected: Frames?) -> Frames? {
+  if @frames_to_clear(limit) is some(frames) { frames.including(affected) } else { affected }
 }
 
 // A proposal can clear the middle of another goal's frames. What's left on each side is then a goal

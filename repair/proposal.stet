@@ -45,8 +45,7 @@ pub fn describe_trial(draft: Draft, clears: Violation) -> Proposal {
 
   edits = draft.changed_poses().map(id => edit_of(draft, id))
   proof edits_add_up(draft.accepted, draft.trial, edits)
-  affected =
-    draft.affected_frames(none, _ => true) else panic("a violation was cleared by a change")
+  affected = draft.affected_frames() else panic("a violation was cleared by a change")
   Proposal {
     clears,
     edits,

@@ -40,7 +40,7 @@ fn Reducer.find_overrun(
   approached = edges.filter(edge => edge.is_approached(draft))
   passed = approached.filter(edge => edge.is_passed(draft))
   if passed.is_empty() { return none }
-  dragged = draft.affected_frames(frames, _ => true) else panic("there's a target")
+  dragged = frames.including(draft.affected_frames())
   Overrun { approached, passed, dragged, length: total_length(needed) }
 }
 
