@@ -1,10 +1,11 @@
 // Examines every frame of a show against every limit of a figure.
 
+import ./air { air_at }
 import ./meaning {
   are_occupied, breaks, has_limit, is_exact_report, is_ordered, is_well_formed, reports,
 }
 import ./show { Combination, Figure, Joint, Show }
-import ./tank { air_at, level_after, shortfall_from }
+import ./tank { level_after, shortfall_from }
 import ./track { movement_at, occupies, position_at }
 
 // One of a figure's limits. `range` and `speed` hold a joint's index, and `forbidden` holds a

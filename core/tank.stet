@@ -3,25 +3,9 @@
 
 part proofs/tank
 
-import ./meaning { are_levels_of, is_large_enough, is_valid_input, is_well_formed }
+import ./air { air_at }
+import ./meaning { are_levels_of, is_large_enough, is_valid_input }
 import ./show { Figure, Show }
-import ./track { movement_at }
-
-// Returns the air that all the joints draw in a frame.
-pub fn air_at(figure: Figure, show: Show, frame: Int) -> Int {
-  claim if is_well_formed(figure, show) {
-    result == meaning.air(figure, show, frame, show.tracks.size)
-  }
-
-  var total = 0
-  for joint, poses in show.tracks {
-    invariant if is_well_formed(figure, show) { total == meaning.air(figure, show, frame, joint) }
-
-    if movement_at(poses, frame) is some(movement) { total += movement.air(figure.joints[joint]) }
-  }
-
-  total
-}
 
 // Returns how short a frame is, if it starts with the tank at `level` and draws `air`.
 pub fn shortfall_from(figure: Figure, level: Int, air: Int) -> Int {

@@ -3,6 +3,7 @@
 
 part proofs/draft
 
+import /core/air { air_drawn }
 import /core/frames { Frames }
 import /core/meaning {
   behaves_alike, have_same_allowances, have_same_positions, have_same_shape, is_pose_of,
@@ -11,7 +12,6 @@ import /core/meaning {
 import /core/show { Figure, Pose, PoseId, Show }
 import /core/tank { level_after }
 import /core/track { movement_to }
-import ./air { air_drawn }
 import ./audit { change_passes_audit, is_permitted_show }
 import ./goal { Goal }
 import ./ledger { Ledger, draws_alike_outside }

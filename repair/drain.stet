@@ -3,6 +3,7 @@
 
 part proofs/drain
 
+import /core/air { air_drawn }
 import /core/frames { Frames }
 import /core/meaning {
   air_over, heading, is_pose_of, is_well_formed, pose_of, rate, rate_in_movement,
@@ -10,7 +11,6 @@ import /core/meaning {
 import /core/show { Figure, PoseId, Show }
 import /core/tank { level_after, shortfall_from }
 import /core/track { next_pose }
-import ./air { air_drawn }
 import ./draft { Draft, widest_window }
 import ./goal { Goal }
 import ./leeway { Leeway, air_in, frames_in }

@@ -2,6 +2,7 @@
 
 part proofs/goal
 
+import /core/air { air_drawn }
 import /core/frames { Frames }
 import /core/limits { Limit, Violation, violations_of }
 import /core/meaning {
@@ -10,7 +11,6 @@ import /core/meaning {
 }
 import /core/show { Figure, Joint, Pose, PoseId, Show }
 import /core/track { movement_at, next_pose }
-import ./air { air_drawn }
 import ./audit { is_permitted_show }
 import ./draft { Draft }
 import ./promises { has_one_cause }

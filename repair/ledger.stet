@@ -4,11 +4,11 @@
 
 part proofs/ledger
 
+import /core/air { air_drawn }
 import /core/frames { Frames }
 import /core/meaning { is_well_formed }
 import /core/show { Figure, Show }
 import /core/tank { level_after, shortfall_from }
-import ./air { air_drawn }
 
 // Both lists are empty for a figure that has no tank.
 pub type Ledger { air: List<Int> = [], levels: List<Int> = [] }

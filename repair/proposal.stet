@@ -1,11 +1,11 @@
 // Describes a set of edits, and their effects, for the animator.
 
+import /core/air { air_drawn }
 import /core/frames { Frames }
 import /core/limits { Violation }
 import /core/meaning { is_well_formed }
 import /core/show { Figure, PoseId, Show }
 import /core/track { Movement }
-import ./air { air_drawn }
 import ./audit { is_permitted_show }
 import ./draft { Draft }
 import ./promises {

@@ -10,12 +10,12 @@ import /core/frames { Frames }
 import /core/limits { overshoot }
 import /core/meaning { have_same_positions, is_pose_of, pose_of }
 import /core/show { PoseId, Show }
-import ./air { air_obstacle }
 import ./draft { Draft, widest_window }
 import ./drain { drain_obstacle, find_drain }
 import ./forbidden { forbidden_obstacle }
 import ./goal { Goal }
 import ./obstacle { DeadEnd, Obstacle, Split }
+import ./overload { overload_obstacle }
 import ./remedy { Problem, has_no_remedy }
 import ./speed { speed_obstacle }
 
@@ -84,7 +84,9 @@ fn nearby_obstacle(draft: Draft, goal: Goal) -> Obstacle? {
   }
 
   // Speed comes first, because the other tests need the poses to be in order.
-  speed_obstacle(draft, goal) else forbidden_obstacle(draft, goal) else air_obstacle(draft, goal)
+  speed_obstacle(draft, goal)
+    else forbidden_obstacle(draft, goal)
+    else overload_obstacle(draft, goal)
 }
 
 // Undoes choices until one has a half that may avoid the dead end. Returns false if none has.
