@@ -13,6 +13,16 @@ compile() {
 compile tests
 dist/tests
 
+# Prints README.md's first block in one language.
+readme_block() {
+  sed -n "/^\`\`\`$1\$/,\$p" README.md | sed '1d; /^```$/,$d'
+}
+
+# The example is as README.md shows it, and the commands there build it and print what it says.
+readme_block cpp | diff - hosts/cpp/example.cpp
+readme_block sh | sh -e > dist/example.txt
+readme_block text | diff - dist/example.txt
+
 compile pirate
 dist/pirate > dist/pirate.txt
 diff hosts/cpp/pirate.txt dist/pirate.txt
