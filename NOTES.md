@@ -12,7 +12,7 @@ No question about the spec is open. README.md explains the terms.
 7. A joint that draws no air is never reduced for a shortage of air.
 8. In sharing a shortage, no movement counts for more than it can really lose.
 9. Where bringing a joint's poses to just outside a zone is permitted and clears a collision, its proposal takes none of them farther.
-10. Background marks only decide who gives way for air, and never to the unmarked joints' cost. For any one part of a shortage, those joints are reduced only if no reduction of the background joints alone was found to be enough, and they lose no more, in all, than if none were marked. The marks never change what the check reports, the tank's levels or the smallest tank. With every joint marked, every answer is the same as with none, and no slower.
+10. Background marks only decide who gives way for air. For any one part of a shortage, the unmarked joints are reduced only if no reduction of the background joints alone was found to be enough, and they lose no more, in all, than if none were marked. The marks never change what the check reports, the tank's levels or the smallest tank. With every joint marked, every answer is the same as with none, and no slower.
 
 ## Other rules
 - A movement is under way from the frame after one pose up to the frame of the next. Positions between poses are rounded toward where the movement started. A joint stands at its first pose until that pose's frame, stays at its last, and draws no air while it's still.

@@ -171,7 +171,7 @@ pub fn Goal.needs_clear(self, limit: Limit, frame: Int) -> Bool {
   @frames_to_clear(limit) is some(frames) and frames.has(frame)
 }
 
-// Returns the frames in which a trial has to be tested against that limit, given those in which its
+// Returns the frames in which a trial has to be tested against a limit, given those in which its
 // changes could break it.
 pub fn Goal.frames_to_examine(self, limit: Limit, affected: Frames?) -> Frames? {
   if @frames_to_clear(limit) is some(frames) { frames.including(affected) } else { affected }
