@@ -62,11 +62,11 @@ fn offending_frames(draft: Draft, goal: Goal, index: Int) -> List<Int> {
   affected = draft.frames_affected_on(joint => combination.zones.any(zone => zone.joint == joint))
   examined = goal.frames_to_examine(:forbidden(index), affected) else return []
 
+  target = goal.frames_to_clear(:forbidden(index))
   var offending = List<Int>()
   for frame in examined.first..=examined.last {
     if not occurs(combination, draft.trial, frame) { continue }
-    if goal.needs_clear(:forbidden(index), frame)
-        or not occurs(combination, draft.accepted, frame) {
+    if target?.has(frame) == true or not occurs(combination, draft.accepted, frame) {
       offending.push(frame)
     }
   }

@@ -159,14 +159,19 @@ fn Goal.scope(self, show: Show) -> (Limit, Frames) {
 
 // Returns the frames in which the goal needs the air to be enough, or a combination not to occur.
 // In any other frame, that limit may stay as broken as it is.
-fn Goal.frames_to_clear(self, limit: Limit) -> Frames? {
-  match self {
-    :in_range(_) | :slow_enough(_) => none
-    :apart(index, frames) => if limit == :forbidden(index) { frames } else { none }
-    :enough_air(frames) => if limit is :air { frames } else { none }
+pub fn Goal.frames_to_clear(self, limit: Limit) -> Frames? {
+  match limit {
+    :range(_) | :speed(_) => none
+    :forbidden(index) => if self is :apart(wanted, frames) and wanted == index {
+      frames
+    } else {
+      none
+    }
+    :air => if self is :enough_air(frames) { frames } else { none }
   }
 }
 
+// A loop over many frames is quicker if it asks for `frames_to_clear` just once.
 pub fn Goal.needs_clear(self, limit: Limit, frame: Int) -> Bool {
   @frames_to_clear(limit) is some(frames) and frames.has(frame)
 }

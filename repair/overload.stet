@@ -46,10 +46,11 @@ fn find_overloads(draft: Draft, goal: Goal) -> List<Overload> {
   (capacity, tank_size) = (draft.figure.air_capacity, draft.figure.tank_size)
   before = air_drawn(draft.figure, draft.accepted, examined)
 
+  target = goal.frames_to_clear(:air)
   var overloads = List<Overload>()
   for offset, air in air_drawn(draft.figure, draft.trial, examined) {
     frame = examined.first + offset
-    allowed = if goal.needs_clear(:air, frame) { capacity } else { max(capacity, before[offset]) }
+    allowed = if target?.has(frame) == true { capacity } else { max(capacity, before[offset]) }
     if air - allowed > tank_size {
       overloads.push(Overload { frame, allowed: allowed + tank_size })
     }
