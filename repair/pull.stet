@@ -113,7 +113,6 @@ fn pulls_for_air(draft: Draft, frames: Frames) -> List<Pull> {
   drain = Frames { ..frames, first: draft.ledger.start_of_drain(draft.figure, frames.first) }
   var pulls = List<Pull>()
   for index, joint in draft.figure.joints {
-    invariant are_in_track_order(pulls)
     invariant every pull in pulls {
       0 <= pull.pose.joint < index and draft.figure.joints[pull.pose.joint].air_per_unit > 0
     }
@@ -139,7 +138,6 @@ fn pulls_during(poses: [Pose], joint: Int, frames: Frames) -> List<Pull> {
   var pulls = List<Pull>()
   (first, last) = (next_pose(poses, frames.first), next_pose(poses, frames.last))
   for index in max(1, first)..min(last + 1, poses.size) {
-    invariant are_in_track_order(pulls)
     invariant every pull in pulls { pull.pose.joint == joint and movement_index(pull) < index }
 
     if movement_to(poses, index).distance() > 0 {

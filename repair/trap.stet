@@ -118,7 +118,6 @@ fn must_all_be_clear(draft: Draft, goal: Goal, index: Int, zone: Zone, frames: F
       }
     } else {
       prove every frame in first..=last { not is_occupied(poses, zone, frame) } by {
-        prove heading(poses, frame) == end
         between_poses(poses, frame)
       }
     }
